@@ -1,0 +1,3 @@
+# metalcheck
+
+A metal detector driver for packs of frozen shrimp, as a Stet package.

@@ -1,0 +1,3 @@
+// A metal detector driver for packs of frozen shrimp.
+
+pub module
