@@ -49,6 +49,7 @@ data Signal { in_phase: F64, quadrature: F64 }
 pub type Line {
   pub faults: Faults = Faults {},
   pub readonly packs_out: Size = 0,
+  pub readonly trims_written: Size = 0,
   rng: random.Rng,
   clock: Size = 0,
   waiting: Deque<Pack> = Deque(),
@@ -143,7 +144,9 @@ fn digitize(counts: F64) -> i16 {
   i16(counts.round().to_int_clamped(head.low_rail, head.high_rail))
 }
 
-fn Line.is_gate_closed(self) -> Bool { @is_gate_told_to_close and not @faults.is_gate_stuck_open }
+pub fn Line.is_gate_closed(self) -> Bool {
+  @is_gate_told_to_close and not @faults.is_gate_stuck_open
+}
 
 fn Line.aperture(self) -> Aperture {
   Aperture { packs_out: @packs_out, is_occupied: @inside is not none }
@@ -179,6 +182,7 @@ pub Line is Head {
   fn write_trim(edit self, component: Component, trim: Trim) {
     if @inside is not none { panic("a trim was written with a pack inside") }
     @written_trims[Int(component)] = trim
+    @trims_written += 1
     @settles_at = @clock + head.settling_samples
   }
 

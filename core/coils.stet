@@ -1,0 +1,143 @@
+// Balances the coils, and watches them for drift. Only this module works the trims and the gate.
+
+import ../head { Buffer, Burst, Component, Head, Trim }
+
+// A balance ends once both components of the empty aperture's signal are this near to 0.
+const tolerance = 256
+
+// A new one starts once drift has used up a sixteenth of the converter's range.
+const drift_limit = 2048
+
+// How many samples are averaged for one measurement.
+const window = 16
+
+// Each trim disturbs the other's component, so the search goes over both more than once.
+const max_rounds = 6
+
+const top_bit = 1 << (head.trim_bits - 1)
+
+pub type Outcome = balanced | failed
+
+type Stage =
+  | balanced
+  | due      // A balance is wanted, but the trims are still those of the last one.
+  | writing  // The search has trims to try.
+  | measuring
+  | failed
+
+// The mean of each component while the aperture is empty.
+type Offset = [Int; 2]
+
+// Finds the trims by successive approximation, one bit for each measurement. That needs only the
+// offset's sign, so it works while the converter is clipping, and with any size of trim step.
+type Search {
+  trims: [Trim; 2] = [top_bit; 2],
+  component: Component = :in_phase,
+  trial_bit: Trim = top_bit,  // This is 0 for the measurement that checks a finished round.
+  round: Int = 1,
+}
+
+fn is_within(offset: Offset, limit: Int) -> Bool { offset.all(mean => mean.abs() <= limit) }
+
+// Takes the offset that the present trims gave. Returns none if it has chosen others to try.
+fn Search.step(edit self, offset: Offset) -> Outcome? {
+  if @trial_bit == 0 {
+    if is_within(offset, tolerance) { return :balanced }
+    if @round >= max_rounds { return :failed }
+    @round += 1
+    @begin(:in_phase)
+    return none
+  }
+
+  at = Int(@component)
+  if offset[at] > 0 { @trims[at] ^= @trial_bit }
+  @trial_bit /= 2
+  @trims[at] |= @trial_bit
+  if @trial_bit == 0 and @component is :in_phase { @begin(:quadrature) }
+  none
+}
+
+fn Search.begin(edit self, component: Component) {
+  @component = component
+  @trial_bit = top_bit
+  @trims[Int(component)] = top_bit
+}
+
+type Average { sums: [Int; 2] = [0; 2], samples: Size = 0 }
+
+pub type Coils {
+  stage: Stage = :writing,
+  search: Search = Search {},
+  settles_at: Int = 0,  // The first sample that shows the latest trims.
+  average: Average = Average {},
+}
+
+pub fn Coils.new() -> Coils { Coils {} }
+
+// Whether the trims are those of a finished balance.
+pub fn Coils.are_usable(self) -> Bool { @stage is :balanced | :due }
+
+pub fn Coils.request_balance(edit self) {
+  @stage = match @stage {
+    :balanced => :due
+    :failed => :writing
+    :due | :writing | :measuring => return
+  }
+
+  @search = Search {}
+}
+
+// Writes the trims that a balance is waiting to try, if it's safe to. `packs_judged` keeps it from
+// spoiling a pack that has left the aperture, but whose samples are still queued.
+pub fn Coils.adjust(edit self, packs_judged: Size) uses Head {
+  claim before Head.write_trim(_, _) {
+    last Head.status() returned seen and seen.is_gate_closed and not seen.aperture.is_occupied
+  }
+
+  if @stage is not (:due | :writing) { return }
+
+  // An empty aperture isn't enough, since a pack could enter between the check and the write.
+  Head.close_gate()
+  status = Head.status()
+  if not status.is_gate_closed or status.aperture.is_occupied { return }
+  if status.aperture.packs_out != packs_judged { return }
+
+  Head.write_trim(:in_phase, @search.trims[0])
+  Head.write_trim(:quadrature, @search.trims[1])
+  @settles_at = Head.status().clock + head.settling_samples
+  @average = Average {}
+  @stage = :measuring
+}
+
+// Measures the empty aperture. Returns how a balance ended, if this burst ended one.
+pub fn Coils.listen(edit self, burst: Burst, buffer: Buffer) -> Outcome? uses Head {
+  offset = try @measure(burst, buffer)
+  if @stage is :balanced and not is_within(offset, drift_limit) { @request_balance() }
+  if @stage is not :measuring { return none }
+
+  outcome = @search.step(offset)
+  @stage = match outcome {
+    some(:balanced) => :balanced
+    some(:failed) => :failed
+    none => :writing
+  }
+
+  if @stage is :balanced { Head.open_gate() }
+  outcome
+}
+
+// Returns the offset each time that enough samples have come.
+fn Coils.measure(edit self, burst: Burst, buffer: Buffer) -> Offset? {
+  first = max(@settles_at - burst.start, 0)
+  if burst.aperture.is_occupied or first >= burst.size { return none }
+
+  for at in first..burst.size {
+    @average.sums[0] += buffer.in_phase[at]
+    @average.sums[1] += buffer.quadrature[at]
+  }
+
+  @average.samples += burst.size - first
+  if @average.samples < window { return none }
+  Average { sums, samples } = replace(edit @average, Average {})
+  [sums[0] / samples, sums[1] / samples]
+}
