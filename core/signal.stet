@@ -1,0 +1,113 @@
+// The arithmetic on a pack's samples. Each sample is a point in the plane of the two components.
+
+import ../head
+
+// A Direction is a vector of this length.
+const unit = 1 << 14
+
+type Coefficient = i16 where -unit <= it <= unit
+
+pub type Direction { cos: Coefficient, sin: Coefficient }
+
+pub fn Direction.from_radians(angle: F64) -> Direction {
+  Direction { cos: coefficient(angle.cos()), sin: coefficient(angle.sin()) }
+}
+
+fn coefficient(fraction: F64) -> Coefficient {
+  i16((fraction * F64(unit)).round().to_int() else panic("the angle is finite"))
+}
+
+// The lowest and highest of some values. It starts out holding none.
+type Span { low: Int = Int.max_value(), high: Int = Int.min_value() }
+
+fn Span.include(edit self, low: Int, high: Int) {
+  @low = min(@low, low)
+  @high = max(@high, high)
+}
+
+fn Span.swing(self) -> Int {
+  if @low <= @high { @high - @low } else { 0 }
+}
+
+// How far a pack's samples reach along each component, and across the product's direction. Packs
+// are judged by swings from peak to peak, so whatever offset the trims have left cancels out.
+pub type Extent { in_phase: Span = Span {}, quadrature: Span = Span {}, across: Span = Span {} }
+
+pub fn Extent.new() -> Extent { Extent {} }
+
+// This is the hot loop. A sample costs two multiplications, a subtraction and six comparisons.
+pub simd fn Extent.include(edit self, direction: Direction, in_phase: [i16], quadrature: [i16]) {
+  require in_phase.size == quadrature.size, in_phase.size > 0
+
+  var x_low = i16.max_value(), x_high = i16.min_value()
+  var y_low = i16.max_value(), y_high = i16.min_value()
+  var across_low = i32.max_value(), across_high = i32.min_value()
+  for at, x in in_phase {
+    y = quadrature[at]
+    across = i32(y) * i32(direction.cos) - i32(x) * i32(direction.sin)
+    (x_low, x_high) = (min(x_low, x), max(x_high, x))
+    (y_low, y_high) = (min(y_low, y), max(y_high, y))
+    (across_low, across_high) = (min(across_low, across), max(across_high, across))
+  }
+
+  @in_phase.include(x_low, x_high)
+  @quadrature.include(y_low, y_high)
+  @across.include(across_low, across_high)
+}
+
+// What remains of the swing once the product's direction is taken out, in counts.
+pub fn Extent.residual(self) -> Int { @across.swing().ceil_div(unit) }
+
+// The size of the whole signal, in counts.
+pub fn Extent.strength(self) -> Int { @in_phase.swing() + @quadrature.swing() }
+
+pub fn Extent.is_clipped(self) -> Bool {
+  min(@in_phase.low, @quadrature.low) <= head.low_rail
+    or max(@in_phase.high, @quadrature.high) >= head.high_rail
+}
+
+// A live channel always has noise, so a component that never moves wasn't read.
+pub fn Extent.has_dead_component(self) -> Bool {
+  @in_phase.swing() == 0 or @quadrature.swing() == 0
+}
+
+// Finds the direction in which samples vary the most, which is their principal axis.
+pub type Scatter {
+  count: F64 = 0.0,
+  x: F64 = 0.0,
+  y: F64 = 0.0,
+  xx: F64 = 0.0,
+  yy: F64 = 0.0,
+  xy: F64 = 0.0,
+}
+
+pub fn Scatter.new() -> Scatter { Scatter {} }
+
+pub fn Scatter.include(edit self, in_phase: [i16], quadrature: [i16]) {
+  require in_phase.size == quadrature.size
+
+  @count += F64(in_phase.size)
+  for at in 0..in_phase.size {
+    (x, y) = (F64(in_phase[at]), F64(quadrature[at]))
+    @x += x
+    @y += y
+    @xx += x * x
+    @yy += y * y
+    @xy += x * y
+  }
+}
+
+// Adds a pack's samples less their own mean, so that drift between packs can't tilt the axis.
+pub fn Scatter.include_centered(edit self, pack: Scatter) {
+  require pack.count > 0.0
+
+  @count += pack.count
+  @xx += pack.xx - pack.x * pack.x / pack.count
+  @yy += pack.yy - pack.y * pack.y / pack.count
+  @xy += pack.xy - pack.x * pack.y / pack.count
+}
+
+// The line through the origin that the samples lie nearest to.
+pub fn Scatter.direction(self) -> Direction {
+  Direction.from_radians((2.0 * @xy).atan2(@xx - @yy) / 2.0)
+}
