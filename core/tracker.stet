@@ -1,0 +1,82 @@
+// Gathers the head's bursts into one reading for each pack, and notes what's wrong with it.
+
+import ../head { Buffer, Burst, Status }
+import ./signal { Direction, Extent, Scatter }
+
+pub data Reading {
+  samples: Size = 0,
+  has_lost_samples: Bool = false,
+  is_amplifier_overloaded: Bool = false,
+  extent: Extent = Extent.new(),
+  scatter: Scatter = Scatter.new(),  // Only gathered until the direction is known.
+}
+
+pub fn Reading.is_overloaded(self) -> Bool { @is_amplifier_overloaded or @extent.is_clipped() }
+
+pub fn Reading.is_incomplete(self, min_samples: Size) -> Bool {
+  @has_lost_samples or @samples < min_samples or @extent.has_dead_component()
+}
+
+// Stands in until the product's direction is known, when nothing looks at the residual.
+const any_direction: Direction = Direction.from_radians(0.0)
+
+pub type Tracker {
+  pub readonly packs_finished: Size,
+  pub readonly next_sample: Int,  // Where the next burst starts, unless samples are lost.
+  pub readonly reading: Reading,  // What has come so far of pack `packs_finished + 1`.
+}
+
+// A pack that's already inside has lost its first samples.
+pub fn Tracker.new(status: Status) -> Tracker {
+  claim if status.aperture.is_occupied { result.reading.has_lost_samples }
+
+  Tracker {
+    packs_finished: status.aperture.packs_out,
+    next_sample: status.clock,
+    reading: Reading { has_lost_samples: status.aperture.is_occupied },
+  }
+}
+
+pub fn Tracker.include(edit self, burst: Burst, buffer: Buffer, direction: Direction?) {
+  require burst.aperture.packs_out == @packs_finished
+
+  // Each loss and overload is noted, and no later burst makes up for one.
+  spec is_inside = burst.aperture.is_occupied
+
+  claim @next_sample == burst.start + burst.size
+  claim if old @reading.has_lost_samples or (is_inside and burst.start != old @next_sample) {
+    @reading.has_lost_samples
+  }
+
+  claim @reading.is_amplifier_overloaded
+    == (old @reading.is_amplifier_overloaded or (is_inside and burst.is_overloaded))
+
+  follows_loss = burst.start != @next_sample
+  @next_sample = burst.start + burst.size
+  if not burst.aperture.is_occupied {
+    // If the eyes lost sight of a pack without counting it out, these may be its samples.
+    if @reading.samples > 0 { @reading.has_lost_samples = true }
+    return
+  }
+
+  if follows_loss { @reading.has_lost_samples = true }
+  if burst.is_overloaded { @reading.is_amplifier_overloaded = true }
+  @reading.samples += burst.size
+
+  in_phase = buffer.in_phase[..burst.size]
+  quadrature = buffer.quadrature[..burst.size]
+  @reading.extent.include(direction else any_direction, in_phase, quadrature)
+  if direction is none { @reading.scatter.include(in_phase, quadrature) }
+}
+
+// Ends the next pack, which is known to have left by the sample `left_by`. If any samples before
+// that one are missing, they may have been the pack's last.
+pub fn Tracker.finish(edit self, left_by: Size) -> Reading {
+  claim @packs_finished == old @packs_finished + 1
+  claim result.has_lost_samples == (old @reading.has_lost_samples or left_by != @next_sample)
+  claim result.is_amplifier_overloaded == old @reading.is_amplifier_overloaded
+
+  if left_by != @next_sample { @reading.has_lost_samples = true }
+  @packs_finished += 1
+  replace(edit @reading, Reading {})
+}
