@@ -1,0 +1,59 @@
+// Learns what clean packs look like, and says whether another pack differs in the way metal would.
+//
+// The first group of clean packs gives the product's direction. The second is measured against that
+// direction, and gives the limits. So no samples have to be kept.
+
+import ./signal { Direction, Extent, Scatter }
+import ./tracker { Reading }
+
+pub data Learning {
+  packs_per_group: Int = 15,
+
+  // Each limit, as a percentage of the most that a clean pack showed.
+  limit_percent: Int = 200,
+} where packs_per_group >= 1, limit_percent >= 100
+
+type Stage = finding_direction | finding_limits | learned
+
+pub type Product {
+  learning: Learning,
+  stage: Stage = :finding_direction,
+  packs_in_stage: Size = 0,
+  scatter: Scatter = Scatter.new(),
+  pub readonly direction: Direction? = none,
+  clean_residual: Int = 0,
+  clean_strength: Int = 0,
+}
+
+pub fn Product.new(learning: Learning) -> Product { Product { learning } }
+pub fn Product.is_learned(self) -> Bool { @stage is :learned }
+
+pub fn Product.learn(edit self, clean: Reading) {
+  require not @is_learned()
+
+  @packs_in_stage += 1
+  ends_stage = @packs_in_stage == @learning.packs_per_group
+  if ends_stage { @packs_in_stage = 0 }
+
+  if @stage is :finding_direction {
+    @scatter.include_centered(clean.scatter)
+    if ends_stage {
+      @direction = @scatter.direction()
+      @stage = :finding_limits
+    }
+  } else {
+    @clean_residual = max(@clean_residual, clean.extent.residual())
+    @clean_strength = max(@clean_strength, clean.extent.strength())
+    if ends_stage { @stage = :learned }
+  }
+}
+
+// Metal at just the product's angle leaves no residual, however large it is. So the whole signal
+// has a limit too.
+pub fn Product.sees_metal(self, extent: Extent) -> Bool {
+  @exceeds(extent.residual(), @clean_residual) or @exceeds(extent.strength(), @clean_strength)
+}
+
+fn Product.exceeds(self, measured: Int, clean: Int) -> Bool {
+  i128(measured) * 100 > i128(clean) * @learning.limit_percent
+}
