@@ -1,4 +1,4 @@
-// Balances the coils, and watches them for drift. Only this module works the trims and the gate.
+// Balances the coils, and watches them for drift. Only this module writes the trims.
 
 import ../head { Buffer, Burst, Component, Head, Trim }
 

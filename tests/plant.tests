@@ -1,0 +1,62 @@
+// A driver on a simulated line, for the other tests. The line panics if a trim is written with a
+// pack inside.
+
+import metalcheck { Driver, Event, Learning, Settings }
+import metalcheck/head { Head }
+import metalcheck/simulator { Line, Pack }
+
+pub data Plant { line: Line, driver: Driver }
+
+const settings: Settings = Settings { min_samples: 150, learning: Learning { packs_per_group: 5 } }
+
+pub fn Plant.on(take line: Line) -> Plant {
+  driver = with Head = edit line { Driver.start(settings) }
+  Plant { line, driver }
+}
+
+pub fn Plant.balanced() -> Plant {
+  var plant = Plant.on(Line.new(1))
+  expect plant.run(4000) == [:notice(:balanced)]
+  plant
+}
+
+// The next pack is number 11.
+pub fn Plant.learned() -> Plant {
+  var plant = Plant.balanced()
+  expect plant.send(List.filled(10, Pack {})).last() == :notice(:learned)
+  plant
+}
+
+pub fn Plant.poll(edit self) -> List<Event> {
+  var events = List<Event>()
+  with Head = edit @line {
+    while @driver.poll() is some(event) { events.push(event) }
+  }
+
+  events
+}
+
+// Runs the line, and polls after every 25 samples.
+pub fn Plant.run(edit self, samples: Size) -> List<Event> {
+  var events = List<Event>()
+  for done in 0..samples by 25 {
+    @line.run(min(25, samples - done))
+    events.append(@poll())
+  }
+
+  events
+}
+
+// Feeds packs, and runs the line until they've all come out.
+pub fn Plant.send(edit self, packs: [Pack]) -> List<Event> {
+  var events = List<Event>()
+  for pack in packs { @line.feed(pack) }
+  while not @line.is_empty() { events.append(@run(25)) }
+  events
+}
+
+// Feeds a pack, and runs the line until half of it has been read.
+pub fn Plant.send_halfway(edit self, pack: Pack = Pack {}) {
+  @line.feed(Pack { ..pack, gap: 0 })
+  expect @run(pack.samples / 2) == []
+}
