@@ -6,6 +6,7 @@
 pub module
 
 import ./head { Buffer, Burst, Head }
+import ./core/audit { Audit }
 import ./core/coils { Coils }
 import ./core/events
 import ./core/product { Product }
@@ -14,13 +15,30 @@ import ./core/tracker { Reading, Tracker }
 pub type Event = events.Event
 pub type Verdict = events.Verdict
 pub type Flaw = events.Flaw
+pub type Piece = events.Piece
+pub type Finding = events.Finding
+pub type Hold = events.Hold
+pub type HoldReason = events.HoldReason
 pub type Notice = events.Notice
 pub type Learning = product.Learning
+pub type Schedule = audit.Schedule
 
 pub data Settings {
   // The fewest samples that a whole pack gives, at the belt's speed.
   min_samples: Size,
   learning: Learning = Learning {},
+  schedule: Schedule = Schedule {},
+}
+
+pub type Refusal = still_learning | test_under_way
+
+Refusal is Shown {
+  fn text(self) -> Text {
+    match self {
+      :still_learning => "the product hasn't been learned yet"
+      :test_under_way => "a test is under way"
+    }
+  }
 }
 
 // It's unique because a copy would give the same pack a second verdict.
@@ -29,6 +47,7 @@ pub unique type Driver {
   coils: Coils = Coils.new(),
   tracker: Tracker,
   product: Product,
+  audit: Audit,
   buffer: Buffer = Buffer {},
   unread: Burst? = none,     // It's in the buffer, waiting for the verdicts on earlier packs.
   follow_up: Event? = none,  // What the latest verdict led to.
@@ -38,13 +57,40 @@ pub unique type Driver {
 // Takes over the head. Its gate is closed until polling has balanced the coils, and then the first
 // packs have to be clean ones, since they're learned from.
 pub fn Driver.start(settings: Settings) -> Driver uses Head {
+  claim not result.is_trusted()
+
   Head.close_gate()
   status = Head.clear_queue()
-  Driver { settings, tracker: Tracker.new(status), product: Product.new(settings.learning) }
+  Driver {
+    settings,
+    tracker: Tracker.new(status),
+    product: Product.new(settings.learning),
+    audit: Audit.new(settings.schedule, status.aperture.packs_out),
+  }
 }
 
 // The number of the latest pack to get a verdict, or to leave before the driver started.
 pub fn Driver.packs_judged(self) -> Size { @tracker.packs_finished }
+
+// The last pack of the last successful test, or the last to leave before the driver started. Any
+// later pack may yet be put on hold.
+pub fn Driver.last_good_test(self) -> Size { @audit.last_good_test }
+
+// Whether a test vouches for the detector. No pack passes while this is false.
+pub fn Driver.is_trusted(self) -> Bool { @audit.is_trusted }
+
+// Says that the next three packs to enter the aperture carry the ferrous, non-ferrous and stainless
+// pieces, in that order. Returns the number of the first.
+pub fn Driver.begin_test(edit self) -> Int fails Refusal uses Head {
+  claim if succeeds { @audit.pieces_found() == 0 }
+
+  if not @product.is_learned() { fail :still_learning }
+  if @audit.is_testing() { fail :test_under_way }
+  aperture = Head.status().aperture
+  first_pack = aperture.packs_out + Int(aperture.is_occupied) + 1
+  @audit.begin_test(first_pack)
+  first_pack
+}
 
 // Asks for a balance, which begins once the aperture is empty. Drift starts one without this.
 pub fn Driver.rebalance(edit self) { @coils.request_balance() }
@@ -68,6 +114,32 @@ pub fn Driver.poll(edit self) -> Event? uses Head {
   }
 
   claim before Head.write_trim(_, _) { Head.open_gate never called }
+
+  // The event after a missed piece is a hold on every pack since the last successful test.
+  claim if old @follow_up is some(event) { result == event }
+  claim if result is some(:verdict(pack, :test_piece(_, :missed))) {
+    not @is_trusted()
+      and @follow_up is some(:hold(hold))
+      and hold.first_pack == (old self).last_good_test() + 1
+      and hold.last_pack == pack
+  }
+
+  // A test only succeeds as its third piece is found, and no other verdict counts as a piece found.
+  spec finds_piece = result is some(:verdict(_, :test_piece(_, :found)))
+
+  claim @audit.pieces_found() <= (old @audit).pieces_found() + Int(finds_piece)
+  claim if @last_good_test() != (old self).last_good_test()
+      or @is_trusted() > (old self).is_trusted() {
+    finds_piece and (old @audit).pieces_found() == 2 and @last_good_test() == @packs_judged()
+  }
+
+  // A pack passes only under a test that's still in force, and never if it carries a piece.
+  claim if result is some(:verdict(pack, :pass)) {
+    (old self).is_trusted()
+      and (old @audit).piece_in(pack) is none
+      and pack - @last_good_test()
+        <= @audit.schedule.packs_between_tests + @audit.schedule.grace_packs
+  }
 
   if @follow_up.take() is some(event) { return event }
 
@@ -111,10 +183,28 @@ fn Driver.finish_pack(edit self, left_by: Size) -> Event {
   }
 
   reading = @tracker.finish(left_by)
-  :verdict(@packs_judged(), @judge(reading))
+  pack = @packs_judged()
+  verdict = match @audit.piece_in(pack) {
+    some(piece) => @judge_test_pack(pack, piece, reading)
+    none => @judge_pack(pack, reading)
+  }
+
+  :verdict(pack, verdict)
 }
 
-fn Driver.judge(edit self, reading: Reading) -> Verdict {
+// A flawed reading would get the pack rejected, but it says nothing about the sensitivity.
+fn Driver.judge_test_pack(edit self, pack: Size, piece: Piece, reading: Reading) -> Verdict {
+  finding: Finding = match @flaw_in(reading) {
+    some(flaw) => :unreadable(flaw)
+    none => if @product.sees_metal(reading.extent) { :found } else { :missed }
+  }
+
+  @follow_up = @audit.record_piece(pack, piece, finding)
+  :test_piece(piece, finding)
+}
+
+fn Driver.judge_pack(edit self, pack: Size, reading: Reading) -> Verdict {
+  @follow_up = @audit.record_pack(pack)
   if @flaw_in(reading) is some(flaw) { return :unreadable(flaw) }
   if not @product.is_learned() {
     @product.learn(reading)
@@ -122,7 +212,8 @@ fn Driver.judge(edit self, reading: Reading) -> Verdict {
     return :reference
   }
 
-  if @product.sees_metal(reading.extent) { :metal } else { :pass }
+  if @product.sees_metal(reading.extent) { return :metal }
+  if @is_trusted() { :pass } else { :held }
 }
 
 fn Driver.flaw_in(self, reading: Reading) -> Flaw? {

@@ -6,15 +6,28 @@ pub type Verdict =
   | metal
   | unreadable(Flaw)
   | reference  // It was taken to be clean and learned from, so it hasn't been checked.
+  | held       // No metal was seen, but no test vouches for the detector.
+  | test_piece(Piece, Finding)
 
 pub type Flaw =
   | overloaded  // A sample was clipped, or the amplifier saturated.
   | incomplete  // Samples were lost or too few, or one component never moved.
   | unbalanced  // The pack got in while the coils weren't balanced.
 
+// The test pieces, in the order that they have to be run.
+pub type Piece = ferrous | non_ferrous | stainless
+pub type Finding = found | missed | unreadable(Flaw)
+
+// These packs, including the first and the last, mustn't ship on the verdicts that they were given.
+pub data Hold { first_pack: Int, last_pack: Int, reason: HoldReason }
+pub type HoldReason = missed(Piece) | overdue
+
 pub type Notice =
   | balanced
   | balance_failed  // The gate stays closed until a call of `rebalance` succeeds.
-  | learned
+  | learned         // Packs are held until a test succeeds.
+  | test_due
+  | test_succeeded
+  | test_spoiled  // No piece was missed, but one was unreadable, so the test has to be repeated.
 
-pub type Event = verdict(Size, Verdict) | notice(Notice)
+pub type Event = verdict(Size, Verdict) | hold(Hold) | notice(Notice)

@@ -1,13 +1,25 @@
 // A driver on a simulated line, for the other tests. The line panics if a trim is written with a
 // pack inside.
 
-import metalcheck { Driver, Event, Learning, Settings }
+import metalcheck { Driver, Event, Learning, Schedule, Settings }
 import metalcheck/head { Head }
 import metalcheck/simulator { Line, Pack }
 
 pub data Plant { line: Line, driver: Driver }
 
-const settings: Settings = Settings { min_samples: 150, learning: Learning { packs_per_group: 5 } }
+const settings: Settings = Settings {
+  min_samples: 150,
+  learning: Learning { packs_per_group: 5 },
+  schedule: Schedule { packs_between_tests: 8, grace_packs: 4 },
+}
+
+pub const clean: Pack = Pack {}
+
+pub const test_packs: [Pack; 3] = [
+  Pack { metal: simulator.ferrous },
+  Pack { metal: simulator.non_ferrous },
+  Pack { metal: simulator.stainless },
+]
 
 pub fn Plant.on(take line: Line) -> Plant {
   driver = with Head = edit line { Driver.start(settings) }
@@ -23,8 +35,24 @@ pub fn Plant.balanced() -> Plant {
 // The next pack is number 11.
 pub fn Plant.learned() -> Plant {
   var plant = Plant.balanced()
-  expect plant.send(List.filled(10, Pack {})).last() == :notice(:learned)
+  expect plant.send(List.filled(10, clean)).last() == :notice(:learned)
   plant
+}
+
+// The next pack is number 14.
+pub fn Plant.tested() -> Plant {
+  var plant = Plant.learned()
+  expect plant.run_test().last() == :notice(:test_succeeded)
+  plant
+}
+
+pub fn Plant.begin_test(edit self) -> Int {
+  with Head = edit @line { @driver.begin_test() }
+}
+
+pub fn Plant.run_test(edit self, packs: [Pack; 3] = test_packs) -> List<Event> {
+  _ = @begin_test()
+  @send(packs)
 }
 
 pub fn Plant.poll(edit self) -> List<Event> {

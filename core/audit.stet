@@ -1,0 +1,73 @@
+// Schedules the sensitivity tests, and decides which packs go on hold when one is missed.
+
+import ./events { Event, Finding, Hold, HoldReason, Piece }
+
+pub data Schedule {
+  packs_between_tests: Size = 6000,
+
+  // How many more packs may pass once a test is due.
+  grace_packs: Size = 600,
+} where packs_between_tests >= 1
+
+// A test is one pack for each piece, in the order of `Piece.all`.
+type Test { first_pack: Int, pieces_found: Size = 0, has_missed: Bool = false }
+
+pub type Audit {
+  pub readonly schedule: Schedule,
+
+  // The last pack of the last successful test. Until there's one, it's the last before the start.
+  pub readonly last_good_test: Size,
+
+  // Whether a test has succeeded, and nothing has cast doubt on it since.
+  pub readonly is_trusted: Bool = false,
+  running: Test? = none,
+}
+
+pub fn Audit.new(schedule: Schedule, packs_out: Size) -> Audit {
+  Audit { schedule, last_good_test: packs_out }
+}
+
+pub fn Audit.is_testing(self) -> Bool { @running is not none }
+
+pub spec fn Audit.pieces_found(self) -> Int { @running?.pieces_found else 0 }
+
+pub fn Audit.begin_test(edit self, first_pack: Int) {
+  require not @is_testing()
+
+  @running = Test { first_pack }
+}
+
+// The test piece that a pack carries, if any.
+pub fn Audit.piece_in(self, pack: Size) -> Piece? {
+  running = try @running
+  try Piece.all.get(pack - running.first_pack)
+}
+
+pub fn Audit.record_piece(edit self, pack: Size, piece: Piece, finding: Finding) -> Event? {
+  var running = @running else panic("a piece is only expected during a test")
+  if finding is :found { running.pieces_found += 1 }
+  if finding is :missed { running.has_missed = true }
+  is_last = Int(piece) == Piece.all.size - 1
+  @running = if is_last { none } else { running }
+
+  if finding is :missed { return @hold_up_to(pack, :missed(piece)) }
+  if not is_last or running.has_missed { return none }
+  has_found_all = finding is :found and running.pieces_found == Piece.all.size
+  if not has_found_all { return :notice(:test_spoiled) }
+  @last_good_test = pack
+  @is_trusted = true
+  :notice(:test_succeeded)
+}
+
+// Counts a pack that carries no test piece against the schedule.
+pub fn Audit.record_pack(edit self, pack: Size) -> Event? {
+  if not @is_trusted { return none }
+  due_at = @last_good_test + @schedule.packs_between_tests
+  if pack > due_at + @schedule.grace_packs { return @hold_up_to(pack, :overdue) }
+  if pack == due_at { :notice(:test_due) } else { none }
+}
+
+fn Audit.hold_up_to(edit self, pack: Size, reason: HoldReason) -> Event {
+  @is_trusted = false
+  :hold(Hold { first_pack: @last_good_test + 1, last_pack: pack, reason })
+}

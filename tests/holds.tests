@@ -1,0 +1,94 @@
+import metalcheck { Event, Hold, HoldReason, Piece }
+import metalcheck/simulator { Echo, Pack }
+import ./plant { Plant, clean, test_packs }
+
+fn hold(first_pack: Int, last_pack: Int, reason: HoldReason) -> Event {
+  :hold(Hold { first_pack, last_pack, reason })
+}
+
+fn without_verdicts(events: [Event]) -> List<Event> {
+  events.filter(event => event is not :verdict(_, _))
+}
+
+test "nothing passes until the first test has succeeded" {
+  var plant = Plant.learned()
+  expect plant.send([clean, test_packs[0]]) == [:verdict(11, :held), :verdict(12, :metal)]
+  expect plant.run_test() == [
+    :verdict(13, :test_piece(:ferrous, :found)),
+    :verdict(14, :test_piece(:non_ferrous, :found)),
+    :verdict(15, :test_piece(:stainless, :found)),
+    :notice(:test_succeeded),
+  ]
+
+  expect plant.send([clean]) == [:verdict(16, :pass)]
+}
+
+test "missing any piece holds the packs since the last successful test, and those that follow" {
+  var plant = Plant.tested(), packs = test_packs
+  piece = each(Piece.all)
+  packs[Int(piece)] = clean
+  expect plant.send([clean, clean]) == [:verdict(14, :pass), :verdict(15, :pass)]
+  expect without_verdicts(plant.run_test(packs)) == [hold(14, 16 + Int(piece), :missed(piece))]
+  expect plant.send([clean]) == [:verdict(19, :held)]
+}
+
+test "a hold reaches back past a failed test, but not past a successful one" {
+  var plant = Plant.tested()
+  deaf_test = [test_packs[0], test_packs[1], clean]
+  expect plant.run_test(deaf_test).last() == hold(14, 16, :missed(:stainless))
+  expect plant.run_test(deaf_test).last() == hold(14, 19, :missed(:stainless))
+  expect plant.run_test().last() == :notice(:test_succeeded)
+  expect plant.send([clean]) == [:verdict(23, :pass)]
+  expect plant.run_test(deaf_test).last() == hold(23, 26, :missed(:stainless))
+}
+
+test "metal that a weakened head let through is held at the next test" {
+  var plant = Plant.tested()
+  plant.line.faults.gain = 0.2
+  expect plant.send([Pack { metal: simulator.stainless }]) == [:verdict(14, :pass)]
+  expect plant.run_test().last() == hold(14, 17, :missed(:stainless))
+}
+
+test "a test comes due, and counts as missed if it isn't run" {
+  var plant = Plant.tested()
+  expect plant.send(List.filled(8, clean))[7..] == [:verdict(21, :pass), :notice(:test_due)]
+  expect plant.send(List.filled(6, clean))[3..]
+    == [:verdict(25, :pass), :verdict(26, :held), hold(14, 26, :overdue), :verdict(27, :held)]
+}
+
+test "a test just after the last pack of grace is in time" {
+  var plant = Plant.tested()
+  expect plant.send(List.filled(12, clean)).last() == :verdict(25, :pass)
+  expect without_verdicts(plant.run_test()) == [:notice(:test_succeeded)]
+}
+
+test "an unreadable piece spoils the test, and leaves its deadline alone" {
+  var plant = Plant.tested(), packs = test_packs
+  packs[each(0..3)].metal = Echo { counts: 60_000.0, degrees: 0.0 }
+  expect without_verdicts(plant.run_test(packs)) == [:notice(:test_spoiled)]
+  expect plant.send(List.filled(10, clean)).last_items(3)
+    == [:verdict(25, :pass), :verdict(26, :held), hold(14, 26, :overdue)]
+}
+
+test "a test begins with the next pack to enter, even if polling is behind" {
+  var plant = Plant.tested()
+  plant.line.feed()
+  plant.line.feed()
+  plant.line.run(500)
+  expect plant.begin_test() == 16
+  expect plant.send(test_packs)[..3]
+    == [:verdict(14, :pass), :verdict(15, :pass), :verdict(16, :test_piece(:ferrous, :found))]
+}
+
+test "a test is refused while the product is being learned, and during another test" {
+  var learning = Plant.balanced(), testing = Plant.learned()
+  expect learning.begin_test() fails :still_learning
+  expect testing.begin_test() == 11
+  expect testing.begin_test() fails :test_under_way
+}
+
+test "metal in a pack that sets the limits makes the first test fail" {
+  var plant = Plant.balanced()
+  expect plant.send(List.filled(9, clean) + [test_packs[2]]).last() == :notice(:learned)
+  expect plant.run_test().last() == hold(1, 13, :missed(:stainless))
+}
