@@ -5,7 +5,7 @@
 
 pub module
 
-import ./head { Buffer, Burst, Head }
+import ./head { Aperture, Buffer, Burst, Head }
 import ./core/audit { Audit }
 import ./core/coils { Coils }
 import ./core/events
@@ -41,6 +41,13 @@ Refusal is Shown {
   }
 }
 
+// The head's counters went backward, so its pack numbers no longer mean what they did.
+pub data HeadRestarted {}
+
+HeadRestarted is Shown {
+  fn text(self) -> Text { "the detector head restarted, and needs a new driver" }
+}
+
 // It's unique because a copy would give the same pack a second verdict.
 pub unique type Driver {
   settings: Settings,
@@ -51,6 +58,7 @@ pub unique type Driver {
   buffer: Buffer = Buffer {},
   unread: Burst? = none,     // It's in the buffer, waiting for the verdicts on earlier packs.
   follow_up: Event? = none,  // What the latest verdict led to.
+  has_head_restarted: Bool = false,
 }
   claim @follow_up is not some(:verdict(_, _))
 
@@ -95,16 +103,17 @@ pub fn Driver.begin_test(edit self) -> Int fails Refusal uses Head {
 // Asks for a balance, which begins once the aperture is empty. Drift starts one without this.
 pub fn Driver.rebalance(edit self) { @coils.request_balance() }
 
-// Returns the next event, or none once the driver has caught up with the head.
-pub fn Driver.poll(edit self) -> Event? uses Head {
+// Returns the next event, or none once the driver has caught up with the head. After one
+// failure the gate is closed, and every later call fails too.
+pub fn Driver.poll(edit self) -> Event? fails HeadRestarted uses Head {
   // Verdicts come in order, with none skipped or repeated, and none is owed when polling stops.
-  claim if result is some(:verdict(pack, _)) {
+  claim if succeeds and result is some(:verdict(pack, _)) {
     pack == (old self).packs_judged() + 1 and @packs_judged() == pack
   } else {
     @packs_judged() == (old self).packs_judged()
   }
 
-  claim if result is none {
+  claim if succeeds and result is none {
     any Head.status() returned seen { seen.aperture.packs_out <= @packs_judged() }
   }
 
@@ -116,8 +125,8 @@ pub fn Driver.poll(edit self) -> Event? uses Head {
   claim before Head.write_trim(_, _) { Head.open_gate never called }
 
   // The event after a missed piece is a hold on every pack since the last successful test.
-  claim if old @follow_up is some(event) { result == event }
-  claim if result is some(:verdict(pack, :test_piece(_, :missed))) {
+  claim if old @follow_up is some(event) { succeeds and result == event }
+  claim if succeeds and result is some(:verdict(pack, :test_piece(_, :missed))) {
     not @is_trusted()
       and @follow_up is some(:hold(hold))
       and hold.first_pack == (old self).last_good_test() + 1
@@ -125,7 +134,7 @@ pub fn Driver.poll(edit self) -> Event? uses Head {
   }
 
   // A test only succeeds as its third piece is found, and no other verdict counts as a piece found.
-  spec finds_piece = result is some(:verdict(_, :test_piece(_, :found)))
+  spec finds_piece = succeeds and result is some(:verdict(_, :test_piece(_, :found)))
 
   claim @audit.pieces_found() <= (old @audit).pieces_found() + Int(finds_piece)
   claim if @last_good_test() != (old self).last_good_test()
@@ -134,7 +143,7 @@ pub fn Driver.poll(edit self) -> Event? uses Head {
   }
 
   // A pack passes only under a test that's still in force, and never if it carries a piece.
-  claim if result is some(:verdict(pack, :pass)) {
+  claim if succeeds and result is some(:verdict(pack, :pass)) {
     (old self).is_trusted()
       and (old @audit).piece_in(pack) is none
       and pack - @last_good_test()
@@ -145,7 +154,9 @@ pub fn Driver.poll(edit self) -> Event? uses Head {
 
   // This is read before the queue, so that an empty queue means no older sample is still to come.
   status = Head.status()
+  @check_counters(status.clock, status.aperture)
   while @next_burst() is some(burst) {
+    @check_counters(burst.start, burst.aperture)
     if burst.aperture.packs_out > @packs_judged() {
       @unread = burst
       return @finish_pack(left_by: burst.start)
@@ -166,6 +177,17 @@ pub fn Driver.poll(edit self) -> Event? uses Head {
 }
 
 fn Driver.next_burst(edit self) -> Burst? { @unread.take() else Head.read_burst(edit @buffer) }
+
+fn Driver.check_counters(edit self, clock: Size, aperture: Aperture) {
+  if clock < @tracker.next_sample or aperture.packs_out < @packs_judged() {
+    @has_head_restarted = true
+  }
+
+  if @has_head_restarted {
+    Head.close_gate()
+    fail HeadRestarted {}
+  }
+}
 
 fn Driver.finish_pack(edit self, left_by: Size) -> Event {
   // A pack passes only if its reading is whole, isn't overloaded, and shows no metal.

@@ -1,3 +1,4 @@
+import metalcheck { HeadRestarted }
 import metalcheck/simulator { Echo, Line, Pack }
 import ./plant { Plant, clean }
 
@@ -112,4 +113,15 @@ test "a driver that starts on a running line begins with the pack that's inside"
   var plant = Plant.on(line)
   expect plant.send([])
     == [:verdict(2, :unreadable(:unbalanced)), :notice(:balanced), :verdict(3, :reference)]
+}
+
+test "a head that restarts stops the driver for good, so that no number gets a second verdict" {
+  var plant = Plant.balanced()
+  plant.line = Line.new(2)
+  expect plant.poll() fails HeadRestarted {}
+  expect plant.line.is_gate_closed()
+
+  // By now the new clock has overtaken the old one.
+  plant.line.run(10_000)
+  expect plant.poll() fails HeadRestarted {}
 }
