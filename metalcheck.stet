@@ -155,7 +155,9 @@ pub fn Driver.poll(edit self) -> Event? fails HeadRestarted uses Head {
   // This is read before the queue, so that an empty queue means no older sample is still to come.
   status = Head.status()
   @check_counters(status.clock, status.aperture)
-  while @next_burst() is some(burst) {
+
+  // On a slow bus the queue is never empty, so newer samples are left for the next call.
+  while @tracker.next_sample < status.clock and @next_burst() is some(burst) {
     @check_counters(burst.start, burst.aperture)
     if burst.aperture.packs_out > @packs_judged() {
       @unread = burst

@@ -1,7 +1,7 @@
 // A simulated belt and detector head, with the faults that a driver has to survive.
 //
-// Time only passes in `Line.run`. A sample stands for a millisecond, and signals are in converter
-// counts. The figures are plausible, but they weren't measured on a real detector.
+// Time only passes in `Line.run`, or on a slow bus. A sample stands for a millisecond, and signals
+// are in converter counts. The figures are plausible, but they weren't measured on a real detector.
 
 pub module
 
@@ -41,6 +41,7 @@ pub data Faults {
   is_overloaded: Bool = false,
   is_losing_samples: Bool = false,
   is_gate_stuck_open: Bool = false,
+  bus_delay: Size = 0,  // How many samples pass before each of the port's operations takes effect.
 }
 
 data Sample { in_phase: i16, quadrature: i16, clock: Size, aperture: Aperture, is_overloaded: Bool }
@@ -156,10 +157,16 @@ fn Line.current_status(self) -> Status {
   Status { clock: @clock, aperture: @aperture(), is_gate_closed: @is_gate_closed() }
 }
 
+fn Line.wait_for_bus(edit self) { @run(@faults.bus_delay) }
+
 pub Line is Head {
-  fn status(self) -> Status { @current_status() }
+  fn status(edit self) -> Status {
+    @wait_for_bus()
+    @current_status()
+  }
 
   fn read_burst(edit self, edit buffer: Buffer) -> Burst? {
+    @wait_for_bus()
     Sample { clock, aperture, is_overloaded, .. } = try @queue.first()
     var size = 0
     while size < head.max_burst and @queue.first() is some(sample) {
@@ -175,17 +182,26 @@ pub Line is Head {
   }
 
   fn clear_queue(edit self) -> Status {
+    @wait_for_bus()
     @queue.clear()
     @current_status()
   }
 
   fn write_trim(edit self, component: Component, trim: Trim) {
+    @wait_for_bus()
     if @inside is not none { panic("a trim was written with a pack inside") }
     @written_trims[Int(component)] = trim
     @trims_written += 1
     @settles_at = @clock + head.settling_samples
   }
 
-  fn close_gate(edit self) { @is_gate_told_to_close = true }
-  fn open_gate(edit self) { @is_gate_told_to_close = false }
+  fn close_gate(edit self) {
+    @wait_for_bus()
+    @is_gate_told_to_close = true
+  }
+
+  fn open_gate(edit self) {
+    @wait_for_bus()
+    @is_gate_told_to_close = false
+  }
 }

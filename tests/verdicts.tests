@@ -125,3 +125,15 @@ test "a head that restarts stops the driver for good, so that no number gets a s
   plant.line.run(10_000)
   expect plant.poll() fails HeadRestarted {}
 }
+
+test "on a slow bus, no pack slips in between the check of the aperture and a trim's write" {
+  var plant = Plant.tested()
+  plant.line.feed()
+  plant.line.feed(Pack { gap: each(0..40) })
+  while plant.line.packs_out < 14 { plant.line.run(1) }
+  plant.line.faults.bus_delay = 3
+  plant.driver.rebalance()
+  events = plant.poll() + plant.run(5000)
+  expect events.size == 3 and events.has(:notice(:balanced))
+  expect events.has(:verdict(14, :pass)) and events.has(:verdict(15, :pass))
+}
