@@ -7,7 +7,7 @@ import ./signal { Direction, Extent, Scatter }
 import ./tracker { Reading }
 
 pub data Learning {
-  packs_per_group: Int = 15,
+  packs_per_group: Int = 25,
 
   // Each limit, as a percentage of the most that a clean pack showed.
   limit_percent: Int = 200,
