@@ -175,7 +175,7 @@ pub fn Driver.poll(edit self) -> Event? fails HeadRestarted uses Head {
   // A pack that left while samples were being lost needs its verdict too.
   if status.aperture.packs_out > @packs_judged() { return @finish_pack(left_by: status.clock) }
   @coils.adjust(@packs_judged())
-  none
+  if @coils.has_become_slow(status.clock) { :notice(:balance_slow) } else { none }
 }
 
 fn Driver.next_burst(edit self) -> Burst? { @unread.take() else Head.read_burst(edit @buffer) }

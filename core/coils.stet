@@ -14,6 +14,9 @@ const window = 16
 // Each trim disturbs the other's component, so the search goes over both more than once.
 const max_rounds = 6
 
+// A balance that has taken this many samples is reported as slow.
+const slow_balance = 10_000
+
 const top_bit = 1 << (head.trim_bits - 1)
 
 pub type Outcome = balanced | failed
@@ -70,6 +73,8 @@ pub type Coils {
   search: Search = Search {},
   settles_at: Int = 0,  // The first sample that shows the latest trims.
   average: Average = Average {},
+  began_at: Size? = none,
+  is_slow: Bool = false,
 }
 
 pub fn Coils.new() -> Coils { Coils {} }
@@ -85,6 +90,17 @@ pub fn Coils.request_balance(edit self) {
   }
 
   @search = Search {}
+  @began_at = none
+  @is_slow = false
+}
+
+// Returns true once for a balance that drags on. It has the belt stopped, so somebody should know.
+pub fn Coils.has_become_slow(edit self, clock: Size) -> Bool {
+  if @is_slow or @stage is :balanced | :failed { return false }
+  began_at = @began_at else clock
+  @began_at = began_at
+  @is_slow = clock - began_at >= slow_balance
+  @is_slow
 }
 
 // Writes the trims that a balance is waiting to try, if it's safe to. `packs_judged` keeps it from

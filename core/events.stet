@@ -25,6 +25,7 @@ pub type HoldReason = missed(Piece) | overdue
 pub type Notice =
   | balanced
   | balance_failed  // The gate stays closed until a call of `rebalance` succeeds.
+  | balance_slow    // It's still trying. A pack or the gate may be stuck, or no samples are coming.
   | learned         // Packs are held until a test succeeds.
   | test_due
   | test_succeeded

@@ -1,5 +1,5 @@
 import metalcheck { HeadRestarted }
-import metalcheck/simulator { Echo, Line, Pack }
+import metalcheck/simulator { Echo, Faults, Line, Pack }
 import ./plant { Plant, clean }
 
 test "clean packs pass, even if they touch" {
@@ -136,4 +136,17 @@ test "on a slow bus, no pack slips in between the check of the aperture and a tr
   events = plant.poll() + plant.run(5000)
   expect events.size == 3 and events.has(:notice(:balanced))
   expect events.has(:verdict(14, :pass)) and events.has(:verdict(15, :pass))
+}
+
+test "each balance that can't go on is reported once, and finishes when it can" {
+  var plant = Plant.tested()
+  fault = each(Faults { is_losing_samples: true }, Faults { is_gate_stuck_open: true })
+  for _ in 0..2 {
+    plant.line.faults = fault
+    plant.driver.rebalance()
+    expect plant.run(9000) == []
+    expect plant.run(15_000) == [:notice(:balance_slow)]
+    plant.line.faults = Faults {}
+    expect plant.run(4000) == [:notice(:balanced)]
+  }
 }
