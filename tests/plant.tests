@@ -3,7 +3,7 @@
 
 import metalcheck { Driver, Event, Learning, Schedule, Settings }
 import metalcheck/head { Head }
-import metalcheck/simulator { Line, Pack }
+import metalcheck/simulator { Echo, Line, Pack }
 
 pub data Plant { line: Line, driver: Driver }
 
@@ -35,7 +35,11 @@ pub fn Plant.balanced() -> Plant {
 // The next pack is number 11.
 pub fn Plant.learned() -> Plant {
   var plant = Plant.balanced()
-  expect plant.send(List.filled(10, clean)).last() == :notice(:learned)
+
+  // Five packs at random may all be alike, and give a limit that rejects clean ones. So the last is
+  // from the edge of the product's range.
+  briny = Pack { shrimp: Echo { counts: 6000.0, degrees: 70.6 } }
+  expect plant.send(List.filled(9, clean) + [briny]).last() == :notice(:learned)
   plant
 }
 
