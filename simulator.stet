@@ -5,7 +5,6 @@
 
 pub module
 
-import arrays
 import math { tau }
 import random
 import ./head { Aperture, Buffer, Burst, Component, Head, Status, Trim }
@@ -126,7 +125,8 @@ fn Line.queue_sample(edit self) {
 }
 
 fn Line.trim_signal(self) -> Signal {
-  [first, second] = arrays.map(@settled_trims, trim => F64(trim - middle_trim) * counts_per_trim)
+  first = F64(@settled_trims[0] - middle_trim) * counts_per_trim
+  second = F64(@settled_trims[1] - middle_trim) * counts_per_trim
   Signal { in_phase: first + trim_crosstalk * second, quadrature: second - trim_crosstalk * first }
 }
 
