@@ -62,10 +62,20 @@ pub unique type Driver {
 }
   claim @follow_up is not some(:verdict(_, _))
 
+  // No other call can undo what `poll` promises, such as by dropping a hold.
+  claim every pub method except [poll] {
+    @follow_up == old @follow_up
+      and identical(@tracker, old @tracker)
+      and @audit.last_good_test == old @audit.last_good_test
+      and @audit.is_trusted == old @audit.is_trusted
+      and Head.write_trim never called
+  }
+
 // Takes over the head. Its gate is closed until polling has balanced the coils, and then the first
 // packs have to be clean ones, since they're learned from.
 pub fn Driver.start(settings: Settings) -> Driver uses Head {
   claim not result.is_trusted()
+  claim Head.write_trim never called
 
   Head.close_gate()
   status = Head.clear_queue()
@@ -158,6 +168,8 @@ pub fn Driver.poll(edit self) -> Event? fails HeadRestarted uses Head {
 
   // On a slow bus the queue is never empty, so newer samples are left for the next call.
   while @tracker.next_sample < status.clock and @next_burst() is some(burst) {
+    decreases status.clock - @tracker.next_sample
+
     @check_counters(burst.start, burst.aperture)
     if burst.aperture.packs_out > @packs_judged() {
       @unread = burst
