@@ -7,6 +7,9 @@
   caller that wants hourly tests too can begin one at any time.
 - **Is a test piece with an overloaded or incomplete reading missed?** Taken as neither missed nor
   found. The test has to be repeated, and its deadline stays where it was.
+- **Must a hold reach back past a restart of the driver?** Taken as no, since the driver saves
+  nothing. A new one balances, learns and tests afresh, and its holds begin with its own first pack.
+  The caller has to hold the packs after the old driver's `last_good_test`.
 
 ## Rules that must always hold
 1. Every pack gets exactly one verdict.
@@ -17,3 +20,17 @@
    overdue.
 6. A pack that differs from clean shrimp in the way metal would never passes, and nor does one that
    carries a test piece.
+
+## Other rules
+- A new product needs a new driver.
+- The packs that are learned from don't pass. A pack with a flawed reading isn't learned from.
+- Each limit is, by default, twice the most that a clean pack showed. A pack at the limit passes.
+- A reading is also incomplete if it has fewer than `min_samples`, if one component never moves, or
+  if samples were lost just before or after it.
+- The gate is closed during a balance, and stays closed after a failed one. A pack that gets in
+  anyway is `unreadable(unbalanced)`.
+- A balance starts when the empty aperture reads over 2,048 counts, and ends within 256. One that
+  takes 10,000 samples is reported once, and carries on. It doesn't call for a new test.
+- Each missed piece gives its own hold, so holds can overlap. A later successful test releases none.
+- A test can't be canceled. A pack that takes a test pack's place is judged as that piece.
+- If the head's counters go backward, the driver closes the gate, and every poll fails from then on.

@@ -1,3 +1,103 @@
 # metalcheck
 
-A metal detector driver for packs of frozen shrimp, as a Stet package.
+A metal detector driver for packs of frozen shrimp, as a Stet package. It balances the coils, learns
+the shrimp's signal from clean packs, gives each pack a verdict, and checks itself against scheduled
+test pieces. A simulated belt and detector head come with it.
+
+Wet, salty shrimp give a signal ten times that of a small fragment, but it keeps to one direction in
+the plane of the two signal components. The driver learns that direction, and flags a pack whose
+signal swings too far across it, or is far too strong.
+
+## Using it
+
+Add it with `stet add PATH plant/metalcheck`. In your project, the imports below then begin with
+`plant/`. This is examples/basic.stet:
+
+```stet
+import metalcheck { Driver, Settings }
+import metalcheck/head { Head }
+import metalcheck/simulator { Line, Pack, ferrous, non_ferrous, stainless }
+
+fn main() {
+  var line = Line.new(seed: 1)
+  var driver = with Head = edit line { Driver.start(Settings { min_samples: 150 }) }
+
+  for _ in 0..50 { line.feed() }  // Clean packs to learn from.
+  run(edit driver, edit line)
+
+  _ = with Head = edit line { driver.begin_test() }
+  for metal in [ferrous, non_ferrous, stainless] { line.feed(Pack { metal }) }
+  for pack in [Pack {}, Pack { metal: stainless }, Pack {}] { line.feed(pack) }
+  run(edit driver, edit line)
+}
+
+fn run(edit driver: Driver, edit line: Line) {
+  while not line.is_empty() {
+    line.run(20)
+    with Head = edit line {
+      while driver.poll() is some(event) {
+        match event {
+          :verdict(pack, :pass) => Console.print("pack {pack} passes")
+          :verdict(pack, why) => Console.print("divert pack {pack}: {why}")
+          :hold(hold) => Console.print("HOLD packs {hold.first_pack} to {hold.last_pack}")
+          :notice(notice) => Console.print("{notice}")
+        }
+      }
+    }
+  }
+}
+```
+
+Its output ends with:
+
+    test_succeeded
+    pack 54 passes
+    divert pack 55: metal
+    pack 56 passes
+
+The demo is a shift with a fragment, drift, a stalled computer and a missed test piece. The other
+examples are built in the same way.
+
+    stet build examples/shift.stet -o tmp/shift && tmp/shift
+
+| Call | What it does |
+|-|-|
+| `Driver.start(settings)` | Takes over the head. Polling balances the coils, and then learns from the first 50 readable packs, which have to be clean. |
+| `poll()` | Returns the next verdict, hold or notice (core/events.stet), or none. It never waits. Call it until it returns none, before the head's queue fills. |
+| `begin_test()` | Says that the next three packs to enter carry the ferrous, non-ferrous and stainless pieces, in that order. Call it after the notices `learned`, `test_due` and `test_spoiled`, and to recover from a hold. |
+| `last_good_test()` | The last pack of the last successful test. **Keep later packs in the plant,** since they may yet be put on hold, and end each run with a test. |
+| `rebalance()` | Asks for a balance, as after `balance_failed`. Drift starts one without it. |
+
+`Settings` has the fewest samples in a whole pack, how many packs to learn from, how wide the limits
+are, and the schedule. By default a test is due after 6,000 packs, and overdue 600 later. To drive
+another device, provide the `Head` port of head.stet.
+
+## What's proved
+
+- Verdicts come in the order of the packs' numbers, with none skipped or repeated. When `poll`
+  returns none, every pack that had left by a status read during that call has had its verdict.
+- A pack doesn't pass if samples were lost from it, the head flagged an overload, clipping was found
+  or the coils weren't balanced. Finding the clipping is only tested.
+- A trim is written only after the head has said that its gate is closed and its aperture is empty,
+  with no opening of the gate since. That a closed gate keeps packs out is up to the head.
+- The event after a missed test piece is a hold on every pack since the last successful test.
+- No pack passes before a test has found three pieces, between a miss and the next such test, once a
+  test is overdue, or if the driver expects a test piece in it.
+
+## What's only tested
+
+- That metal is found and clean shrimp pass, and only on the simulator, whose figures are made up.
+  In a simulated shift of 96,000 packs, it found all 960 fragments and rejected no clean pack. Small
+  metal at just the shrimp's angle can't be told from shrimp.
+- That the balance converges, and follows drift.
+- That the vectorized loop over the samples agrees with a plain version.
+- Which packs a test covers, and the hold when a test is overdue. Generated shifts are compared with
+  a model.
+
+Overflows and indexes that the compiler couldn't rule out are checked at run time.
+
+## Speed
+
+A sample costs two integer multiplications, a subtraction and six comparisons, and no samples are
+kept. examples/bench.stet puts eight hours of them (28.8 million, in 96,000 packs) through the driver
+in about 10 ms, on one core with AVX2.
