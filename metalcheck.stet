@@ -116,6 +116,8 @@ pub fn Driver.rebalance(edit self) { @coils.request_balance() }
 // Returns the next event, or none once the driver has caught up with the head. After one
 // failure the gate is closed, and every later call fails too.
 pub fn Driver.poll(edit self) -> Event? fails HeadRestarted uses Head {
+  claim terminates
+
   // Verdicts come in order, with none skipped or repeated, and none is owed when polling stops.
   claim if succeeds and result is some(:verdict(pack, _)) {
     pack == (old self).packs_judged() + 1 and @packs_judged() == pack
