@@ -1,0 +1,121 @@
+// A driver on a scripted head, for the other tests. Unlike the simulator, it lets a test choose
+// each sample, burst and counter, and it's quick enough for thousands of packs.
+
+import metalcheck { Driver, Event, Learning, Schedule, Settings }
+import metalcheck/head { Aperture, Buffer, Burst, Component, Head, Status, Trim }
+
+// The in-phase component, and then the quadrature one.
+pub type Sample = (i16, i16)
+
+pub data ScriptedHead {
+  clock: Size = 0,
+  packs_out: Size = 0,
+  is_occupied: Bool = false,
+  is_gate_closed: Bool = false,
+  queue: Deque<(Burst, List<Sample>)> = Deque(),
+}
+
+fn ScriptedHead.aperture(self) -> Aperture {
+  Aperture { packs_out: @packs_out, is_occupied: @is_occupied }
+}
+
+fn ScriptedHead.current_status(self) -> Status {
+  Status { clock: @clock, aperture: @aperture(), is_gate_closed: @is_gate_closed }
+}
+
+pub ScriptedHead is Head {
+  fn status(self) -> Status { @current_status() }
+
+  // What's past the burst in the buffer is clipped, so that a driver that reads it is caught.
+  fn read_burst(edit self, edit buffer: Buffer) -> Burst? {
+    (burst, samples) = try @queue.pop_front()
+    buffer.in_phase = [head.high_rail; head.max_burst]
+    buffer.quadrature = [head.low_rail; head.max_burst]
+    for at, sample in samples { (buffer.in_phase[at], buffer.quadrature[at]) = sample }
+    burst
+  }
+
+  fn clear_queue(edit self) -> Status {
+    @queue.clear()
+    @current_status()
+  }
+
+  fn write_trim(self, _component: Component, _trim: Trim) {
+    if @is_occupied { panic("a trim was written with a pack inside") }
+  }
+
+  fn close_gate(edit self) { @is_gate_closed = true }
+  fn open_gate(edit self) { @is_gate_closed = false }
+}
+
+pub fn ScriptedHead.queue_burst(edit self, samples: [Sample], is_overloaded: Bool = false) {
+  burst = Burst { start: @clock, size: samples.size, aperture: @aperture(), is_overloaded }
+  @queue.push_back((burst, copy samples))
+  @clock += samples.size
+}
+
+pub fn ScriptedHead.queue_silence(edit self) { @queue_burst(List.filled(32, (i16(0), i16(0)))) }
+
+// Counts out the pack that's inside.
+pub fn ScriptedHead.end_pack(edit self) {
+  @is_occupied = false
+  @packs_out += 1
+  @queue_silence()
+}
+
+pub fn ScriptedHead.queue_pack(edit self, samples: [Sample]) {
+  @is_occupied = true
+  for burst in samples.chunks(head.max_burst) { @queue_burst(burst) }
+  @end_pack()
+}
+
+// It swings 2,000 counts along the quadrature axis, and 20 across it. So the rig learns limits of
+// 40 for the in-phase swing, and 4,040 for the two swings together.
+pub fn clean_pack(size: Size = 4) -> List<Sample> {
+  var samples: List<Sample> = [(10, 0), (-10, 0), (0, 1000), (0, -1000)]
+  samples.grow_to(size, (0, 0))
+  samples
+}
+
+// It's one count over the limit.
+pub fn metal_pack(size: Size = 5) -> List<Sample> { clean_pack(size - 1) + [(31, 0)] }
+
+pub data Rig { head: ScriptedHead, driver: Driver }
+
+// Balances, learns from two packs and runs a test. So the next pack is number `packs_out + 6`.
+pub fn Rig.tested(schedule: Schedule = Schedule {}, packs_out: Size = 0) -> Rig {
+  var scripted = ScriptedHead { packs_out }
+  settings = Settings { min_samples: 4, learning: Learning { packs_per_group: 1 }, schedule }
+  driver = with Head = edit scripted { Driver.start(settings) }
+  var rig = Rig { head: scripted, driver }
+  while rig.poll() != [:notice(:balanced)] { rig.head.queue_silence() }
+  expect rig.send(clean_pack(), 2).last() == :notice(:learned)
+  expect rig.begin_test() == packs_out + 3
+  expect rig.send(metal_pack(), 3).last() == :notice(:test_succeeded)
+  rig
+}
+
+pub fn Rig.begin_test(edit self) -> Int {
+  with Head = edit @head { @driver.begin_test() }
+}
+
+pub fn Rig.poll_once(edit self) -> Event? {
+  with Head = edit @head { @driver.poll() }
+}
+
+pub fn Rig.poll(edit self) -> List<Event> {
+  var events = List<Event>()
+  while @poll_once() is some(event) { events.push(event) }
+  events
+}
+
+// Sends some packs that are alike, and polls after each.
+pub fn Rig.send(edit self, samples: [Sample], packs: Size = 1) -> List<Event> {
+  var events = List<Event>()
+  for _ in 0..packs {
+    @head.queue_pack(samples)
+    events.append(@poll())
+  }
+
+  events
+}
