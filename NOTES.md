@@ -33,4 +33,6 @@
   takes 10,000 samples is reported once, and carries on. It doesn't call for a new test.
 - Each missed piece gives its own hold, so holds can overlap. A later successful test releases none.
 - A test can't be canceled. A pack that takes a test pack's place is judged as that piece.
-- If the head's counters go backward, the driver closes the gate, and every poll fails from then on.
+- If the head's counters go backward, the driver closes the gate, and every poll fails from then on,
+  once any hold or notice that was owed has been given. No test can be begun either. A counter that
+  drops and recovers between two polls, while samples are being lost, may go unseen.

@@ -5,9 +5,10 @@
 
 pub module
 
-import ./head { Aperture, Buffer, Burst, Head }
+import ./head { Buffer, Burst, Head }
 import ./core/audit { Audit }
 import ./core/coils { Coils }
+import ./core/counters { Counters }
 import ./core/events
 import ./core/product { Product }
 import ./core/tracker { Reading, Tracker }
@@ -30,13 +31,14 @@ pub data Settings {
   schedule: Schedule = Schedule {},
 }
 
-pub type Refusal = still_learning | test_under_way
+pub type Refusal = still_learning | test_under_way | head_restarted
 
 Refusal is Shown {
   fn text(self) -> Text {
     match self {
       :still_learning => "the product hasn't been learned yet"
       :test_under_way => "a test is under way"
+      :head_restarted => HeadRestarted {}.text()
     }
   }
 }
@@ -55,12 +57,22 @@ pub unique type Driver {
   tracker: Tracker,
   product: Product,
   audit: Audit,
+  counters: Counters,
   buffer: Buffer = Buffer {},
   unread: Burst? = none,     // It's in the buffer, waiting for the verdicts on earlier packs.
   follow_up: Event? = none,  // What the latest verdict led to.
-  has_head_restarted: Bool = false,
 }
   claim @follow_up is not some(:verdict(_, _))
+  claim @tracker.next_sample <= @counters.clock and @tracker.packs_finished <= @counters.packs_out
+
+  // No call forgets a counter or a restart, and a restart closes the gate for good.
+  claim every pub method {
+    @counters.clock >= old @counters.clock
+      and @counters.packs_out >= old @counters.packs_out
+      and @counters.have_gone_back >= old @counters.have_gone_back
+      and (@counters.have_gone_back == old @counters.have_gone_back or Head.close_gate called)
+      and (not @counters.have_gone_back or Head.open_gate never called)
+  }
 
   // No other call can undo what `poll` promises, such as by dropping a hold.
   claim every pub method except [poll] {
@@ -84,6 +96,7 @@ pub fn Driver.start(settings: Settings) -> Driver uses Head {
     tracker: Tracker.new(status),
     product: Product.new(settings.learning),
     audit: Audit.new(settings.schedule, status.aperture.packs_out),
+    counters: Counters.new(status),
   }
 }
 
@@ -101,11 +114,16 @@ pub fn Driver.is_trusted(self) -> Bool { @audit.is_trusted }
 // pieces, in that order. Returns the number of the first.
 pub fn Driver.begin_test(edit self) -> Int fails Refusal uses Head {
   claim if succeeds { @audit.pieces_found() == 0 }
+  claim every Head.status() returned seen {
+    if (old @counters).are_ahead_of(seen) { fails and @counters.have_gone_back }
+  }
 
   if not @product.is_learned() { fail :still_learning }
   if @audit.is_testing() { fail :test_under_way }
-  aperture = Head.status().aperture
-  first_pack = aperture.packs_out + Int(aperture.is_occupied) + 1
+  status = Head.status()
+  @counters.check_status(status, @packs_judged())
+  @stop_if_head_restarted() catch _ { fail :head_restarted }
+  first_pack = status.aperture.packs_out + Int(status.aperture.is_occupied) + 1
   @audit.begin_test(first_pack)
   first_pack
 }
@@ -127,6 +145,16 @@ pub fn Driver.poll(edit self) -> Event? fails HeadRestarted uses Head {
 
   claim if succeeds and result is none {
     any Head.status() returned seen { seen.aperture.packs_out <= @packs_judged() }
+  }
+
+  // Unless an event is left over, it fails if the head's counters have ever gone back.
+  claim fails == (old @follow_up is none and @counters.have_gone_back)
+  claim if succeeds and old @follow_up is none {
+    any Head.status() returned seen {
+      not (old @counters).are_ahead_of(seen)
+        and seen.clock <= @counters.clock
+        and seen.aperture.packs_out <= @counters.packs_out
+    }
   }
 
   // The coils are never rebalanced with a pack inside.
@@ -166,13 +194,15 @@ pub fn Driver.poll(edit self) -> Event? fails HeadRestarted uses Head {
 
   // This is read before the queue, so that an empty queue means no older sample is still to come.
   status = Head.status()
-  @check_counters(status.clock, status.aperture)
+  @counters.check_status(status, @packs_judged())
+  @stop_if_head_restarted()
 
   // On a slow bus the queue is never empty, so newer samples are left for the next call.
   while @tracker.next_sample < status.clock and @next_burst() is some(burst) {
     decreases status.clock - @tracker.next_sample
 
-    @check_counters(burst.start, burst.aperture)
+    @counters.check_burst(burst, @tracker.next_sample, @packs_judged())
+    @stop_if_head_restarted()
     if burst.aperture.packs_out > @packs_judged() {
       @unread = burst
       return @finish_pack(left_by: burst.start)
@@ -194,18 +224,16 @@ pub fn Driver.poll(edit self) -> Event? fails HeadRestarted uses Head {
 
 fn Driver.next_burst(edit self) -> Burst? { @unread.take() else Head.read_burst(edit @buffer) }
 
-fn Driver.check_counters(edit self, clock: Size, aperture: Aperture) {
-  if clock < @tracker.next_sample or aperture.packs_out < @packs_judged() {
-    @has_head_restarted = true
-  }
-
-  if @has_head_restarted {
+fn Driver.stop_if_head_restarted(self) {
+  if @counters.have_gone_back {
     Head.close_gate()
     fail HeadRestarted {}
   }
 }
 
 fn Driver.finish_pack(edit self, left_by: Size) -> Event {
+  proved require @tracker.packs_finished < @counters.packs_out
+
   // A pack passes only if its reading is whole, isn't overloaded, and shows no metal.
   spec gathered = old @tracker.reading
 

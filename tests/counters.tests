@@ -1,4 +1,4 @@
-import metalcheck { HeadRestarted }
+import metalcheck { HeadRestarted, Hold }
 import ./rig { Rig, ScriptedHead, clean_pack }
 
 type Counter = clock | packs
@@ -33,5 +33,71 @@ test "a counter that's only behind in a burst stops the driver" {
   shift(edit rig.head, counter, -1)
   rig.head.queue_silence()
   shift(edit rig.head, counter, 1)
+  expect_stopped(edit rig)
+}
+
+test "a pack counter that goes back stops a driver that still owes verdicts" {
+  var rig = Rig.tested()
+  rig.head.clock += 1000
+  rig.head.packs_out += 3
+  expect rig.poll_once() == :verdict(6, :unreadable(:incomplete))
+
+  // Pack 7 has left unread, and mustn't get the pass of a pack that takes its number.
+  rig.head.packs_out = 6
+  rig.head.queue_silence()
+  rig.head.queue_pack(clean_pack())
+  expect_stopped(edit rig)
+}
+
+test "a clock that goes back while samples are being lost stops the driver" {
+  var rig = Rig.tested()
+  rig.head.clock += 1000
+  expect rig.poll() == []
+  rig.head.clock -= 1
+  expect_stopped(edit rig)
+}
+
+test "a burst's count of packs can't be taken back by a later status" {
+  var rig = Rig.tested()
+  rig.head.clock += 1000
+  rig.head.packs_out += 3
+  rig.head.queue_silence()
+
+  // The status is read before the burst, so only the second poll can tell that it's behind.
+  rig.head.packs_out -= 1
+  expect rig.poll_once() == :verdict(6, :unreadable(:incomplete))
+  expect_stopped(edit rig)
+}
+
+test "a status's count of packs can't be taken back by a later burst" {
+  var rig = Rig.tested()
+  rig.head.clock += 1000
+  rig.head.packs_out += 2
+  expect rig.poll_once() == :verdict(6, :unreadable(:incomplete))
+
+  // By the next status, the counter is back at 7.
+  rig.head.packs_out = 6
+  rig.head.queue_silence()
+  rig.head.queue_pack(clean_pack())
+  expect_stopped(edit rig)
+}
+
+test "a test isn't begun on a counter that has gone back, since its pieces could then pass" {
+  var rig = Rig.tested()
+  shift(edit rig.head, each(Counter.all), -3)
+  expect rig.begin_test() fails :head_restarted
+  expect rig.head.is_gate_closed
+  for counter in Counter.all { shift(edit rig.head, counter, 3) }
+  expect rig.begin_test() fails :head_restarted
+  expect_stopped(edit rig)
+}
+
+test "a hold that's owed when the head restarts is still given" {
+  var rig = Rig.tested()
+  expect rig.begin_test() == 6
+  rig.head.queue_pack(clean_pack())
+  expect rig.poll_once() == :verdict(6, :test_piece(:ferrous, :missed))
+  rig.head = ScriptedHead {}
+  expect rig.poll_once() == :hold(Hold { first_pack: 6, last_pack: 6, reason: :missed(:ferrous) })
   expect_stopped(edit rig)
 }

@@ -1,0 +1,46 @@
+// Notices when the head's counters go backward.
+//
+// Comparing them with the driver's own progress isn't enough, since that's far behind when samples
+// are lost or polling is late. A pack could then take the number of one that had left unread.
+
+import ../head { Burst, Status }
+
+pub type Counters {
+  // The highest values that the head has reported, in a status or a burst.
+  pub readonly clock: Int,
+  pub readonly packs_out: Size,
+  pub readonly have_gone_back: Bool = false,
+
+  // A status that's kept until each pack that it counted has had its verdict.
+  checkpoint: Status,
+}
+
+pub fn Counters.new(status: Status) -> Counters {
+  Counters { clock: status.clock, packs_out: status.aperture.packs_out, checkpoint: status }
+}
+
+pub spec fn Counters.are_ahead_of(self, status: Status) -> Bool {
+  @clock > status.clock or @packs_out > status.aperture.packs_out
+}
+
+pub fn Counters.check_status(edit self, status: Status, packs_judged: Size) {
+  if status.clock < @clock or status.aperture.packs_out < @packs_out { @have_gone_back = true }
+  if @checkpoint.aperture.packs_out <= packs_judged { @checkpoint = status }
+  @raise_to(status.clock, status.aperture.packs_out)
+}
+
+// A burst has waited in the queue, so it may rightly be behind a status that's newer than it is.
+pub fn Counters.check_burst(edit self, burst: Burst, next_sample: Int, packs_judged: Size) {
+  (end, packs_out) = (burst.start + burst.size, burst.aperture.packs_out)
+  if burst.start < next_sample or packs_out < packs_judged { @have_gone_back = true }
+  if end > @checkpoint.clock and packs_out < @checkpoint.aperture.packs_out {
+    @have_gone_back = true
+  }
+
+  @raise_to(end, packs_out)
+}
+
+fn Counters.raise_to(edit self, clock: Int, packs_out: Size) {
+  @clock = max(@clock, clock)
+  @packs_out = max(@packs_out, packs_out)
+}
