@@ -65,6 +65,18 @@ pub unique type Driver {
   claim @follow_up is not some(:verdict(_, _))
   claim @tracker.next_sample <= @counters.clock and @tracker.packs_finished <= @counters.packs_out
 
+  // The schedule is the caller's, and tests only begin once there are limits to test.
+  claim @audit.schedule == @settings.schedule
+  claim every pub method { @settings == old @settings }
+  claim @product.is_learned() or not (@audit.is_trusted or @audit.is_testing())
+
+  // Whatever its reason, a hold leaves out no pack that's been judged since the last good test.
+  claim if @follow_up is some(:hold(hold)) {
+    hold.first_pack == @audit.last_good_test + 1
+      and hold.last_pack == @tracker.packs_finished
+      and not @audit.is_trusted
+  }
+
   // No call forgets a counter or a restart, and a restart closes the gate for good.
   claim every pub method {
     @counters.clock >= old @counters.clock
@@ -86,7 +98,11 @@ pub unique type Driver {
 // Takes over the head. Its gate is closed until polling has balanced the coils, and then the first
 // packs have to be clean ones, since they're learned from.
 pub fn Driver.start(settings: Settings) -> Driver uses Head {
-  claim not result.is_trusted()
+  claim not result.is_trusted() and result.settings == settings
+  claim last Head.clear_queue() returned seen
+    and result.packs_judged() == seen.aperture.packs_out
+    and result.last_good_test() == seen.aperture.packs_out
+
   claim Head.write_trim never called
 
   Head.close_gate()
@@ -109,6 +125,10 @@ pub fn Driver.last_good_test(self) -> Size { @audit.last_good_test }
 
 // Whether a test vouches for the detector. No pack passes while this is false.
 pub fn Driver.is_trusted(self) -> Bool { @audit.is_trusted }
+
+spec fn Driver.is_overdue(self, pack: Int) -> Bool {
+  pack - @last_good_test() > @settings.schedule.packs_between_tests + @settings.schedule.grace_packs
+}
 
 // Says that the next three packs to enter the aperture carry the ferrous, non-ferrous and stainless
 // pieces, in that order. Returns the number of the first.
@@ -173,6 +193,19 @@ pub fn Driver.poll(edit self) -> Event? fails HeadRestarted uses Head {
       and hold.last_pack == pack
   }
 
+  // So is the event after the first ordinary pack that's past the deadline. Nothing else gives a
+  // hold, and nothing but a hold ends the trust in a test.
+  spec misses_piece = succeeds and result is some(:verdict(_, :test_piece(_, :missed)))
+  spec misses_deadline = succeeds
+    and result is some(:verdict(pack, verdict))
+    and verdict is not :test_piece(_, _)
+    and (old self).is_trusted()
+    and (old self).is_overdue(pack)
+
+  claim (@follow_up is some(:hold(_))) == (misses_piece or misses_deadline)
+  claim if @is_trusted() < (old self).is_trusted() { @follow_up is some(:hold(_)) }
+  claim if succeeds and result is some(:hold(_)) { result == old @follow_up }
+
   // A test only succeeds as its third piece is found, and no other verdict counts as a piece found.
   spec finds_piece = succeeds and result is some(:verdict(_, :test_piece(_, :found)))
 
@@ -184,10 +217,7 @@ pub fn Driver.poll(edit self) -> Event? fails HeadRestarted uses Head {
 
   // A pack passes only under a test that's still in force, and never if it carries a piece.
   claim if succeeds and result is some(:verdict(pack, :pass)) {
-    (old self).is_trusted()
-      and (old @audit).piece_in(pack) is none
-      and pack - @last_good_test()
-        <= @audit.schedule.packs_between_tests + @audit.schedule.grace_packs
+    (old self).is_trusted() and (old @audit).piece_in(pack) is none and not @is_overdue(pack)
   }
 
   if @follow_up.take() is some(event) { return event }
@@ -232,7 +262,7 @@ fn Driver.stop_if_head_restarted(self) {
 }
 
 fn Driver.finish_pack(edit self, left_by: Size) -> Event {
-  proved require @tracker.packs_finished < @counters.packs_out
+  proved require @tracker.packs_finished < @counters.packs_out, @follow_up is none
 
   // A pack passes only if its reading is whole, isn't overloaded, and shows no metal.
   spec gathered = old @tracker.reading
@@ -260,6 +290,8 @@ fn Driver.finish_pack(edit self, left_by: Size) -> Event {
 
 // A flawed reading would get the pack rejected, but it says nothing about the sensitivity.
 fn Driver.judge_test_pack(edit self, pack: Size, piece: Piece, reading: Reading) -> Verdict {
+  proved require pack == @tracker.packs_finished
+
   finding: Finding = match @flaw_in(reading) {
     some(flaw) => :unreadable(flaw)
     none => if @product.sees_metal(reading.extent) { :found } else { :missed }
@@ -270,6 +302,8 @@ fn Driver.judge_test_pack(edit self, pack: Size, piece: Piece, reading: Reading)
 }
 
 fn Driver.judge_pack(edit self, pack: Size, reading: Reading) -> Verdict {
+  proved require pack == @tracker.packs_finished
+
   @follow_up = @audit.record_pack(pack)
   if @flaw_in(reading) is some(flaw) { return :unreadable(flaw) }
   if not @product.is_learned() {

@@ -1,6 +1,7 @@
-import metalcheck { Event, Hold, HoldReason, Piece }
+import metalcheck { Event, Hold, HoldReason, Piece, Schedule }
 import metalcheck/simulator { Echo, Pack }
 import ./plant { Plant, clean, test_packs }
+import ./rig { Rig, clean_pack, metal_pack }
 
 fn hold(first_pack: Int, last_pack: Int, reason: HoldReason) -> Event {
   :hold(Hold { first_pack, last_pack, reason })
@@ -91,4 +92,43 @@ test "metal in a pack that sets the limits makes the first test fail" {
   var plant = Plant.balanced()
   expect plant.send(List.filled(9, clean) + [test_packs[2]]).last() == :notice(:learned)
   expect plant.run_test().last() == hold(1, 13, :missed(:stainless))
+}
+
+test "by default a test is due after 6,000 packs, and all of them are held 600 later" {
+  before = each(0, 5_000_000_000)
+  var rig = Rig.tested(packs_out: before)
+  good_test = before + 5
+  events = rig.send(clean_pack(), 6602)
+  expect events.count(event => event is :verdict(_, :pass)) == 6600
+  expect events[5999..6001] == [:verdict(good_test + 6000, :pass), :notice(:test_due)]
+  expect events[6601..] == [
+    :verdict(good_test + 6601, :held),
+    hold(good_test + 1, good_test + 6601, :overdue),
+    :verdict(good_test + 6602, :held),
+  ]
+
+  expect rig.driver.last_good_test() == good_test and not rig.driver.is_trusted()
+}
+
+test "a missed piece holds every pack of a long run" {
+  var rig = Rig.tested()
+  packs = each(6000, 10_000)
+  _ = rig.send(clean_pack(), packs)
+  expect rig.begin_test() == packs + 6
+  expect rig.send(clean_pack()).last() == hold(6, packs + 6, :missed(:ferrous))
+}
+
+test "a pack that's rejected anyway still brings the hold for an overdue test" {
+  var rig = Rig.tested(Schedule { packs_between_tests: 1, grace_packs: 0 })
+  expect rig.send(clean_pack()) == [:verdict(6, :pass), :notice(:test_due)]
+  expect rig.send(each(metal_pack(), [])).last() == hold(6, 7, :overdue)
+}
+
+test "beginning a test doesn't put off the deadline for the packs ahead of it" {
+  var rig = Rig.tested(Schedule { packs_between_tests: 1, grace_packs: 0 })
+  for _ in 0..2 { rig.head.queue_pack(clean_pack()) }
+  expect rig.begin_test() == 8
+  expect without_verdicts(rig.send(metal_pack(), 3))
+    == [:notice(:test_due), hold(6, 7, :overdue), :notice(:test_succeeded)]
+  expect rig.driver.last_good_test() == 10
 }
