@@ -95,6 +95,8 @@ pub unique type Driver {
       and Head.write_trim never called
   }
 
+  claim every pub method except [poll, begin_test] { identical(@audit, old @audit) }
+
 // Takes over the head. Its gate is closed until polling has balanced the coils, and then the first
 // packs have to be clean ones, since they're learned from.
 pub fn Driver.start(settings: Settings) -> Driver uses Head {
@@ -133,7 +135,17 @@ spec fn Driver.is_overdue(self, pack: Int) -> Bool {
 // Says that the next three packs to enter the aperture carry the ferrous, non-ferrous and stainless
 // pieces, in that order. Returns the number of the first.
 pub fn Driver.begin_test(edit self) -> Int fails Refusal uses Head {
-  claim if succeeds { @audit.pieces_found() == 0 }
+  claim if succeeds {
+    (old @audit).first_test_pack() is none
+      and @audit.first_test_pack() == result
+      and @audit.pieces_found() == 0
+      and result > @packs_judged()
+      and last Head.status() returned seen
+      and result == seen.aperture.packs_out + if seen.aperture.is_occupied { 2 } else { 1 }
+  } else {
+    identical(@audit, old @audit)
+  }
+
   claim every Head.status() returned seen {
     if (old @counters).are_ahead_of(seen) { fails and @counters.have_gone_back }
   }
@@ -204,7 +216,18 @@ pub fn Driver.poll(edit self) -> Event? fails HeadRestarted uses Head {
 
   claim (@follow_up is some(:hold(_))) == (misses_piece or misses_deadline)
   claim if @is_trusted() < (old self).is_trusted() { @follow_up is some(:hold(_)) }
-  claim if succeeds and result is some(:hold(_)) { result == old @follow_up }
+  claim if succeeds and result is some(:hold(_) | :notice(:test_succeeded)) {
+    result == old @follow_up
+  }
+
+  // Just the three packs that `begin_test` named are judged as pieces, and the third ends the test.
+  claim if succeeds and result is some(:verdict(pack, verdict)) {
+    (old @audit).promised_piece(pack) == if verdict is :test_piece(piece, _) { piece } else { none }
+  }
+
+  spec ends_test = succeeds and result is some(:verdict(_, :test_piece(:stainless, _)))
+
+  claim @audit.first_test_pack() == if ends_test { none } else { (old @audit).first_test_pack() }
 
   // A test only succeeds as its third piece is found, and no other verdict counts as a piece found.
   spec finds_piece = succeeds and result is some(:verdict(_, :test_piece(_, :found)))
@@ -215,9 +238,16 @@ pub fn Driver.poll(edit self) -> Event? fails HeadRestarted uses Head {
     finds_piece and (old @audit).pieces_found() == 2 and @last_good_test() == @packs_judged()
   }
 
+  claim if @follow_up == :notice(:test_succeeded) {
+    finds_piece
+      and (old @audit).pieces_found() == 2
+      and @is_trusted()
+      and @last_good_test() == @packs_judged()
+  }
+
   // A pack passes only under a test that's still in force, and never if it carries a piece.
   claim if succeeds and result is some(:verdict(pack, :pass)) {
-    (old self).is_trusted() and (old @audit).piece_in(pack) is none and not @is_overdue(pack)
+    (old self).is_trusted() and (old @audit).promised_piece(pack) is none and not @is_overdue(pack)
   }
 
   if @follow_up.take() is some(event) { return event }

@@ -30,6 +30,17 @@ pub fn Audit.new(schedule: Schedule, packs_out: Size) -> Audit {
 pub fn Audit.is_testing(self) -> Bool { @running is not none }
 
 pub spec fn Audit.pieces_found(self) -> Int { @running?.pieces_found else 0 }
+pub spec fn Audit.first_test_pack(self) -> Int? { @running?.first_pack }
+
+// What the caller of `begin_test` was told. Claims use this to check `piece_in`.
+pub spec fn Audit.promised_piece(self, pack: Int) -> Piece? {
+  match pack - try @first_test_pack() {
+    0 => :ferrous
+    1 => :non_ferrous
+    2 => :stainless
+    else => none
+  }
+}
 
 pub fn Audit.begin_test(edit self, first_pack: Int) {
   require not @is_testing()

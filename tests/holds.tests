@@ -132,3 +132,13 @@ test "beginning a test doesn't put off the deadline for the packs ahead of it" {
     == [:notice(:test_due), hold(6, 7, :overdue), :notice(:test_succeeded)]
   expect rig.driver.last_good_test() == 10
 }
+
+test "neither a refused test nor a balance disturbs the test that's under way" {
+  var plant = Plant.tested()
+  expect plant.begin_test() == 14
+  expect plant.send(test_packs[..1]) == [:verdict(14, :test_piece(:ferrous, :found))]
+  expect plant.begin_test() fails :test_under_way
+  plant.driver.rebalance()
+  expect without_verdicts(plant.send([test_packs[1], clean]))
+    == [:notice(:balanced), hold(14, 16, :missed(:stainless))]
+}
