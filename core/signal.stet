@@ -25,6 +25,12 @@ fn Span.include(edit self, low: Int, high: Int) {
   @high = max(@high, high)
 }
 
+spec fn Span.widened(self, low: Int, high: Int) -> Span {
+  Span { low: min(@low, low), high: max(@high, high) }
+}
+
+spec fn Span.with_value(self, value: Int) -> Span { @widened(value, value) }
+
 fn Span.swing(self) -> Int {
   if @low <= @high { @high - @low } else { 0 }
 }
@@ -35,14 +41,49 @@ pub type Extent { in_phase: Span = Span {}, quadrature: Span = Span {}, across: 
 
 pub fn Extent.new() -> Extent { Extent {} }
 
+pub spec fn is_at_rail(value: Int) -> Bool { value == -32_768 or value == 32_767 }
+
+// A plain version of `include`, which takes one sample at a time.
+pub spec fn Extent.with_samples(self, direction: Direction, xs: [i16], ys: [i16]) -> Extent {
+  require xs.size == ys.size
+
+  claim result.is_clipped()
+    == (@is_clipped() or any at in 0..xs.size { is_at_rail(xs[at]) or is_at_rail(ys[at]) })
+
+  if xs.is_empty() { return self }
+  last = xs.size - 1
+  before = @with_samples(direction, xs[..last], ys[..last])
+  Extent {
+    in_phase: before.in_phase.with_value(xs[last]),
+    quadrature: before.quadrature.with_value(ys[last]),
+    across: before.across.with_value(ys[last] * direction.cos - xs[last] * direction.sin),
+  }
+}
+
 // This is the hot loop. A sample costs two multiplications, a subtraction and six comparisons.
 pub simd fn Extent.include(edit self, direction: Direction, in_phase: [i16], quadrature: [i16]) {
   require in_phase.size == quadrature.size, in_phase.size > 0
+  claim self == (old self).with_samples(direction, in_phase, quadrature)
 
   var x_low = i16.max_value(), x_high = i16.min_value()
   var y_low = i16.max_value(), y_high = i16.min_value()
   var across_low = i32.max_value(), across_high = i32.min_value()
   for at, x in in_phase {
+    spec plain = @with_samples(direction, in_phase[..at], quadrature[..at])
+
+    invariant if at == 0 {
+      x_low == i16.max_value()
+        and x_high == i16.min_value()
+        and y_low == i16.max_value()
+        and y_high == i16.min_value()
+        and across_low == i32.max_value()
+        and across_high == i32.min_value()
+    }
+
+    invariant at == 0 or plain.in_phase == @in_phase.widened(x_low, x_high)
+    invariant at == 0 or plain.quadrature == @quadrature.widened(y_low, y_high)
+    invariant at == 0 or plain.across == @across.widened(across_low, across_high)
+
     y = quadrature[at]
     across = i32(y) * i32(direction.cos) - i32(x) * i32(direction.sin)
     (x_low, x_high) = (min(x_low, x), max(x_high, x))
