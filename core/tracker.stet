@@ -1,6 +1,7 @@
 // Gathers the head's bursts into one reading for each pack, and notes what's wrong with it.
 
 import ../head { Buffer, Burst, Status }
+import ./history { History }
 import ./signal { Direction, Extent, Scatter }
 
 pub data Reading {
@@ -24,6 +25,23 @@ pub type Tracker {
   pub readonly packs_finished: Size,
   pub readonly next_sample: Int,  // Where the next burst starts, unless samples are lost.
   pub readonly reading: Reading,  // What has come so far of pack `packs_finished + 1`.
+  pub readonly history: ProofOnly<History>,
+}
+  claim @next_sample == @history.end() and @history.newest_pack() <= @packs_finished + 1
+
+  // The reading sums up just this pack's bursts.
+  claim @reading.samples == @history.samples_of(@packs_finished + 1)
+  claim @reading.has_lost_samples == @history.has_gap(@packs_finished + 1)
+  claim @reading.is_amplifier_overloaded == @history.has_flagged_overload(@packs_finished + 1)
+  claim @reading.extent.is_clipped() == @history.has_clipping(@packs_finished + 1)
+  claim @reading.has_lost_samples
+    or (@reading.samples > 0) == @history.ends_inside(@packs_finished + 1)
+
+// Whether the whole reading was measured against this direction, if there is one.
+pub spec fn Tracker.is_measured_along(self, direction: Direction?) -> Bool {
+  if @reading.samples == 0 { return @reading.extent == Extent.new() }
+  known = direction else return true
+  @reading.extent == @history.extent_of(@packs_finished + 1, known)
 }
 
 // A pack that's already inside has lost its first samples.
@@ -34,6 +52,7 @@ pub fn Tracker.new(status: Status) -> Tracker {
     packs_finished: status.aperture.packs_out,
     next_sample: status.clock,
     reading: Reading { has_lost_samples: status.aperture.is_occupied },
+    history: proof_only(History { start: status }),
   }
 }
 
@@ -51,6 +70,10 @@ pub fn Tracker.include(edit self, burst: Burst, buffer: Buffer, direction: Direc
   claim @reading.is_amplifier_overloaded
     == (old @reading.is_amplifier_overloaded or (is_inside and burst.is_overloaded))
 
+  claim @history == (old @history).with_burst(burst, buffer)
+  claim if (old self).is_measured_along(direction) { @is_measured_along(direction) }
+
+  @history = proof_only(@history.with_burst(burst, buffer))
   follows_loss = burst.start != @next_sample
   @next_sample = burst.start + burst.size
   if not burst.aperture.is_occupied {
