@@ -24,6 +24,15 @@ pub type Product {
   clean_residual: Int = 0,
   clean_strength: Int = 0,
 }
+  claim (@direction is none) == (@stage is :finding_direction)
+  claim @clean_residual >= 0 and @clean_strength >= 0
+
+pub spec fn Product.allows(self, extent: Extent) -> Bool {
+  opaque
+
+  percent = @learning.limit_percent
+  extent.is_within(@clean_residual * percent / 100, @clean_strength * percent / 100)
+}
 
 pub fn Product.new(learning: Learning) -> Product { Product { learning } }
 pub fn Product.is_learned(self) -> Bool { @stage is :learned }
@@ -51,6 +60,8 @@ pub fn Product.learn(edit self, clean: Reading) {
 // Metal at just the product's angle leaves no residual, however large it is. So the whole signal
 // has a limit too.
 pub fn Product.sees_metal(self, extent: Extent) -> Bool {
+  claim result == not @allows(extent)
+
   @exceeds(extent.residual(), @clean_residual) or @exceeds(extent.strength(), @clean_strength)
 }
 

@@ -42,3 +42,27 @@ test "a heavier pack isn't metal, but a far stronger signal in the product's dir
 test "an offset isn't metal" {
   expect not learned_product(200).flags([(3010, 6000), (2990, 4000)])
 }
+
+type Swing = i16 where 1 <= it <= 1000
+type Percent = Int where 100 <= it <= 400
+
+test "each limit comes from its own worst pack, wherever that is in the group" (
+  packs: [(Swing, Swing); 4],
+  percent: Percent,
+) {
+  var product = Product.new(Learning { packs_per_group: 4, limit_percent: percent })
+  for _ in packs { product.learn(reading_of([(0, 9000), (0, -9000)], none)) }
+  for (across, extra) in packs {
+    product.learn(reading_of([(0, 0), (across, 2000 + extra)], product.direction))
+  }
+
+  widest = packs.map(pack => Int(pack.0)).sorted()[3]
+  strongest = packs.map(pack => Int(pack.0) + 2000 + pack.1).sorted()[3]
+  for over in [0, 1] {
+    expect product.flags([(0, 0), (i16(widest * percent / 100 + over), 0)]) == (over == 1)
+    expect product.flags([(0, 0), (0, i16(strongest * percent / 100 + over))]) == (over == 1)
+  }
+}
+
+// README.md and NOTES.md promise these.
+expect Learning {} == Learning { packs_per_group: 25, limit_percent: 200 }

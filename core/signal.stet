@@ -31,6 +31,8 @@ spec fn Span.widened(self, low: Int, high: Int) -> Span {
 
 spec fn Span.with_value(self, value: Int) -> Span { @widened(value, value) }
 
+spec fn Span.width(self) -> Int { max(@high - @low, 0) }
+
 fn Span.swing(self) -> Int {
   if @low <= @high { @high - @low } else { 0 }
 }
@@ -102,6 +104,16 @@ pub fn Extent.residual(self) -> Int { @across.swing().ceil_div(unit) }
 // The size of the whole signal, in counts.
 pub fn Extent.strength(self) -> Int { @in_phase.swing() + @quadrature.swing() }
 
+// The limits are in counts, and a swing that's at its limit is within it.
+pub spec fn Extent.is_within(self, across_limit: Int, strength_limit: Int) -> Bool {
+  @across.width() <= across_limit * unit
+    and @in_phase.width() + @quadrature.width() <= strength_limit
+}
+
+pub spec fn Extent.moves_in_both_components(self) -> Bool {
+  @in_phase.low < @in_phase.high and @quadrature.low < @quadrature.high
+}
+
 pub fn Extent.is_clipped(self) -> Bool {
   min(@in_phase.low, @quadrature.low) <= head.low_rail
     or max(@in_phase.high, @quadrature.high) >= head.high_rail
@@ -109,6 +121,8 @@ pub fn Extent.is_clipped(self) -> Bool {
 
 // A live channel always has noise, so a component that never moves wasn't read.
 pub fn Extent.has_dead_component(self) -> Bool {
+  claim result == not @moves_in_both_components()
+
   @in_phase.swing() == 0 or @quadrature.swing() == 0
 }
 
