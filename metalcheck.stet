@@ -10,7 +10,9 @@ import ./core/audit { Audit }
 import ./core/coils { Coils }
 import ./core/counters { Counters }
 import ./core/events
+import ./core/history { History }
 import ./core/product { Product }
+import ./core/rules { Evidence }
 import ./core/tracker { Reading, Tracker }
 
 pub type Event = events.Event
@@ -65,6 +67,9 @@ pub unique type Driver {
   claim @follow_up is not some(:verdict(_, _))
   claim @tracker.next_sample <= @counters.clock and @tracker.packs_finished <= @counters.packs_out
 
+  claim @unread is none or @tracker.next_sample < @counters.clock
+  claim @tracker.is_measured_along(@product.direction)
+
   // The schedule is the caller's, and tests only begin once there are limits to test.
   claim @audit.schedule == @settings.schedule
   claim every pub method { @settings == old @settings }
@@ -90,6 +95,8 @@ pub unique type Driver {
   claim every pub method except [poll] {
     @follow_up == old @follow_up
       and identical(@tracker, old @tracker)
+      and identical(@product, old @product)
+      and @history() == (old self).history()
       and @audit.last_good_test == old @audit.last_good_test
       and @audit.is_trusted == old @audit.is_trusted
       and Head.write_trim never called
@@ -102,6 +109,7 @@ pub unique type Driver {
 pub fn Driver.start(settings: Settings) -> Driver uses Head {
   claim not result.is_trusted() and result.settings == settings
   claim last Head.clear_queue() returned seen
+    and result.history() == History { start: seen }
     and result.packs_judged() == seen.aperture.packs_out
     and result.last_good_test() == seen.aperture.packs_out
 
@@ -130,6 +138,34 @@ pub fn Driver.is_trusted(self) -> Bool { @audit.is_trusted }
 
 spec fn Driver.is_overdue(self, pack: Int) -> Bool {
   pack - @last_good_test() > @settings.schedule.packs_between_tests + @settings.schedule.grace_packs
+}
+
+// All that the head has delivered since the driver started.
+spec fn Driver.history(self) -> History {
+  if @unread is some(burst) {
+    @tracker.history.with_burst(burst, @buffer)
+  } else {
+    @tracker.history
+  }
+}
+
+// What's known of the next pack, if this is all that the head had delivered by the time `clock`.
+spec fn Driver.evidence(self, history: History, clock: Int) -> Evidence {
+  pack = @packs_judged() + 1
+  Evidence {
+    pack,
+    history,
+    is_end_missing: history.ends_inside(pack) and history.end() != clock,
+    min_samples: @settings.min_samples,
+    are_coils_usable: @coils.are_usable(),
+    product: @product,
+    piece: @audit.promised_piece(pack),
+    is_test_in_force: @is_trusted() and not @is_overdue(pack),
+  }
+}
+
+spec fn bursts_read() -> [Burst] {
+  Head.read_burst.calls.filter_map(call => call.result else none)
 }
 
 // Says that the next three packs to enter the aperture carry the ferrous, non-ferrous and stainless
@@ -178,6 +214,28 @@ pub fn Driver.poll(edit self) -> Event? fails HeadRestarted uses Head {
   claim if succeeds and result is none {
     any Head.status() returned seen { seen.aperture.packs_out <= @packs_judged() }
   }
+
+  // No pack is judged before the head has counted it out.
+  claim if succeeds and result is some(:verdict(pack, _)) {
+    (last Head.status() returned seen and seen.aperture.packs_out >= pack)
+      or (@unread is some(next) and next.aperture.packs_out >= pack)
+  }
+
+  // The history gains just what the head returns, and each verdict is the right one for that.
+  claim if succeeds { @history().extends((old self).history(), bursts_read()) }
+  claim if succeeds {
+    every Head.read_burst(buffer) returned answer {
+      if answer is some(burst) { @history().has(burst, buffer) }
+    }
+  }
+
+  claim if succeeds and result is some(:verdict(_, verdict)) {
+    last Head.status() returned seen
+      and verdict == (old self).evidence(@history(), seen.clock).verdict()
+  }
+
+  // Only a reference pack is learned from, so the limits never move once they're set.
+  claim (succeeds and result is some(:verdict(_, :reference))) or identical(@product, old @product)
 
   // Unless an event is left over, it fails if the head's counters have ever gone back.
   claim fails == (old @follow_up is none and @counters.have_gone_back)
@@ -260,6 +318,8 @@ pub fn Driver.poll(edit self) -> Event? fails HeadRestarted uses Head {
   // On a slow bus the queue is never empty, so newer samples are left for the next call.
   while @tracker.next_sample < status.clock and @next_burst() is some(burst) {
     decreases status.clock - @tracker.next_sample
+    invariant @coils.are_usable() == (old @coils).are_usable()
+    invariant @unread is none or @tracker.next_sample < status.clock
 
     @counters.check_burst(burst, @tracker.next_sample, @packs_judged())
     @stop_if_head_restarted()
@@ -293,6 +353,14 @@ fn Driver.stop_if_head_restarted(self) {
 
 fn Driver.finish_pack(edit self, left_by: Size) -> Event {
   proved require @tracker.packs_finished < @counters.packs_out, @follow_up is none
+  proved require if @unread is some(next) {
+    next.start == left_by and next.aperture.packs_out > @tracker.packs_finished
+  }
+
+  spec evidence = (old self).evidence((old self).history(), left_by)
+
+  claim result is :verdict(_, verdict) and verdict == evidence.verdict()
+  claim @history() == (old self).history()
 
   // A pack passes only if its reading is whole, isn't overloaded, and shows no metal.
   spec gathered = old @tracker.reading
@@ -308,13 +376,21 @@ fn Driver.finish_pack(edit self, left_by: Size) -> Event {
       and not @product.sees_metal(gathered.extent)
   }
 
+  prove gathered.samples == evidence.history.samples_of(evidence.pack)
+  prove gathered.is_amplifier_overloaded == evidence.history.has_flagged_overload(evidence.pack)
+  prove gathered.extent.is_clipped() == evidence.history.has_clipping(evidence.pack)
+  prove gathered.extent == evidence.extent()
   reading = @tracker.finish(left_by)
+  prove reading.samples == 0
+    or reading.has_lost_samples
+      == (evidence.history.has_gap(evidence.pack) or evidence.is_end_missing)
   pack = @packs_judged()
   verdict = match @audit.piece_in(pack) {
     some(piece) => @judge_test_pack(pack, piece, reading)
     none => @judge_pack(pack, reading)
   }
 
+  proof unfold evidence.verdict()
   :verdict(pack, verdict)
 }
 
@@ -332,7 +408,7 @@ fn Driver.judge_test_pack(edit self, pack: Size, piece: Piece, reading: Reading)
 }
 
 fn Driver.judge_pack(edit self, pack: Size, reading: Reading) -> Verdict {
-  proved require pack == @tracker.packs_finished
+  proved require pack == @tracker.packs_finished, @tracker.reading.samples == 0
 
   @follow_up = @audit.record_pack(pack)
   if @flaw_in(reading) is some(flaw) { return :unreadable(flaw) }

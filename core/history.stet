@@ -24,6 +24,17 @@ pub spec fn History.with_burst(self, burst: Burst, buffer: Buffer) -> History {
   History { start: @start, deliveries: @deliveries + [Delivery { burst, buffer }] }
 }
 
+pub spec fn History.has(self, burst: Burst, buffer: Buffer) -> Bool {
+  @deliveries.has(Delivery { burst, buffer })
+}
+
+// Whether this is an earlier history, followed by these bursts.
+pub spec fn History.extends(self, earlier: History, bursts: [Burst]) -> Bool {
+  @start == earlier.start
+    and earlier.deliveries.is_prefix_of(@deliveries)
+    and @deliveries.map(each => each.burst) == earlier.deliveries.map(each => each.burst) + bursts
+}
+
 spec fn History.without_last(self) -> History {
   require @deliveries.size > 0
 

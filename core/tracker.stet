@@ -19,7 +19,7 @@ pub fn Reading.is_incomplete(self, min_samples: Size) -> Bool {
 }
 
 // Stands in until the product's direction is known, when nothing looks at the residual.
-const any_direction: Direction = Direction.from_radians(0.0)
+pub const any_direction: Direction = Direction.from_radians(0.0)
 
 pub type Tracker {
   pub readonly packs_finished: Size,
@@ -37,11 +37,10 @@ pub type Tracker {
   claim @reading.has_lost_samples
     or (@reading.samples > 0) == @history.ends_inside(@packs_finished + 1)
 
-// Whether the whole reading was measured against this direction, if there is one.
+// Whether the whole reading was measured against this direction.
 pub spec fn Tracker.is_measured_along(self, direction: Direction?) -> Bool {
   if @reading.samples == 0 { return @reading.extent == Extent.new() }
-  known = direction else return true
-  @reading.extent == @history.extent_of(@packs_finished + 1, known)
+  @reading.extent == @history.extent_of(@packs_finished + 1, direction else any_direction)
 }
 
 // A pack that's already inside has lost its first samples.

@@ -1,0 +1,48 @@
+// The verdict that a pack has to get, worked out from what the head delivered. Only claims use
+// this. It mustn't call the code that it checks, or one slip would change both.
+
+import ./events { Flaw, Piece, Verdict }
+import ./history { History }
+import ./product { Product }
+import ./signal { Extent }
+import ./tracker { any_direction }
+
+// All that a verdict may depend on.
+pub spec data Evidence {
+  pack: Int,
+  history: History,
+  is_end_missing: Bool,  // Its latest burst was followed by lost samples, and by no other burst.
+  min_samples: Int,
+  are_coils_usable: Bool,
+  product: Product,
+  piece: Piece?,
+  is_test_in_force: Bool,
+}
+
+pub spec fn Evidence.extent(self) -> Extent {
+  @history.extent_of(@pack, @product.direction else any_direction)
+}
+
+pub spec fn Evidence.flaw(self) -> Flaw? {
+  if not @are_coils_usable { return :unbalanced }
+  if @history.has_flagged_overload(@pack) or @history.has_clipping(@pack) { return :overloaded }
+  if @history.has_gap(@pack) or @is_end_missing { return :incomplete }
+  if @history.samples_of(@pack) < @min_samples { return :incomplete }
+  if not @extent().moves_in_both_components() { return :incomplete }
+  none
+}
+
+pub spec fn Evidence.verdict(self) -> Verdict {
+  opaque
+
+  looks_clean = @product.allows(@extent())
+  if @piece is some(piece) {
+    if @flaw() is some(flaw) { return :test_piece(piece, :unreadable(flaw)) }
+    return :test_piece(piece, if looks_clean { :missed } else { :found })
+  }
+
+  if @flaw() is some(flaw) { return :unreadable(flaw) }
+  if not @product.is_learned() { return :reference }
+  if not looks_clean { return :metal }
+  if @is_test_in_force { :pass } else { :held }
+}
