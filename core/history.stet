@@ -12,11 +12,11 @@ spec fn holds(aperture: Aperture, pack: Int) -> Bool {
   aperture.is_occupied and aperture.packs_out + 1 == pack
 }
 
-spec fn Delivery.is_of(self, pack: Int) -> Bool { holds(@burst.aperture, pack) }
+pub spec fn Delivery.is_of(self, pack: Int) -> Bool { holds(@burst.aperture, pack) }
 spec fn Delivery.in_phase(self) -> [i16] { @buffer.in_phase[..@burst.size] }
 spec fn Delivery.quadrature(self) -> [i16] { @buffer.quadrature[..@burst.size] }
 
-spec fn Delivery.is_clipped(self) -> Bool {
+pub spec fn Delivery.is_clipped(self) -> Bool {
   any at in 0..@burst.size { is_at_rail(@in_phase()[at]) or is_at_rail(@quadrature()[at]) }
 }
 
@@ -35,7 +35,7 @@ pub spec fn History.extends(self, earlier: History, bursts: [Burst]) -> Bool {
     and @deliveries.map(each => each.burst) == earlier.deliveries.map(each => each.burst) + bursts
 }
 
-spec fn History.without_last(self) -> History {
+pub spec fn History.without_last(self) -> History {
   require @deliveries.size > 0
 
   History { start: @start, deliveries: @deliveries[..@deliveries.size - 1] }

@@ -27,11 +27,13 @@ pub type Product {
   claim (@direction is none) == (@stage is :finding_direction)
   claim @clean_residual >= 0 and @clean_strength >= 0
 
+pub spec fn Product.across_limit(self) -> Int { @clean_residual * @learning.limit_percent / 100 }
+spec fn Product.strength_limit(self) -> Int { @clean_strength * @learning.limit_percent / 100 }
+
 pub spec fn Product.allows(self, extent: Extent) -> Bool {
   opaque
 
-  percent = @learning.limit_percent
-  extent.is_within(@clean_residual * percent / 100, @clean_strength * percent / 100)
+  extent.is_within(@across_limit(), @strength_limit())
 }
 
 pub fn Product.new(learning: Learning) -> Product { Product { learning } }

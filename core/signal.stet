@@ -13,6 +13,9 @@ pub fn Direction.from_radians(angle: F64) -> Direction {
   Direction { cos: coefficient(angle.cos()), sin: coefficient(angle.sin()) }
 }
 
+// How far a sample is from the line in this direction, times `unit`.
+pub spec fn Direction.across(self, x: Int, y: Int) -> Int { y * @cos - x * @sin }
+
 fn coefficient(fraction: F64) -> Coefficient {
   i16((fraction * F64(unit)).round().to_int() else panic("the angle is finite"))
 }
@@ -45,6 +48,8 @@ pub fn Extent.new() -> Extent { Extent {} }
 
 pub spec fn is_at_rail(value: Int) -> Bool { value == -32_768 or value == 32_767 }
 
+pub spec fn Extent.reaches(self, across: Int) -> Bool { @across.low <= across <= @across.high }
+
 // A plain version of `include`, which takes one sample at a time.
 pub spec fn Extent.with_samples(self, direction: Direction, xs: [i16], ys: [i16]) -> Extent {
   require xs.size == ys.size
@@ -52,13 +57,16 @@ pub spec fn Extent.with_samples(self, direction: Direction, xs: [i16], ys: [i16]
   claim result.is_clipped()
     == (@is_clipped() or any at in 0..xs.size { is_at_rail(xs[at]) or is_at_rail(ys[at]) })
 
+  claim result.across.low <= @across.low and result.across.high >= @across.high
+  claim every at in 0..xs.size { result.reaches(direction.across(xs[at], ys[at])) }
+
   if xs.is_empty() { return self }
   last = xs.size - 1
   before = @with_samples(direction, xs[..last], ys[..last])
   Extent {
     in_phase: before.in_phase.with_value(xs[last]),
     quadrature: before.quadrature.with_value(ys[last]),
-    across: before.across.with_value(ys[last] * direction.cos - xs[last] * direction.sin),
+    across: before.across.with_value(direction.across(xs[last], ys[last])),
   }
 }
 
