@@ -1,6 +1,10 @@
 # Notes
 
 ## Open questions
+- **Is a pack still inside if the eyes lose sight of it without counting it out?** Taken as yes, so
+  a balance waits for it, and a test begins after it. The cost is that something else which trips
+  the eyes, such as a hand, can stall a balance behind its closed gate. That's reported as
+  `balance_slow`, and lasts until a pack is counted out or a new driver is started.
 - **Is a test that nobody runs a "missed" test piece?** Taken as yes. Once a test is overdue, the
   packs since the last successful one go on hold, as they do when a piece isn't detected.
 - **Are tests scheduled by packs or by the clock?** By packs, which limits the size of a hold. A

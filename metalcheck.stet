@@ -86,6 +86,7 @@ pub unique type Driver {
   claim every pub method {
     @counters.clock >= old @counters.clock
       and @counters.packs_out >= old @counters.packs_out
+      and @counters.packs_in >= old @counters.packs_in
       and @counters.have_gone_back >= old @counters.have_gone_back
       and (@counters.have_gone_back == old @counters.have_gone_back or Head.close_gate called)
       and (not @counters.have_gone_back or Head.open_gate never called)
@@ -177,7 +178,8 @@ pub fn Driver.begin_test(edit self) -> Int fails Refusal uses Head {
       and @audit.pieces_found() == 0
       and result > @packs_judged()
       and last Head.status() returned seen
-      and result == seen.aperture.packs_out + if seen.aperture.is_occupied { 2 } else { 1 }
+      and result - 1
+        == max(old @counters.packs_in, seen.aperture.packs_out + Int(seen.aperture.is_occupied))
   } else {
     identical(@audit, old @audit)
   }
@@ -188,10 +190,9 @@ pub fn Driver.begin_test(edit self) -> Int fails Refusal uses Head {
 
   if not @product.is_learned() { fail :still_learning }
   if @audit.is_testing() { fail :test_under_way }
-  status = Head.status()
-  @counters.check_status(status, @packs_judged())
+  @counters.check_status(Head.status(), @packs_judged())
   @stop_if_head_restarted() catch _ { fail :head_restarted }
-  first_pack = status.aperture.packs_out + Int(status.aperture.is_occupied) + 1
+  first_pack = @counters.packs_in + 1
   @audit.begin_test(first_pack)
   first_pack
 }
@@ -225,7 +226,9 @@ pub fn Driver.poll(edit self) -> Event? fails HeadRestarted uses Head {
   claim if succeeds { @history().extends((old self).history(), bursts_read()) }
   claim if succeeds {
     every Head.read_burst(buffer) returned answer {
-      if answer is some(burst) { @history().has(burst, buffer) }
+      if answer is some(burst) {
+        @history().has(burst, buffer) and @counters.have_counted(burst.aperture)
+      }
     }
   }
 
@@ -243,7 +246,7 @@ pub fn Driver.poll(edit self) -> Event? fails HeadRestarted uses Head {
     any Head.status() returned seen {
       not (old @counters).are_ahead_of(seen)
         and seen.clock <= @counters.clock
-        and seen.aperture.packs_out <= @counters.packs_out
+        and @counters.have_counted(seen.aperture)
     }
   }
 
@@ -253,6 +256,9 @@ pub fn Driver.poll(edit self) -> Event? fails HeadRestarted uses Head {
   }
 
   claim before Head.write_trim(_, _) { Head.open_gate never called }
+
+  // Nor are they before each pack that was ever seen inside has been counted out, and judged.
+  claim if succeeds and Head.write_trim called { @counters.packs_in == (old self).packs_judged() }
 
   // The event after a missed piece is a hold on every pack since the last successful test.
   claim if old @follow_up is some(event) { succeeds and result == event }
@@ -338,7 +344,7 @@ pub fn Driver.poll(edit self) -> Event? fails HeadRestarted uses Head {
 
   // A pack that left while samples were being lost needs its verdict too.
   if status.aperture.packs_out > @packs_judged() { return @finish_pack(left_by: status.clock) }
-  @coils.adjust(@packs_judged())
+  @coils.adjust(@packs_judged(), @counters.packs_in)
   if @coils.has_become_slow(status.clock) { :notice(:balance_slow) } else { none }
 }
 

@@ -104,8 +104,9 @@ pub fn Coils.has_become_slow(edit self, clock: Size) -> Bool {
 }
 
 // Writes the trims that a balance is waiting to try, if it's safe to. `packs_judged` keeps it from
-// spoiling a pack that has left the aperture, but whose samples are still queued.
-pub fn Coils.adjust(edit self, packs_judged: Size) uses Head {
+// spoiling a pack that has left the aperture, but whose samples are still queued, and `packs_in`
+// makes it wait for one that the eyes have lost sight of.
+pub fn Coils.adjust(edit self, packs_judged: Size, packs_in: Int) uses Head {
   claim before Head.write_trim(_, _) {
     last Head.status() returned seen and seen.is_gate_closed and not seen.aperture.is_occupied
   }
@@ -116,7 +117,7 @@ pub fn Coils.adjust(edit self, packs_judged: Size) uses Head {
   Head.close_gate()
   status = Head.status()
   if not status.is_gate_closed or status.aperture.is_occupied { return }
-  if status.aperture.packs_out != packs_judged { return }
+  if status.aperture.packs_out != packs_judged or packs_in != packs_judged { return }
 
   Head.write_trim(:in_phase, @search.trims[0])
   Head.write_trim(:quadrature, @search.trims[1])

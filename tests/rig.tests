@@ -12,6 +12,7 @@ pub data ScriptedHead {
   packs_out: Size = 0,
   is_occupied: Bool = false,
   is_gate_closed: Bool = false,
+  trims_written: Size = 0,
   queue: Deque<(Burst, List<Sample>)> = Deque(),
 }
 
@@ -40,8 +41,9 @@ pub ScriptedHead is Head {
     @current_status()
   }
 
-  fn write_trim(self, _component: Component, _trim: Trim) {
+  fn write_trim(edit self, _component: Component, _trim: Trim) {
     if @is_occupied { panic("a trim was written with a pack inside") }
+    @trims_written += 1
   }
 
   fn close_gate(edit self) { @is_gate_closed = true }

@@ -1,0 +1,38 @@
+// The photo eyes lose sight of a pack that they haven't counted out, so it's still inside.
+
+import ./rig { Rig, clean_pack }
+
+// The driver learns of the pack from a burst, or from a status while samples are being lost.
+fn rig_with_hidden_pack(is_seen_in_burst: Bool) -> Rig {
+  var rig = Rig.tested()
+  rig.head.is_occupied = true
+  if is_seen_in_burst {
+    rig.head.queue_burst(clean_pack())
+  } else {
+    rig.head.clock += 10
+    expect rig.poll() == []
+  }
+
+  rig.head.is_occupied = false
+  rig.head.queue_silence()
+  expect rig.poll() == []
+  rig
+}
+
+test "a balance waits until the pack has been counted out" {
+  var rig = rig_with_hidden_pack(each(true, false))
+  trims_written = rig.head.trims_written
+  rig.driver.rebalance()
+  expect rig.poll() == []
+  expect rig.head.trims_written == trims_written and rig.head.is_gate_closed
+  rig.head.end_pack()
+  expect rig.poll() == [:verdict(6, :unreadable(:incomplete))]
+  expect rig.head.trims_written > trims_written
+}
+
+test "a test begins after the pack, so that its last piece isn't taken for shrimp" {
+  var rig = rig_with_hidden_pack(each(true, false))
+  expect rig.begin_test() == 7
+  rig.head.end_pack()
+  expect rig.send(clean_pack(), 3).has(:verdict(9, :test_piece(:stainless, :missed)))
+}
