@@ -29,8 +29,8 @@
 - A new product needs a new driver.
 - The packs that are learned from don't pass. A pack with a flawed reading isn't learned from.
 - Each limit is, by default, twice the most that a clean pack showed. A pack at the limit passes.
-- A reading is also incomplete if it has fewer than `min_samples`, if one component never moves, or
-  if samples were lost just before or after it.
+- A reading is also incomplete if it has fewer than `min_samples`, if one component never moves, if
+  samples were lost just before or after it, or if the eyes lost sight of the pack.
 - The gate is closed during a balance, and stays closed after a failed one. A pack that gets in
   anyway is `unreadable(unbalanced)`.
 - A balance starts when the empty aperture reads over 2,048 counts, and ends within 256. One that

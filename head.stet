@@ -44,6 +44,7 @@ pub data Buffer {
 }
 
 pub port Head {
+  // Each sample that the status counts is already in the queue, unless it was read or lost.
   status() -> Status
 
   // Moves the oldest queued samples to the start of the buffer, or returns none if there are none.

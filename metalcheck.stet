@@ -156,7 +156,8 @@ spec fn Driver.evidence(self, history: History, clock: Int) -> Evidence {
   Evidence {
     pack,
     history,
-    is_end_missing: history.ends_inside(pack) and history.end() != clock,
+    status_shows_loss: @tracker.was_seen_unread
+      or (history.ends_inside(pack) and history.end() != clock),
     min_samples: @settings.min_samples,
     are_coils_usable: @coils.are_usable(),
     product: @product,
@@ -235,6 +236,21 @@ pub fn Driver.poll(edit self) -> Event? fails HeadRestarted uses Head {
   claim if succeeds and result is some(:verdict(_, verdict)) {
     last Head.status() returned seen
       and verdict == (old self).evidence(@history(), seen.clock).verdict()
+  }
+
+  // A status that shows a pack losing samples is remembered until that pack's verdict.
+  claim if succeeds and result is none {
+    any Head.status() returned seen {
+      @tracker.was_seen_unread
+        == (old @tracker.was_seen_unread
+          or (seen.aperture.is_occupied and seen.clock > @history().end()))
+    }
+  }
+
+  claim if @packs_judged() == (old self).packs_judged() {
+    @tracker.was_seen_unread >= old @tracker.was_seen_unread
+  } else {
+    not @tracker.was_seen_unread
   }
 
   // Only a reference pack is learned from, so the limits never move once they're set.
@@ -344,6 +360,7 @@ pub fn Driver.poll(edit self) -> Event? fails HeadRestarted uses Head {
 
   // A pack that left while samples were being lost needs its verdict too.
   if status.aperture.packs_out > @packs_judged() { return @finish_pack(left_by: status.clock) }
+  @tracker.catch_up(status)
   @coils.adjust(@packs_judged(), @counters.packs_in)
   if @coils.has_become_slow(status.clock) { :notice(:balance_slow) } else { none }
 }
@@ -389,7 +406,7 @@ fn Driver.finish_pack(edit self, left_by: Size) -> Event {
   reading = @tracker.finish(left_by)
   prove reading.samples == 0
     or reading.has_lost_samples
-      == (evidence.history.has_gap(evidence.pack) or evidence.is_end_missing)
+      == (evidence.history.has_gap(evidence.pack) or evidence.status_shows_loss)
   pack = @packs_judged()
   verdict = match @audit.piece_in(pack) {
     some(piece) => @judge_test_pack(pack, piece, reading)

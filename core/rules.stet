@@ -11,7 +11,7 @@ import ./tracker { any_direction }
 pub spec data Evidence {
   pack: Int,
   history: History,
-  is_end_missing: Bool,  // Its latest burst was followed by lost samples, and by no other burst.
+  status_shows_loss: Bool,  // By the head's clock, it had samples that never came.
   min_samples: Int,
   are_coils_usable: Bool,
   product: Product,
@@ -26,7 +26,7 @@ pub spec fn Evidence.extent(self) -> Extent {
 pub spec fn Evidence.flaw(self) -> Flaw? {
   if not @are_coils_usable { return :unbalanced }
   if @history.has_flagged_overload(@pack) or @history.has_clipping(@pack) { return :overloaded }
-  if @history.has_gap(@pack) or @is_end_missing { return :incomplete }
+  if @history.has_gap(@pack) or @status_shows_loss { return :incomplete }
   if @history.samples_of(@pack) < @min_samples { return :incomplete }
   if not @extent().moves_in_both_components() { return :incomplete }
   none

@@ -26,12 +26,15 @@ pub type Tracker {
   pub readonly next_sample: Int,  // Where the next burst starts, unless samples are lost.
   pub readonly reading: Reading,  // What has come so far of pack `packs_finished + 1`.
   pub readonly history: ProofOnly<History>,
+
+  // Whether a status showed this pack inside at a sample that never came.
+  pub readonly was_seen_unread: ProofOnly<Bool> = proof_only(false),
 }
   claim @next_sample == @history.end() and @history.newest_pack() <= @packs_finished + 1
 
   // The reading sums up just this pack's bursts.
   claim @reading.samples == @history.samples_of(@packs_finished + 1)
-  claim @reading.has_lost_samples == @history.has_gap(@packs_finished + 1)
+  claim @reading.has_lost_samples == (@was_seen_unread or @history.has_gap(@packs_finished + 1))
   claim @reading.is_amplifier_overloaded == @history.has_flagged_overload(@packs_finished + 1)
   claim @reading.extent.is_clipped() == @history.has_clipping(@packs_finished + 1)
   claim @reading.has_lost_samples
@@ -91,6 +94,15 @@ pub fn Tracker.include(edit self, burst: Burst, buffer: Buffer, direction: Direc
   if direction is none { @reading.scatter.include(in_phase, quadrature) }
 }
 
+// Takes a status that was read before the queue ran dry. The next burst won't show that this pack
+// lost samples, if the eyes have lost sight of it by then.
+pub fn Tracker.catch_up(edit self, status: Status) {
+  if status.aperture.is_occupied and status.clock > @next_sample {
+    @reading.has_lost_samples = true
+    @was_seen_unread = proof_only(true)
+  }
+}
+
 // Ends the next pack, which is known to have left by the sample `left_by`. If any samples before
 // that one are missing, they may have been the pack's last.
 pub fn Tracker.finish(edit self, left_by: Size) -> Reading {
@@ -100,5 +112,6 @@ pub fn Tracker.finish(edit self, left_by: Size) -> Reading {
 
   if left_by != @next_sample { @reading.has_lost_samples = true }
   @packs_finished += 1
+  @was_seen_unread = proof_only(false)
   replace(edit @reading, Reading {})
 }

@@ -36,3 +36,8 @@ test "a test begins after the pack, so that its last piece isn't taken for shrim
   rig.head.end_pack()
   expect rig.send(clean_pack(), 3).has(:verdict(9, :test_piece(:stainless, :missed)))
 }
+
+test "the pack doesn't pass on the samples that come once it's seen again" {
+  var rig = rig_with_hidden_pack(each(true, false))
+  expect rig.send(clean_pack()) == [:verdict(6, :unreadable(:incomplete))]
+}
