@@ -64,7 +64,7 @@ pub unique type Driver {
   unread: Burst? = none,     // It's in the buffer, waiting for the verdicts on earlier packs.
   follow_up: Event? = none,  // What the latest verdict led to.
 }
-  claim @follow_up is not some(:verdict(_, _))
+  claim @follow_up is not some(:verdict(_, _) | :notice(:balanced))
   claim @tracker.next_sample <= @counters.clock and @tracker.packs_finished <= @counters.packs_out
 
   claim @unread is none or @tracker.next_sample < @counters.clock
@@ -100,7 +100,9 @@ pub unique type Driver {
       and @history() == (old self).history()
       and @audit.last_good_test == old @audit.last_good_test
       and @audit.is_trusted == old @audit.is_trusted
+      and @coils.are_usable() == (old @coils).are_usable()
       and Head.write_trim never called
+      and Head.open_gate never called
   }
 
   claim every pub method except [poll, begin_test] { identical(@audit, old @audit) }
@@ -114,7 +116,8 @@ pub fn Driver.start(settings: Settings) -> Driver uses Head {
     and result.packs_judged() == seen.aperture.packs_out
     and result.last_good_test() == seen.aperture.packs_out
 
-  claim Head.write_trim never called
+  claim Head.write_trim never called and Head.open_gate never called
+  claim Head.close_gate called and not result.coils.are_usable()
 
   Head.close_gate()
   status = Head.clear_queue()
@@ -275,6 +278,15 @@ pub fn Driver.poll(edit self) -> Event? fails HeadRestarted uses Head {
 
   // Nor are they before each pack that was ever seen inside has been counted out, and judged.
   claim if succeeds and Head.write_trim called { @counters.packs_in == (old self).packs_judged() }
+
+  // From a trim's write until the balance succeeds, the coils aren't used and the gate isn't
+  // opened. A pack that was partly read in that time can't pass afterward.
+  claim if succeeds and Head.write_trim called { not @coils.are_usable() }
+  claim if succeeds and result is some(:notice(:balanced)) {
+    @coils.are_usable() and (@tracker.reading.samples == 0 or @tracker.reading.has_lost_samples)
+  } else {
+    @coils.are_usable() <= (old @coils).are_usable() and Head.open_gate never called
+  }
 
   // The event after a missed piece is a hold on every pack since the last successful test.
   claim if old @follow_up is some(event) { succeeds and result == event }

@@ -44,6 +44,9 @@ fn is_within(offset: Offset, limit: Int) -> Bool { offset.all(mean => mean.abs()
 
 // Takes the offset that the present trims gave. Returns none if it has chosen others to try.
 fn Search.step(edit self, offset: Offset) -> Outcome? {
+  claim (result == :balanced)
+    == (old @trial_bit == 0 and -256 <= offset[0] <= 256 and -256 <= offset[1] <= 256)
+
   if @trial_bit == 0 {
     if is_within(offset, tolerance) { return :balanced }
     if @round >= max_rounds { return :failed }
