@@ -411,6 +411,7 @@ fn Driver.finish_pack(edit self, left_by: Size) -> Event {
       and not @product.sees_metal(gathered.extent)
   }
 
+  // A waiting burst is of a later pack, so it can only add a gap to what the tracker has gathered.
   prove gathered.samples == evidence.history.samples_of(evidence.pack)
   prove gathered.is_amplifier_overloaded == evidence.history.has_flagged_overload(evidence.pack)
   prove gathered.extent.is_clipped() == evidence.history.has_clipping(evidence.pack)
@@ -425,7 +426,6 @@ fn Driver.finish_pack(edit self, left_by: Size) -> Event {
     none => @judge_pack(pack, reading)
   }
 
-  proof unfold evidence.verdict()
   :verdict(pack, verdict)
 }
 
