@@ -111,6 +111,7 @@ pub unique type Driver {
 // packs have to be clean ones, since they're learned from.
 pub fn Driver.start(settings: Settings) -> Driver uses Head {
   claim not result.is_trusted() and result.settings == settings
+  claim identical(result.product, Product.new(settings.learning))
   claim last Head.clear_queue() returned seen
     and result.history() == History { start: seen }
     and result.packs_judged() == seen.aperture.packs_out

@@ -64,5 +64,14 @@ test "each limit comes from its own worst pack, wherever that is in the group" (
   }
 }
 
+test "the direction comes from the whole of the first group" {
+  var product = Product.new(Learning { packs_per_group: 2 })
+  for tilt in [i16(100), -100] {
+    product.learn(reading_of([(tilt, 1000), (-tilt, -1000)], none))
+  }
+
+  expect product.direction == Direction.from_radians(90.0.to_radians())
+}
+
 // README.md and NOTES.md promise these.
 expect Learning {} == Learning { packs_per_group: 25, limit_percent: 200 }

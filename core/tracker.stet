@@ -60,6 +60,7 @@ pub fn Tracker.new(status: Status) -> Tracker {
 
 pub fn Tracker.include(edit self, burst: Burst, buffer: Buffer, direction: Direction?) {
   require burst.aperture.packs_out == @packs_finished
+  proved require burst.aperture.packs_out == @packs_finished, burst.start >= @next_sample
 
   // Each loss and overload is noted, and no later burst makes up for one.
   spec is_inside = burst.aperture.is_occupied

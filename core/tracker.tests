@@ -76,3 +76,15 @@ test "an overload marks its own pack, and not the next" {
   tracker.see(20)
   expect not tracker.finish(30).is_overloaded()
 }
+
+test "each of a pack's bursts counts toward the direction" {
+  var tracker = tracker_at_start()
+  signal_at = each(0..3)
+  aperture = Aperture { packs_out: 0, is_occupied: true }
+  for at in 0..3 {
+    silence = Burst { start: at * 10, size: 10, aperture, is_overloaded: false }
+    if at == signal_at { tracker.see(at * 10) } else { tracker.include(silence, Buffer {}, none) }
+  }
+
+  expect tracker.finish(30).scatter.direction() == Direction.from_radians(45.0.to_radians())
+}

@@ -40,3 +40,24 @@ test "a balance is slow once it has taken 10,000 samples" {
   rig.head.clock += 1
   expect rig.poll() == [:notice(:balance_slow)]
 }
+
+test "a balance that has failed isn't then reported as slow" {
+  var rig = Rig.tested()
+  expect next_event(edit rig, List.filled(24, each_way(3000))) == :notice(:balance_failed)
+  rig.head.clock += 20_000
+  expect rig.poll() == [] and rig.head.is_gate_closed
+}
+
+test "samples from before a trim's write can't make a bad balance look good" {
+  var rig = Rig.tested(), events = List<Event>()
+  rig.driver.rebalance()
+  while events.is_empty() {
+    events = rig.poll()
+
+    // The second burst is too short to be measured, and would just cancel the next measurement.
+    rig.head.queue_burst(List.filled(24, (i16(1000), i16(0))))
+    rig.head.queue_burst([(-16_000, 0)])
+  }
+
+  expect events == [:notice(:balance_failed)]
+}
