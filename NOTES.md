@@ -36,6 +36,9 @@
 - A balance starts when the empty aperture reads over 2,048 counts, and ends within 256. One that
   takes 10,000 samples is reported once, and carries on. It doesn't call for a new test.
 - Each missed piece gives its own hold, so holds can overlap. A later successful test releases none.
+- Test packs count toward the schedule, but only an ordinary pack brings `test_due` or the hold for
+  an overdue test. So if a spoiled test runs past the deadline, the hold comes with the next
+  ordinary pack, and if it covers the due pack, `test_spoiled` is the only reminder.
 - A test can't be canceled. A pack that takes a test pack's place is judged as that piece.
 - If the head's counters go backward, the driver closes the gate, and every poll fails from then on,
   once any hold or notice that was owed has been given. No test can be begun either. A counter that

@@ -64,7 +64,7 @@ examples are built in the same way.
 |-|-|
 | `Driver.start(settings)` | Takes over the head. Polling balances the coils, and then learns from the first 50 readable packs, which have to be clean. |
 | `poll()` | Returns the next verdict, hold or notice (core/events.stet), or none. It never waits. Call it until it returns none, before the head's queue fills. |
-| `begin_test()` | Says that the next three packs to enter carry the ferrous, non-ferrous and stainless pieces, in that order. Call it after the notices `learned`, `test_due` and `test_spoiled`, and to recover from a hold. |
+| `begin_test()` | Says that the next three packs to enter carry the ferrous, non-ferrous and stainless pieces, in that order. Call it after the notices `learned`, `test_due` and `test_spoiled`, and to recover from a hold. It's refused during learning or another test, and once the head has restarted. |
 | `last_good_test()` | The last pack of the last successful test. **Keep later packs in the plant,** since they may yet be put on hold, and end each run with a test. |
 | `rebalance()` | Asks for a balance, as after `balance_failed`. Drift starts one without it. |
 
@@ -74,27 +74,54 @@ another device, provide the `Head` port of head.stet.
 
 ## What's proved
 
-- Verdicts come in the order of the packs' numbers, with none skipped or repeated. When `poll`
-  returns none, every pack that had left by a status read during that call has had its verdict.
-- A pack doesn't pass if samples were lost from it, the head flagged an overload, clipping was found
-  or the coils weren't balanced. Finding the clipping is only tested.
-- A trim is written only after the head has said that its gate is closed and its aperture is empty,
-  with no opening of the gate since. That a closed gate keeps packs out is up to the head.
-- The event after a missed test piece is a hold on every pack since the last successful test.
-- No pack passes before a test has found three pieces, between a miss and the next such test, once a
-  test is overdue, or if the driver expects a test piece in it.
+These hold whatever the head returns, and for packs, bursts and schedules of any size.
+
+- **One verdict.** Verdicts come in the order of the packs' numbers, with none skipped or repeated,
+  and none before the head has counted its pack out. When `poll` returns none, every pack that had
+  left by a status read during that call has had its verdict.
+- **The right verdict.** Each is exactly the one that core/rules.stet gives for the bursts that the
+  head returned. So a readable test pack is `missed` just when it's within the learned limits, and a
+  readable ordinary pack passes just when it's within them and a test is in force. The vectorized
+  loop gives the same answer as a plain one.
+- **Flawed readings.** A pack doesn't pass if one of its bursts was flagged as overloaded, a sample
+  was at a rail, samples were lost next to one of its bursts, it had too few, or a balance had
+  written trims and hadn't yet succeeded. Nor does it if two of its samples are further apart,
+  across the product's direction, than the limit. The limits never move once they're learned.
+- **Balancing.** A trim is written only after the head has said that its gate is closed and its
+  aperture is empty, with no opening of the gate since. Each pack that a burst or a poll's opening
+  status showed inside has had its verdict by then. The gate opens only with the notice `balanced`.
+- **Holds.** The event after a missed test piece is a hold on every pack since the last successful
+  test. So is the event after the first ordinary pack past the deadline, if a test was still in
+  force. Nothing else gives a hold.
+- **Tests.** Just the three packs that `begin_test` names are judged as pieces, and they never pass.
+  No pack passes before a test has found all three, between a hold and the next such test, or past
+  the deadline.
+- **Restarts.** If `begin_test` or the start of a poll finds a counter lower than either of them or
+  a burst has shown before, the gate is closed for good, and no more verdicts are given.
+
+## Where the proofs stop
+
+- **At the head.** It's up to the head that its eyes notice each pack, that it flags each overload,
+  that a closed gate keeps packs out, and that its calls return.
+- **At the caller.** It has to keep polling, divert the packs, act on holds, put the right pieces
+  through, and leave the head to the driver.
+- **At the learned figures.** The proofs apply the direction and the limits, but don't show that
+  they're good ones.
+- **At a panic.** Overflows and indexes that the compiler couldn't rule out are checked at run time.
+  A call that fails such a check panics, and gives no verdict.
 
 ## What's only tested
 
+- That learning finds the shrimp's direction, and sets each limit from the worst clean pack.
 - That metal is found and clean shrimp pass, and only on the simulator, whose figures are made up.
   In a simulated shift of 96,000 packs, it found all 960 fragments and rejected no clean pack. Small
   metal at just the shrimp's angle can't be told from shrimp.
-- That the balance converges, and follows drift.
-- That the vectorized loop over the samples agrees with a plain version.
-- Which packs a test covers, and the hold when a test is overdue. Generated shifts are compared with
-  a model.
-
-Overflows and indexes that the compiler couldn't rule out are checked at run time.
+- That the balance measures the empty aperture, converges, follows drift, and says when it's slow.
+- That the driver keeps the line going: a poll reads all that's queued, a sound head isn't taken to
+  have restarted, a test can be begun, and one that finds its three pieces succeeds.
+- That a burst with fewer packs than an older status had counts as a restart.
+- The reason that a hold gives, and the notices `learned`, `test_due` and `test_spoiled`. Generated
+  shifts are compared with a model.
 
 ## Speed
 
