@@ -43,3 +43,4 @@
 - If the head's counters go backward, the driver closes the gate, and every poll fails from then on,
   once any hold or notice that was owed has been given. No test can be begun either. A counter that
   drops and recovers between two polls, while samples are being lost, may go unseen.
+- A pack that has had no verdict when the head restarts gets none, so the caller has to divert it.

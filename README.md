@@ -79,8 +79,8 @@ These hold whatever the head returns, and for packs, bursts and schedules of any
 - **One verdict.** Verdicts come in the order of the packs' numbers, with none skipped or repeated,
   and none before the head has counted its pack out. When `poll` returns none, every pack that had
   left by a status read during that call has had its verdict.
-- **The right verdict.** Each is exactly the one that core/rules.stet gives for the bursts that the
-  head returned. So a readable test pack is `missed` just when it's within the learned limits, and a
+- **The right verdict.** Each is exactly the one that core/rules.stet gives for what the head
+  returned. So a readable test pack is `missed` just when it's within the learned limits, and a
   readable ordinary pack passes just when it's within them and a test is in force. The vectorized
   loop gives the same answer as a plain one.
 - **Flawed readings.** A pack doesn't pass if one of its bursts was flagged as overloaded, a sample
@@ -96,8 +96,8 @@ These hold whatever the head returns, and for packs, bursts and schedules of any
 - **Tests.** Just the three packs that `begin_test` names are judged as pieces, and they never pass.
   No pack passes before a test has found all three, between a hold and the next such test, or past
   the deadline.
-- **Restarts.** If `begin_test` or the start of a poll finds a counter lower than either of them or
-  a burst has shown before, the gate is closed for good, and no more verdicts are given.
+- **Restarts.** The status that opens a poll or a test is compared with the earlier ones, and with
+  each burst so far. If a counter is lower, the gate is closed for good, and no more verdicts come.
 
 ## Where the proofs stop
 

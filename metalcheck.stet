@@ -113,6 +113,7 @@ pub fn Driver.start(settings: Settings) -> Driver uses Head {
   claim not result.is_trusted() and result.settings == settings
   claim identical(result.product, Product.new(settings.learning))
   claim last Head.clear_queue() returned seen
+    and result.counters.have_reached(seen)
     and result.history() == History { start: seen }
     and result.packs_judged() == seen.aperture.packs_out
     and result.last_good_test() == seen.aperture.packs_out
@@ -193,6 +194,8 @@ pub fn Driver.begin_test(edit self) -> Int fails Refusal uses Head {
     if (old @counters).are_ahead_of(seen) { fails and @counters.have_gone_back }
   }
 
+  claim every Head.status() returned seen { @counters.have_reached(seen) }
+
   if not @product.is_learned() { fail :still_learning }
   if @audit.is_testing() { fail :test_under_way }
   @counters.check_status(Head.status(), @packs_judged())
@@ -263,11 +266,10 @@ pub fn Driver.poll(edit self) -> Event? fails HeadRestarted uses Head {
   // Unless an event is left over, it fails if the head's counters have ever gone back.
   claim fails == (old @follow_up is none and @counters.have_gone_back)
   claim if succeeds and old @follow_up is none {
-    any Head.status() returned seen {
-      not (old @counters).are_ahead_of(seen)
-        and seen.clock <= @counters.clock
-        and @counters.have_counted(seen.aperture)
-    }
+    Head.status.calls.first() is some(opening)
+      and opening.result is some(seen)
+      and not (old @counters).are_ahead_of(seen)
+      and @counters.have_reached(seen)
   }
 
   // The coils are never rebalanced with a pack inside.
@@ -278,6 +280,7 @@ pub fn Driver.poll(edit self) -> Event? fails HeadRestarted uses Head {
   claim before Head.write_trim(_, _) { Head.open_gate never called }
 
   // Nor are they before each pack that was ever seen inside has been counted out, and judged.
+  claim if fails { Head.write_trim never called }
   claim if succeeds and Head.write_trim called { @counters.packs_in == (old self).packs_judged() }
 
   // From a trim's write until the balance succeeds, the coils aren't used and the gate isn't

@@ -32,6 +32,10 @@ pub spec fn Counters.have_counted(self, aperture: Aperture) -> Bool {
   @packs_out >= aperture.packs_out and (not aperture.is_occupied or @packs_in > aperture.packs_out)
 }
 
+pub spec fn Counters.have_reached(self, status: Status) -> Bool {
+  @clock >= status.clock and @have_counted(status.aperture)
+}
+
 pub spec fn Counters.are_ahead_of(self, status: Status) -> Bool {
   @clock > status.clock or @packs_out > status.aperture.packs_out
 }
