@@ -1,5 +1,5 @@
 import metalcheck { HeadRestarted, Hold }
-import ./rig { Rig, ScriptedHead, clean_pack }
+import ./rig { Change, Rig, ScriptedHead, clean_pack }
 
 type Counter = clock | packs
 
@@ -99,5 +99,13 @@ test "a hold that's owed when the head restarts is still given" {
   expect rig.poll_once() == :verdict(6, :test_piece(:ferrous, :missed))
   rig.head = ScriptedHead {}
   expect rig.poll_once() == :hold(Hold { first_pack: 6, last_pack: 6, reason: :missed(:ferrous) })
+  expect_stopped(edit rig)
+}
+
+test "a counter that's only behind just before or after a trim's write stops the driver" {
+  var rig = Rig.tested()
+  rig.driver.rebalance()
+  rig.head.change_after(each(1, 2), each(Change { clock: -1 }, Change { packs_out: -1 }))
+  expect rig.poll_once() fails HeadRestarted {}
   expect_stopped(edit rig)
 }

@@ -1,6 +1,6 @@
 // The photo eyes lose sight of a pack that they haven't counted out, so it's still inside.
 
-import ./rig { Rig, clean_pack }
+import ./rig { Change, Rig, clean_pack }
 
 // The driver learns of the pack from a burst, or from a status while samples are being lost.
 fn rig_with_hidden_pack(is_seen_in_burst: Bool) -> Rig {
@@ -40,4 +40,16 @@ test "a test begins after the pack, so that its last piece isn't taken for shrim
 test "the pack doesn't pass on the samples that come once it's seen again" {
   var rig = rig_with_hidden_pack(each(true, false))
   expect rig.send(clean_pack()) == [:verdict(6, :unreadable(:incomplete))]
+}
+
+test "a balance waits for a pack that was only seen slipping in as the gate closed" {
+  var rig = Rig.tested()
+  trims_written = rig.head.trims_written
+  rig.driver.rebalance()
+  rig.head.change_after(1, Change { clock: 3, is_occupied: true })
+  expect rig.poll() == []
+  rig.head.is_occupied = false
+  rig.head.queue_silence()
+  expect rig.poll() == []
+  expect rig.head.trims_written == trims_written
 }

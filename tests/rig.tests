@@ -7,6 +7,9 @@ import metalcheck/head { Aperture, Buffer, Burst, Component, Head, Status, Trim 
 // The in-phase component, and then the quadrature one.
 pub type Sample = (i16, i16)
 
+// How far each counter moves, with no samples queued, and what the eyes then see.
+pub data Change { clock: Int = 0, packs_out: Int = 0, is_occupied: Bool = false }
+
 pub data ScriptedHead {
   clock: Size = 0,
   packs_out: Size = 0,
@@ -14,6 +17,7 @@ pub data ScriptedHead {
   is_gate_closed: Bool = false,
   trims_written: Size = 0,
   queue: Deque<(Burst, List<Sample>)> = Deque(),
+  changes: Deque<Change> = Deque(),  // One happens just before each status, even within a poll.
 }
 
 fn ScriptedHead.aperture(self) -> Aperture {
@@ -25,7 +29,15 @@ fn ScriptedHead.current_status(self) -> Status {
 }
 
 pub ScriptedHead is Head {
-  fn status(self) -> Status { @current_status() }
+  fn status(edit self) -> Status {
+    if @changes.pop_front() is some(change) {
+      @clock += change.clock
+      @packs_out += change.packs_out
+      @is_occupied = change.is_occupied
+    }
+
+    @current_status()
+  }
 
   // What's past the burst in the buffer is clipped, so that a driver that reads it is caught.
   fn read_burst(edit self, edit buffer: Buffer) -> Burst? {
@@ -48,6 +60,12 @@ pub ScriptedHead is Head {
 
   fn close_gate(edit self) { @is_gate_closed = true }
   fn open_gate(edit self) { @is_gate_closed = false }
+}
+
+// Makes a change once this many more statuses have been read.
+pub fn ScriptedHead.change_after(edit self, statuses: Size, change: Change) {
+  for _ in 0..statuses { @changes.push_back(Change {}) }
+  @changes.push_back(change)
 }
 
 pub fn ScriptedHead.queue_burst(edit self, samples: [Sample], is_overloaded: Bool = false) {
