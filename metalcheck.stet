@@ -92,6 +92,14 @@ pub unique type Driver {
       and (not @counters.have_gone_back or Head.open_gate never called)
   }
 
+  // Each status counts, whatever it was read for.
+  claim every pub method {
+    every Head.status() returned seen {
+      @counters.have_reached(seen)
+        and (@counters.have_gone_back or not (old @counters).are_ahead_of(seen))
+    }
+  }
+
   // No other call can undo what `poll` promises, such as by dropping a hold.
   claim every pub method except [poll] {
     @follow_up == old @follow_up
