@@ -88,7 +88,7 @@ These hold whatever the head returns, and for packs, bursts and schedules of any
   written trims and hadn't yet succeeded. Nor does it if two of its samples are further apart,
   across the product's direction, than the limit. The limits never move once they're learned.
 - **Balancing.** A trim is written only after the head has said that its gate is closed and its
-  aperture is empty, with no opening of the gate since. Each pack that a burst or a poll's opening
+  aperture is empty, with no opening of the gate since. Each pack that a burst or a
   status showed inside has had its verdict by then. The gate opens only with the notice `balanced`.
 - **Holds.** The event after a missed test piece is a hold on every pack since the last successful
   test. So is the event after the first ordinary pack past the deadline, if a test was still in
@@ -96,8 +96,8 @@ These hold whatever the head returns, and for packs, bursts and schedules of any
 - **Tests.** Just the three packs that `begin_test` names are judged as pieces, and they never pass.
   No pack passes before a test has found all three, between a hold and the next such test, or past
   the deadline.
-- **Restarts.** The status that opens a poll or a test is compared with the earlier ones, and with
-  each burst so far. If a counter is lower, the gate is closed for good, and no more verdicts come.
+- **Restarts.** Each status is compared with those of earlier calls, and with their bursts.
+  If a counter is lower, the gate is closed for good, and no more verdicts come.
 
 ## Where the proofs stop
 

@@ -5,7 +5,7 @@
 
 pub module
 
-import ./head { Buffer, Burst, Head }
+import ./head { Aperture, Buffer, Burst, Head }
 import ./core/audit { Audit }
 import ./core/coils { Coils }
 import ./core/counters { Counters }
@@ -179,6 +179,10 @@ spec fn Driver.evidence(self, history: History, clock: Int) -> Evidence {
   }
 }
 
+spec fn shows_none_after(aperture: Aperture, pack: Int) -> Bool {
+  aperture.packs_out + Int(aperture.is_occupied) <= pack
+}
+
 spec fn bursts_read() -> [Burst] {
   Head.read_burst.calls.filter_map(call => call.result else none)
 }
@@ -202,11 +206,9 @@ pub fn Driver.begin_test(edit self) -> Int fails Refusal uses Head {
     if (old @counters).are_ahead_of(seen) { fails and @counters.have_gone_back }
   }
 
-  claim every Head.status() returned seen { @counters.have_reached(seen) }
-
   if not @product.is_learned() { fail :still_learning }
   if @audit.is_testing() { fail :test_under_way }
-  @counters.check_status(Head.status(), @packs_judged())
+  _ = @counters.read_status(@packs_judged())
   @stop_if_head_restarted() catch _ { fail :head_restarted }
   first_pack = @counters.packs_in + 1
   @audit.begin_test(first_pack)
@@ -288,8 +290,19 @@ pub fn Driver.poll(edit self) -> Event? fails HeadRestarted uses Head {
   claim before Head.write_trim(_, _) { Head.open_gate never called }
 
   // Nor are they before each pack that was ever seen inside has been counted out, and judged.
-  claim if fails { Head.write_trim never called }
-  claim if succeeds and Head.write_trim called { @counters.packs_in == (old self).packs_judged() }
+  claim before Head.write_trim(_, _) {
+    judged = (old self).packs_judged()
+    old @counters.packs_in == judged
+      and (every Head.status() returned seen { shows_none_after(seen.aperture, judged) })
+      and every Head.read_burst(_) returned answer {
+        if answer is some(burst) { shows_none_after(burst.aperture, judged) }
+      }
+  }
+
+  // Nor once the head has restarted.
+  claim before Head.write_trim(_, _) {
+    every Counters.read_status(checked, _) returned _ { not checked.have_gone_back }
+  }
 
   // From a trim's write until the balance succeeds, the coils aren't used and the gate isn't
   // opened. A pack that was partly read in that time can't pass afterward.
@@ -357,8 +370,7 @@ pub fn Driver.poll(edit self) -> Event? fails HeadRestarted uses Head {
   if @follow_up.take() is some(event) { return event }
 
   // This is read before the queue, so that an empty queue means no older sample is still to come.
-  status = Head.status()
-  @counters.check_status(status, @packs_judged())
+  status = @counters.read_status(@packs_judged())
   @stop_if_head_restarted()
 
   // On a slow bus the queue is never empty, so newer samples are left for the next call.
@@ -385,7 +397,8 @@ pub fn Driver.poll(edit self) -> Event? fails HeadRestarted uses Head {
   // A pack that left while samples were being lost needs its verdict too.
   if status.aperture.packs_out > @packs_judged() { return @finish_pack(left_by: status.clock) }
   @tracker.catch_up(status)
-  @coils.adjust(@packs_judged(), @counters.packs_in)
+  @coils.adjust(edit @counters, @packs_judged())
+  @stop_if_head_restarted()
   if @coils.has_become_slow(status.clock) { :notice(:balance_slow) } else { none }
 }
 

@@ -1,6 +1,7 @@
 // Balances the coils, and watches them for drift. Only this module writes the trims.
 
 import ../head { Buffer, Burst, Component, Head, Trim }
+import ./counters { Counters }
 
 // A balance ends once both components of the empty aperture's signal are this near to 0.
 const tolerance = 256
@@ -106,10 +107,9 @@ pub fn Coils.has_become_slow(edit self, clock: Size) -> Bool {
   @is_slow
 }
 
-// Writes the trims that a balance is waiting to try, if it's safe to. `packs_judged` keeps it from
-// spoiling a pack that has left the aperture, but whose samples are still queued, and `packs_in`
-// makes it wait for one that the eyes have lost sight of.
-pub fn Coils.adjust(edit self, packs_judged: Size, packs_in: Int) uses Head {
+// Writes the trims that a balance is waiting to try, if it's safe to. It waits for the verdict on
+// each pack that has been seen, since one may still have samples queued, or be inside unseen.
+pub fn Coils.adjust(edit self, edit counters: Counters, packs_judged: Size) uses Head {
   claim before Head.write_trim(_, _) {
     last Head.status() returned seen and seen.is_gate_closed and not seen.aperture.is_occupied
   }
@@ -118,13 +118,13 @@ pub fn Coils.adjust(edit self, packs_judged: Size, packs_in: Int) uses Head {
 
   // An empty aperture isn't enough, since a pack could enter between the check and the write.
   Head.close_gate()
-  status = Head.status()
+  status = counters.read_status(packs_judged)
   if not status.is_gate_closed or status.aperture.is_occupied { return }
-  if status.aperture.packs_out != packs_judged or packs_in != packs_judged { return }
+  if counters.have_gone_back or counters.packs_in != packs_judged { return }
 
   Head.write_trim(:in_phase, @search.trims[0])
   Head.write_trim(:quadrature, @search.trims[1])
-  @settles_at = Head.status().clock + head.settling_samples
+  @settles_at = counters.read_status(packs_judged).clock + head.settling_samples
   @average = Average {}
   @stage = :measuring
 }

@@ -11,8 +11,8 @@ fn Coils.run(edit self, edit line: Line, samples: Int = 6000) -> Outcome? {
         if @listen(burst, buffer) is some(outcome) { return outcome }
       }
 
-      packs_out = Head.status().aperture.packs_out
-      @adjust(packs_judged: packs_out, packs_in: packs_out)
+      var counters = Counters.new(Head.status())
+      @adjust(edit counters, packs_judged: counters.packs_out)
     }
   }
 
@@ -84,8 +84,9 @@ test "no trim is written while the gate won't close" {
 
 test "no trim is written while a pack that has left still needs its verdict" {
   var coils = Coils.new(), line = Line.new(1)
+  var counters = with Head = edit line { Counters.new(Head.status()) }
   line.feed()
   line.run(400)
-  with Head = edit line { coils.adjust(packs_judged: 0, packs_in: 0) }
+  with Head = edit line { coils.adjust(edit counters, packs_judged: 0) }
   expect line.trims_written == 0
 }

@@ -3,7 +3,7 @@
 // Comparing them with the driver's own progress isn't enough, since that's far behind when samples
 // are lost or polling is late. A pack could then take the number of one that had left unread.
 
-import ../head { Aperture, Burst, Status }
+import ../head { Aperture, Burst, Head, Status }
 
 pub type Counters {
   // The highest values that the head has reported, in a status or a burst.
@@ -40,10 +40,13 @@ pub spec fn Counters.are_ahead_of(self, status: Status) -> Bool {
   @clock > status.clock or @packs_out > status.aperture.packs_out
 }
 
-pub fn Counters.check_status(edit self, status: Status, packs_judged: Size) {
+// Every status is read through this, so that none is overlooked.
+pub fn Counters.read_status(edit self, packs_judged: Size) -> Status uses Head {
+  status = Head.status()
   if status.clock < @clock or status.aperture.packs_out < @packs_out { @have_gone_back = true }
   if @checkpoint.aperture.packs_out <= packs_judged { @checkpoint = status }
   @raise_to(status.clock, status.aperture)
+  status
 }
 
 // A burst has waited in the queue, so it may rightly be behind a status that's newer than it is.
