@@ -1,5 +1,5 @@
 import metalcheck { HeadRestarted, Hold }
-import ./rig { Change, Rig, ScriptedHead, clean_pack }
+import ./rig { Change, Rig, ScriptedHead, clean_pack, metal_pack }
 
 type Counter = clock | packs
 
@@ -108,4 +108,29 @@ test "a counter that's only behind just before or after a trim's write stops the
   rig.head.change_after(each(1, 2), each(Change { clock: -1 }, Change { packs_out: -1 }))
   expect rig.poll_once() fails HeadRestarted {}
   expect_stopped(edit rig)
+}
+
+test "a pack that's inside when the head restarts still gets its verdict" {
+  var rig = Rig.tested()
+  rig.head.is_occupied = true
+  rig.head.queue_burst(each(clean_pack(), metal_pack()))
+  expect rig.poll() == []
+  rig.head = ScriptedHead {}
+  expect rig.poll_once() == :verdict(6, :unreadable(:incomplete))
+  expect rig.head.is_gate_closed
+  expect_stopped(edit rig)
+}
+
+test "a test that a restart cuts short is spoiled, and doesn't succeed" {
+  var rig = Rig.tested()
+  expect rig.begin_test() == 6
+  expect rig.send(metal_pack(), 2).last() == :verdict(7, :test_piece(:non_ferrous, :found))
+  rig.head.is_occupied = true
+  rig.head.queue_burst(metal_pack())
+  expect rig.poll() == []
+  rig.head = ScriptedHead {}
+  expect rig.poll_once() == :verdict(8, :test_piece(:stainless, :unreadable(:incomplete)))
+  expect rig.poll_once() == :notice(:test_spoiled)
+  expect_stopped(edit rig)
+  expect rig.driver.last_good_test() == 5
 }
