@@ -234,6 +234,8 @@ pub fn Driver.poll(edit self) -> Event? fails HeadRestarted uses Head {
     any Head.status() returned seen { seen.aperture.packs_out <= @packs_judged() }
   }
 
+  claim if fails { @packs_judged() == @counters.packs_in }
+
   // No pack is judged before the head has counted it out.
   claim if succeeds and result is some(:verdict(pack, _)) {
     (last Head.status() returned seen and seen.aperture.packs_out >= pack)
