@@ -77,7 +77,8 @@ another device, provide the `Head` port of head.stet.
 These hold whatever the head returns, and for packs, bursts and schedules of any size.
 
 - **One verdict.** Verdicts come in the order of the packs' numbers, with none skipped or repeated,
-  and none before the head has counted its pack out. When `poll` returns none, every pack that had
+  and, unless the head restarts, none before it has counted the pack out.
+  When `poll` returns none, every pack that had
   left by a status read during that call has had its verdict.
 - **The right verdict.** Each is exactly the one that core/rules.stet gives for what the head
   returned. So a readable test pack is `missed` just when it's within the learned limits, and a
@@ -97,7 +98,8 @@ These hold whatever the head returns, and for packs, bursts and schedules of any
   No pack passes before a test has found all three, between a hold and the next such test, or past
   the deadline.
 - **Restarts.** Each status is compared with those of earlier calls, and with their bursts.
-  If a counter is lower, the gate is closed for good, and no more verdicts come.
+  If a counter is lower, the gate is closed for good, and the packs that were seen but not judged
+  are `unreadable`. `poll` fails just when all of those have had their verdicts.
 
 ## Where the proofs stop
 

@@ -65,7 +65,8 @@ pub unique type Driver {
   follow_up: Event? = none,  // What the latest verdict led to.
 }
   claim @follow_up is not some(:verdict(_, _) | :notice(:balanced))
-  claim @tracker.next_sample <= @counters.clock and @tracker.packs_finished <= @counters.packs_out
+  claim @tracker.next_sample <= @counters.clock and @tracker.packs_finished <= @counters.packs_in
+  claim @counters.have_gone_back or @tracker.packs_finished <= @counters.packs_out
 
   claim @unread is none or @tracker.next_sample < @counters.clock
   claim @tracker.is_measured_along(@product.direction)
@@ -90,6 +91,11 @@ pub unique type Driver {
       and @counters.have_gone_back >= old @counters.have_gone_back
       and (@counters.have_gone_back == old @counters.have_gone_back or Head.close_gate called)
       and (not @counters.have_gone_back or Head.open_gate never called)
+  }
+
+  // What a head says after it has restarted can't add to the packs that are owed a verdict.
+  claim every pub method {
+    not old @counters.have_gone_back or identical(@counters, old @counters)
   }
 
   // Each status counts, whatever it was read for.
@@ -150,6 +156,8 @@ pub fn Driver.last_good_test(self) -> Size { @audit.last_good_test }
 // Whether a test vouches for the detector. No pack passes while this is false.
 pub fn Driver.is_trusted(self) -> Bool { @audit.is_trusted }
 
+spec fn Driver.is_running(self) -> Bool { not @counters.have_gone_back }
+
 spec fn Driver.is_overdue(self, pack: Int) -> Bool {
   pack - @last_good_test() > @settings.schedule.packs_between_tests + @settings.schedule.grace_packs
 }
@@ -208,8 +216,12 @@ pub fn Driver.begin_test(edit self) -> Int fails Refusal uses Head {
 
   if not @product.is_learned() { fail :still_learning }
   if @audit.is_testing() { fail :test_under_way }
-  _ = @counters.read_status(@packs_judged())
-  @stop_if_head_restarted() catch _ { fail :head_restarted }
+  if not @counters.have_gone_back { _ = @counters.read_status(@packs_judged()) }
+  if @counters.have_gone_back {
+    Head.close_gate()
+    fail :head_restarted
+  }
+
   first_pack = @counters.packs_in + 1
   @audit.begin_test(first_pack)
   first_pack
@@ -218,8 +230,8 @@ pub fn Driver.begin_test(edit self) -> Int fails Refusal uses Head {
 // Asks for a balance, which begins once the aperture is empty. Drift starts one without this.
 pub fn Driver.rebalance(edit self) { @coils.request_balance() }
 
-// Returns the next event, or none once the driver has caught up with the head. After one
-// failure the gate is closed, and every later call fails too.
+// Returns the next event, or none once the driver has caught up with the head. If the head
+// restarts, this closes the gate and gives the verdicts that are owed, and then every call fails.
 pub fn Driver.poll(edit self) -> Event? fails HeadRestarted uses Head {
   claim terminates
 
@@ -236,15 +248,20 @@ pub fn Driver.poll(edit self) -> Event? fails HeadRestarted uses Head {
 
   claim if fails { @packs_judged() == @counters.packs_in }
 
-  // No pack is judged before the head has counted it out.
-  claim if succeeds and result is some(:verdict(pack, _)) {
+  // After a restart, a pack's samples can't be told from another's, so none is judged on them.
+  claim if succeeds and not @is_running() and old @follow_up is none {
+    result is some(:verdict(_, :unreadable(_) | :test_piece(_, :unreadable(_))))
+  }
+
+  // Until then, no pack is judged before the head has counted it out.
+  claim if succeeds and @is_running() and result is some(:verdict(pack, _)) {
     (last Head.status() returned seen and seen.aperture.packs_out >= pack)
       or (@unread is some(next) and next.aperture.packs_out >= pack)
   }
 
   // The history gains just what the head returns, and each verdict is the right one for that.
-  claim if succeeds { @history().extends((old self).history(), bursts_read()) }
-  claim if succeeds {
+  claim if @is_running() { @history().extends((old self).history(), bursts_read()) }
+  claim if @is_running() {
     every Head.read_burst(buffer) returned answer {
       if answer is some(burst) {
         @history().has(burst, buffer) and @counters.have_counted(burst.aperture)
@@ -252,7 +269,7 @@ pub fn Driver.poll(edit self) -> Event? fails HeadRestarted uses Head {
     }
   }
 
-  claim if succeeds and result is some(:verdict(_, verdict)) {
+  claim if succeeds and @is_running() and result is some(:verdict(_, verdict)) {
     last Head.status() returned seen
       and verdict == (old self).evidence(@history(), seen.clock).verdict()
   }
@@ -275,9 +292,12 @@ pub fn Driver.poll(edit self) -> Event? fails HeadRestarted uses Head {
   // Only a reference pack is learned from, so the limits never move once they're set.
   claim (succeeds and result is some(:verdict(_, :reference))) or identical(@product, old @product)
 
-  // Unless an event is left over, it fails if the head's counters have ever gone back.
-  claim fails == (old @follow_up is none and @counters.have_gone_back)
-  claim if succeeds and old @follow_up is none {
+  // Unless an event is owed, it fails if the head's counters have ever gone back.
+  claim fails
+    == (not @is_running()
+      and old @follow_up is none
+      and (old self).packs_judged() == @counters.packs_in)
+  claim if @is_running() and old @follow_up is none {
     Head.status.calls.first() is some(opening)
       and opening.result is some(seen)
       and not (old @counters).are_ahead_of(seen)
@@ -303,7 +323,8 @@ pub fn Driver.poll(edit self) -> Event? fails HeadRestarted uses Head {
 
   // Nor once the head has restarted.
   claim before Head.write_trim(_, _) {
-    every Counters.read_status(checked, _) returned _ { not checked.have_gone_back }
+    not old @counters.have_gone_back
+      and every Counters.read_status(checked, _) returned _ { not checked.have_gone_back }
   }
 
   // From a trim's write until the balance succeeds, the coils aren't used and the gate isn't
@@ -370,10 +391,11 @@ pub fn Driver.poll(edit self) -> Event? fails HeadRestarted uses Head {
   }
 
   if @follow_up.take() is some(event) { return event }
+  if @counters.have_gone_back { return @wind_down() }
 
   // This is read before the queue, so that an empty queue means no older sample is still to come.
   status = @counters.read_status(@packs_judged())
-  @stop_if_head_restarted()
+  if @counters.have_gone_back { return @wind_down() }
 
   // On a slow bus the queue is never empty, so newer samples are left for the next call.
   while @tracker.next_sample < status.clock and @next_burst() is some(burst) {
@@ -382,7 +404,7 @@ pub fn Driver.poll(edit self) -> Event? fails HeadRestarted uses Head {
     invariant @unread is none or @tracker.next_sample < status.clock
 
     @counters.check_burst(burst, @tracker.next_sample, @packs_judged())
-    @stop_if_head_restarted()
+    if @counters.have_gone_back { return @wind_down() }
     if burst.aperture.packs_out > @packs_judged() {
       @unread = burst
       return @finish_pack(left_by: burst.start)
@@ -400,17 +422,20 @@ pub fn Driver.poll(edit self) -> Event? fails HeadRestarted uses Head {
   if status.aperture.packs_out > @packs_judged() { return @finish_pack(left_by: status.clock) }
   @tracker.catch_up(status)
   @coils.adjust(edit @counters, @packs_judged())
-  @stop_if_head_restarted()
+  if @counters.have_gone_back { return @wind_down() }
   if @coils.has_become_slow(status.clock) { :notice(:balance_slow) } else { none }
 }
 
 fn Driver.next_burst(edit self) -> Burst? { @unread.take() else Head.read_burst(edit @buffer) }
 
-fn Driver.stop_if_head_restarted(self) {
-  if @counters.have_gone_back {
-    Head.close_gate()
-    fail HeadRestarted {}
-  }
+// The head has restarted, so the packs that still need verdicts are taken to have no readings.
+fn Driver.wind_down(edit self) -> Event {
+  proved require @counters.have_gone_back, @follow_up is none
+
+  Head.close_gate()
+  if @packs_judged() == @counters.packs_in { fail HeadRestarted {} }
+  @tracker.abandon()
+  @judge(Reading {})
 }
 
 fn Driver.finish_pack(edit self, left_by: Size) -> Event {
@@ -447,6 +472,13 @@ fn Driver.finish_pack(edit self, left_by: Size) -> Event {
   prove reading.samples == 0
     or reading.has_lost_samples
       == (evidence.history.has_gap(evidence.pack) or evidence.status_shows_loss)
+  @judge(reading)
+}
+
+// Judges the pack that the tracker has just ended.
+fn Driver.judge(edit self, reading: Reading) -> Event {
+  proved require @tracker.reading.samples == 0
+
   pack = @packs_judged()
   verdict = match @audit.piece_in(pack) {
     some(piece) => @judge_test_pack(pack, piece, reading)

@@ -116,3 +116,10 @@ pub fn Tracker.finish(edit self, left_by: Size) -> Reading {
   @was_seen_unread = proof_only(false)
   replace(edit @reading, Reading {})
 }
+
+// Ends the next pack, and discards what had come of it.
+pub fn Tracker.abandon(edit self) {
+  @packs_finished += 1
+  @was_seen_unread = proof_only(false)
+  @reading = Reading {}
+}

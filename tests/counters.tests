@@ -10,8 +10,14 @@ fn shift(edit head: ScriptedHead, counter: Counter, change: Int) {
   }
 }
 
-// The driver has to stay stopped even once both counters are past where they were.
-fn expect_stopped(edit rig: Rig) {
+// The driver has to reject the packs up to the last that it saw, and then stay stopped, even once
+// both counters are past where they were.
+fn expect_stopped(edit rig: Rig, last_pack: Size = 5) {
+  for pack in rig.driver.packs_judged() + 1..=last_pack {
+    expect rig.poll_once() == :verdict(pack, :unreadable(:incomplete))
+    expect rig.head.is_gate_closed
+  }
+
   for _ in 0..5 {
     expect rig.poll_once() fails HeadRestarted {}
     expect rig.head.is_gate_closed
@@ -24,7 +30,7 @@ test "either counter going back by one stops the driver, though the other goes o
   (back, forward) = each((Counter.clock, Counter.packs), (Counter.packs, Counter.clock))
   shift(edit rig.head, back, -1)
   shift(edit rig.head, forward, each(0, 1, 1000))
-  expect_stopped(edit rig)
+  expect_stopped(edit rig, last_pack: max(5, rig.head.packs_out))
 }
 
 test "a counter that's only behind in a burst stops the driver" {
@@ -46,7 +52,7 @@ test "a pack counter that goes back stops a driver that still owes verdicts" {
   rig.head.packs_out = 6
   rig.head.queue_silence()
   rig.head.queue_pack(clean_pack())
-  expect_stopped(edit rig)
+  expect_stopped(edit rig, last_pack: 8)
 }
 
 test "a clock that goes back while samples are being lost stops the driver" {
@@ -66,7 +72,7 @@ test "a burst's count of packs can't be taken back by a later status" {
   // The status is read before the burst, so only the second poll can tell that it's behind.
   rig.head.packs_out -= 1
   expect rig.poll_once() == :verdict(6, :unreadable(:incomplete))
-  expect_stopped(edit rig)
+  expect_stopped(edit rig, last_pack: 8)
 }
 
 test "a status's count of packs can't be taken back by a later burst" {
@@ -79,7 +85,7 @@ test "a status's count of packs can't be taken back by a later burst" {
   rig.head.packs_out = 6
   rig.head.queue_silence()
   rig.head.queue_pack(clean_pack())
-  expect_stopped(edit rig)
+  expect_stopped(edit rig, last_pack: 7)
 }
 
 test "a test isn't begun on a counter that has gone back, since its pieces could then pass" {
@@ -99,7 +105,7 @@ test "a hold that's owed when the head restarts is still given" {
   expect rig.poll_once() == :verdict(6, :test_piece(:ferrous, :missed))
   rig.head = ScriptedHead {}
   expect rig.poll_once() == :hold(Hold { first_pack: 6, last_pack: 6, reason: :missed(:ferrous) })
-  expect_stopped(edit rig)
+  expect_stopped(edit rig, last_pack: 6)
 }
 
 test "a counter that's only behind just before or after a trim's write stops the driver" {
@@ -118,7 +124,7 @@ test "a pack that's inside when the head restarts still gets its verdict" {
   rig.head = ScriptedHead {}
   expect rig.poll_once() == :verdict(6, :unreadable(:incomplete))
   expect rig.head.is_gate_closed
-  expect_stopped(edit rig)
+  expect_stopped(edit rig, last_pack: 6)
 }
 
 test "a test that a restart cuts short is spoiled, and doesn't succeed" {
@@ -131,6 +137,6 @@ test "a test that a restart cuts short is spoiled, and doesn't succeed" {
   rig.head = ScriptedHead {}
   expect rig.poll_once() == :verdict(8, :test_piece(:stainless, :unreadable(:incomplete)))
   expect rig.poll_once() == :notice(:test_spoiled)
-  expect_stopped(edit rig)
+  expect_stopped(edit rig, last_pack: 8)
   expect rig.driver.last_good_test() == 5
 }
