@@ -88,6 +88,39 @@ test "a status's count of packs can't be taken back by a later burst" {
   expect_stopped(edit rig, last_pack: 7)
 }
 
+test "nor can the count of any other status that's still owed its verdicts" {
+  var rig = Rig.tested()
+  for pack in [6, 7] {
+    rig.head.clock += 1000
+    rig.head.packs_out += 2
+    expect rig.poll_once() == :verdict(pack, :unreadable(:incomplete))
+  }
+
+  // Packs 8 and 9 have left unread, and two others take their numbers.
+  rig.head.packs_out = 7
+  rig.head.queue_silence()
+  for _ in 0..2 { rig.head.queue_pack(clean_pack()) }
+  expect_stopped(edit rig, last_pack: 9)
+}
+
+test "a status that's behind an older burst stops the driver, though the next has recovered" {
+  var rig = Rig.tested()
+  rig.head.queue_pack(clean_pack())
+  rig.head.changes.push_back(Change { clock: 1, packs_out: -1 })
+  rig.head.changes.push_back(Change { clock: 300, packs_out: 1 })
+  expect_stopped(edit rig, last_pack: 6)
+}
+
+test "a clock that goes back among samples that were lost stops the driver, though it recovers" {
+  var rig = Rig.tested()
+  rig.head.clock += 1000
+  expect rig.poll() == []
+  rig.head.clock -= each(1, 1000)
+  rig.head.queue_silence()
+  rig.head.clock += 1000
+  expect_stopped(edit rig)
+}
+
 test "a test isn't begun on a counter that has gone back, since its pieces could then pass" {
   var rig = Rig.tested()
   shift(edit rig.head, each(Counter.all), -3)
