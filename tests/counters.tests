@@ -173,3 +173,26 @@ test "a test that a restart cuts short is spoiled, and doesn't succeed" {
   expect_stopped(edit rig, last_pack: 8)
   expect rig.driver.last_good_test() == 5
 }
+
+type FewPacks = Int where 0 <= it <= 3
+data Stretch { packs: FewPacks, ends_in_burst: Bool, is_polled: Bool }
+
+test "the driver stops just if two of the reports that it read show the packs going down" (
+  stretches: [Stretch; 6],
+) {
+  var rig = Rig.tested(), has_stopped = false
+  drop_at = each(0..6)
+  for at, stretch in stretches {
+    rig.head.clock += 1000
+    rig.head.packs_out += if at == drop_at { -stretch.packs } else { stretch.packs }
+    if stretch.ends_in_burst { rig.head.queue_silence() }
+    if stretch.is_polled {
+      _ = rig.poll_once() catch _ {}
+    }
+  }
+
+  _ = rig.poll() catch _ { has_stopped = true }
+  counts = rig.head.reports.sorted_by(seen => seen.clock).map(seen => seen.aperture.packs_out)
+  expect has_stopped == not counts.is_sorted()
+  expect rig.driver.packs_judged() == counts.max()
+}

@@ -10,6 +10,9 @@ pub type Sample = (i16, i16)
 // How far each counter moves, with no samples queued, and what the eyes then see.
 pub data Change { clock: Int = 0, packs_out: Int = 0, is_occupied: Bool = false }
 
+// A status, or the last sample of a burst, that the driver has read.
+pub data Report { clock: Int, aperture: Aperture }
+
 pub data ScriptedHead {
   clock: Size = 0,
   packs_out: Size = 0,
@@ -18,6 +21,7 @@ pub data ScriptedHead {
   trims_written: Size = 0,
   queue: Deque<(Burst, List<Sample>)> = Deque(),
   changes: Deque<Change> = Deque(),  // One happens just before each status, even within a poll.
+  reports: List<Report> = [],
 }
 
 fn ScriptedHead.aperture(self) -> Aperture {
@@ -36,6 +40,7 @@ pub ScriptedHead is Head {
       @is_occupied = change.is_occupied
     }
 
+    @reports.push(Report { clock: @clock, aperture: @aperture() })
     @current_status()
   }
 
@@ -45,6 +50,7 @@ pub ScriptedHead is Head {
     buffer.in_phase = [head.high_rail; head.max_burst]
     buffer.quadrature = [head.low_rail; head.max_burst]
     for at, sample in samples { (buffer.in_phase[at], buffer.quadrature[at]) = sample }
+    @reports.push(Report { clock: burst.start + burst.size, aperture: burst.aperture })
     burst
   }
 
