@@ -42,6 +42,6 @@
 - A test can't be canceled. A pack that takes a test pack's place is judged as that piece.
 - If the head's counters go backward, the driver closes the gate, and every poll fails from then on,
   once each event that was owed has been given. No test can be begun either. A counter that
-  drops and recovers between two polls, while samples are being lost, may go unseen.
+  drops and recovers goes unseen if no status or burst shows it.
 - When the head restarts, each pack that it had reported and that has no verdict yet is `unreadable`,
   including one that's still inside. The caller has to divert any that the head never reported.

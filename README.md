@@ -97,7 +97,8 @@ These hold whatever the head returns, and for packs, bursts and schedules of any
 - **Tests.** Just the three packs that `begin_test` names are judged as pieces, and they never pass.
   No pack passes before a test has found all three, between a hold and the next such test, or past
   the deadline.
-- **Restarts.** Each status is compared with those of earlier calls, and with their bursts.
+- **Restarts.** Each status is compared with those of earlier calls, and with their bursts. Each
+  burst that goes into a reading is compared with the statuses that have been read.
   If a counter is lower, the gate is closed for good, and the packs that were seen but not judged
   are `unreadable`. `poll` fails just when all of those have had their verdicts.
 
@@ -121,7 +122,7 @@ These hold whatever the head returns, and for packs, bursts and schedules of any
 - That the balance measures the empty aperture, converges, follows drift, and says when it's slow.
 - That the driver keeps the line going: a poll reads all that's queued, a sound head isn't taken to
   have restarted, a test can be begun, and one that finds its three pieces succeeds.
-- That a burst with fewer packs than an older status had counts as a restart.
+- That a burst from before the queue was last found empty counts as a restart.
 - The reason that a hold gives, and the notices `learned`, `test_due` and `test_spoiled`. Generated
   shifts are compared with a model.
 

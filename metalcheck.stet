@@ -214,6 +214,9 @@ pub fn Driver.begin_test(edit self) -> Int fails Refusal uses Head {
     if (old @counters).are_ahead_of(seen) { fails and @counters.have_gone_back }
   }
 
+  claim never uses Head.status except [Counters.read_status]
+  claim before Counters.read_status(_, judged) { judged == (old self).packs_judged() }
+
   if not @product.is_learned() { fail :still_learning }
   if @audit.is_testing() { fail :test_under_way }
   if not @counters.have_gone_back { _ = @counters.read_status(@packs_judged()) }
@@ -302,6 +305,13 @@ pub fn Driver.poll(edit self) -> Event? fails HeadRestarted uses Head {
       and opening.result is some(seen)
       and not (old @counters).are_ahead_of(seen)
       and @counters.have_reached(seen)
+  }
+
+  // Counters sees each status, and has passed each burst that a reading is made from.
+  claim never uses Head.status except [Counters.read_status]
+  claim before Counters.read_status(_, judged) { judged == (old self).packs_judged() }
+  claim before Tracker.include(_, burst, _, _) {
+    last Counters.check_burst(checked, burst, _, _) returned _ and not checked.have_gone_back
   }
 
   // The coils are never rebalanced with a pack inside.
@@ -417,6 +427,8 @@ pub fn Driver.poll(edit self) -> Event? fails HeadRestarted uses Head {
       none => {}
     }
   }
+
+  @counters.mark_drained(status)
 
   // A pack that left while samples were being lost needs its verdict too.
   if status.aperture.packs_out > @packs_judged() { return @finish_pack(left_by: status.clock) }

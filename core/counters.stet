@@ -4,6 +4,7 @@
 // are lost or polling is late. A pack could then take the number of one that had left unread.
 
 import ../head { Aperture, Burst, Head, Status }
+import ./sightings { Sightings, are_in_order }
 
 pub type Counters {
   // The highest values that the head has reported, in a status or a burst.
@@ -12,8 +13,8 @@ pub type Counters {
   pub readonly packs_in: Int,  // This still counts a pack that the eyes have lost sight of.
   pub readonly have_gone_back: Bool = false,
 
-  // A status that's kept until each pack that it counted has had its verdict.
-  checkpoint: Status,
+  pub readonly drained_to: Size,  // Each sample before this one has been read or lost.
+  pub readonly sightings: Sightings,
 }
   claim @packs_out <= @packs_in <= @packs_out + 1
 
@@ -22,7 +23,8 @@ pub fn Counters.new(status: Status) -> Counters {
     clock: status.clock,
     packs_out: status.aperture.packs_out,
     packs_in: packs_in(status.aperture),
-    checkpoint: status,
+    drained_to: status.clock,
+    sightings: Sightings.new(status),
   }
 }
 
@@ -42,23 +44,28 @@ pub spec fn Counters.are_ahead_of(self, status: Status) -> Bool {
 
 // Every status is read through this, so that none is overlooked.
 pub fn Counters.read_status(edit self, packs_judged: Size) -> Status uses Head {
+  claim Sightings.record(_, result, packs_judged) called
+
   status = Head.status()
   if status.clock < @clock or status.aperture.packs_out < @packs_out { @have_gone_back = true }
-  if @checkpoint.aperture.packs_out <= packs_judged { @checkpoint = status }
+  @sightings.record(status, packs_judged)
   @raise_to(status.clock, status.aperture)
   status
 }
 
-// A burst has waited in the queue, so it may rightly be behind a status that's newer than it is.
 pub fn Counters.check_burst(edit self, burst: Burst, next_sample: Int, packs_judged: Size) {
-  (end, packs_out) = (burst.start + burst.size, burst.aperture.packs_out)
-  if burst.start < next_sample or packs_out < packs_judged { @have_gone_back = true }
-  if end > @checkpoint.clock and packs_out < @checkpoint.aperture.packs_out {
-    @have_gone_back = true
+  claim if not @have_gone_back {
+    burst.start >= @drained_to and every status: Status {
+      if @sightings.cover(status) { are_in_order(burst, status) }
+    }
   }
 
-  @raise_to(end, burst.aperture)
+  is_behind = burst.start < max(next_sample, @drained_to) or burst.aperture.packs_out < packs_judged
+  if is_behind or @sightings.contradict(burst) { @have_gone_back = true }
+  @raise_to(burst.start + burst.size, burst.aperture)
 }
+
+pub fn Counters.mark_drained(edit self, status: Status) { @drained_to = status.clock }
 
 fn Counters.raise_to(edit self, clock: Int, aperture: Aperture) {
   @clock = max(@clock, clock)
