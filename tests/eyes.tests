@@ -53,3 +53,21 @@ test "a balance waits for a pack that was only seen slipping in as the gate clos
   expect rig.poll() == []
   expect rig.head.trims_written == trims_written
 }
+
+test "a pack with lost samples doesn't pass if it was only seen as the one before was judged" {
+  var rig = Rig.tested()
+  rig.head.change_after(0, Change { clock: 500, packs_out: 1, is_occupied: true })
+  expect rig.poll_once() == :verdict(6, :unreadable(:incomplete))
+  rig.head.is_occupied = false
+  rig.head.queue_silence()
+  expect rig.send(clean_pack()) == [:verdict(7, :unreadable(:incomplete))]
+}
+
+test "a pack with lost samples doesn't pass if it was only seen as a test was begun" {
+  var rig = Rig.tested()
+  rig.head.change_after(0, Change { clock: 50, is_occupied: true })
+  expect rig.begin_test() == 7
+  rig.head.is_occupied = false
+  rig.head.queue_silence()
+  expect rig.send(clean_pack()) == [:verdict(6, :unreadable(:incomplete))]
+}
