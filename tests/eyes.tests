@@ -1,5 +1,6 @@
 // The photo eyes lose sight of a pack that they haven't counted out, so it's still inside.
 
+import metalcheck { Event }
 import ./rig { Change, Rig, clean_pack }
 
 // The driver learns of the pack from a burst, or from a status while samples are being lost.
@@ -70,4 +71,37 @@ test "a pack with lost samples doesn't pass if it was only seen as a test was be
   rig.head.is_occupied = false
   rig.head.queue_silence()
   expect rig.send(clean_pack()) == [:verdict(6, :unreadable(:incomplete))]
+}
+
+type Call = poll_once | poll | begin_test
+data Stretch { counts_pack: Bool, is_occupied: Bool, is_lost: Bool, call: Call? }
+
+test "no pack is readable if any status showed it inside at a sample that was lost" (
+  stretches: [Stretch; 12],
+) {
+  var rig = Rig.tested(), events = List<Event>(), lost = Set<Int>()
+  for stretch in stretches {
+    rig.head.packs_out += Int(stretch.counts_pack)
+    rig.head.is_occupied = stretch.is_occupied
+    if stretch.is_lost {
+      rig.head.clock += 1
+      lost.add(rig.head.clock)
+    } else {
+      rig.head.queue_burst(if stretch.is_occupied { clean_pack() } else { [(0, 0)] })
+    }
+
+    match stretch.call {
+      some(:poll_once) => if rig.poll_once() is some(event) { events.push(event) }
+      some(:poll) => events.append(rig.poll())
+      some(:begin_test) => _ = rig.begin_test() catch :test_under_way {}
+      none => {}
+    }
+  }
+
+  rig.head.end_pack()
+  verdicts = (events + rig.poll()).filter(event => event is :verdict(_, _))
+  for seen in rig.head.reports.filter(each => each.aperture.is_occupied and lost.has(each.clock)) {
+    expect verdicts[seen.aperture.packs_out - 5]
+      is :verdict(_, :unreadable(:incomplete) | :test_piece(_, :unreadable(:incomplete)))
+  }
 }
