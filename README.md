@@ -85,7 +85,8 @@ These hold whatever the head returns, and for packs, bursts and schedules of any
   readable ordinary pack passes just when it's within them and a test is in force. The vectorized
   loop gives the same answer as a plain one.
 - **Flawed readings.** A pack doesn't pass if one of its bursts was flagged as overloaded, a sample
-  was at a rail, samples were lost next to one of its bursts, it had too few, or a balance had
+  was at a rail, samples were lost next to one of its bursts, a status showed it inside before they
+  began, it had too few, or a balance had
   written trims and hadn't yet succeeded. Nor does it if two of its samples are further apart,
   across the product's direction, than the limit. The limits never move once they're learned.
 - **Balancing.** A trim is written only after the head has said that its gate is closed and its

@@ -13,6 +13,7 @@ import ./core/events
 import ./core/history { History }
 import ./core/product { Product }
 import ./core/rules { Evidence }
+import ./core/sightings { Sightings }
 import ./core/tracker { Reading, Tracker }
 
 pub type Event = events.Event
@@ -172,13 +173,13 @@ spec fn Driver.history(self) -> History {
 }
 
 // What's known of the next pack, if this is all that the head had delivered by the time `clock`.
-spec fn Driver.evidence(self, history: History, clock: Int) -> Evidence {
+spec fn Driver.evidence(self, history: History, sightings: Sightings, clock: Int) -> Evidence {
   pack = @packs_judged() + 1
   Evidence {
     pack,
     history,
-    status_shows_loss: @tracker.was_seen_unread
-      or (history.ends_inside(pack) and history.end() != clock),
+    sightings,
+    status_shows_loss: history.ends_inside(pack) and history.end() != clock,
     min_samples: @settings.min_samples,
     are_coils_usable: @coils.are_usable(),
     product: @product,
@@ -189,6 +190,10 @@ spec fn Driver.evidence(self, history: History, clock: Int) -> Evidence {
 
 spec fn shows_none_after(aperture: Aperture, pack: Int) -> Bool {
   aperture.packs_out + Int(aperture.is_occupied) <= pack
+}
+
+spec fn has_passed_check(burst: Burst) -> Bool {
+  last Counters.check_burst(checked, burst, _, _) returned _ and not checked.have_gone_back
 }
 
 spec fn bursts_read() -> [Burst] {
@@ -274,22 +279,7 @@ pub fn Driver.poll(edit self) -> Event? fails HeadRestarted uses Head {
 
   claim if succeeds and @is_running() and result is some(:verdict(_, verdict)) {
     last Head.status() returned seen
-      and verdict == (old self).evidence(@history(), seen.clock).verdict()
-  }
-
-  // A status that shows a pack losing samples is remembered until that pack's verdict.
-  claim if succeeds and result is none {
-    any Head.status() returned seen {
-      @tracker.was_seen_unread
-        == (old @tracker.was_seen_unread
-          or (seen.aperture.is_occupied and seen.clock > @history().end()))
-    }
-  }
-
-  claim if @packs_judged() == (old self).packs_judged() {
-    @tracker.was_seen_unread >= old @tracker.was_seen_unread
-  } else {
-    not @tracker.was_seen_unread
+      and verdict == (old self).evidence(@history(), @counters.sightings, seen.clock).verdict()
   }
 
   // Only a reference pack is learned from, so the limits never move once they're set.
@@ -307,11 +297,12 @@ pub fn Driver.poll(edit self) -> Event? fails HeadRestarted uses Head {
       and @counters.have_reached(seen)
   }
 
-  // Counters sees each status, and has passed each burst that a reading is made from.
+  // Counters sees each status, and has passed each burst that adds to a reading or ends one.
   claim never uses Head.status except [Counters.read_status]
   claim before Counters.read_status(_, judged) { judged == (old self).packs_judged() }
-  claim before Tracker.include(_, burst, _, _) {
-    last Counters.check_burst(checked, burst, _, _) returned _ and not checked.have_gone_back
+  claim before Tracker.include(_, burst, _, _) { has_passed_check(burst) }
+  claim before Driver.finish_pack(driver, _) {
+    if driver.unread is some(next) { has_passed_check(next) }
   }
 
   // The coils are never rebalanced with a pack inside.
@@ -432,7 +423,6 @@ pub fn Driver.poll(edit self) -> Event? fails HeadRestarted uses Head {
 
   // A pack that left while samples were being lost needs its verdict too.
   if status.aperture.packs_out > @packs_judged() { return @finish_pack(left_by: status.clock) }
-  @tracker.catch_up(status)
   @coils.adjust(edit @counters, @packs_judged())
   if @counters.have_gone_back { return @wind_down() }
   if @coils.has_become_slow(status.clock) { :notice(:balance_slow) } else { none }
@@ -456,7 +446,7 @@ fn Driver.finish_pack(edit self, left_by: Size) -> Event {
     next.start == left_by and next.aperture.packs_out > @tracker.packs_finished
   }
 
-  spec evidence = (old self).evidence((old self).history(), left_by)
+  spec evidence = (old self).evidence((old self).history(), old @counters.sightings, left_by)
 
   claim result is :verdict(_, verdict) and verdict == evidence.verdict()
   claim @history() == (old self).history()
@@ -480,10 +470,16 @@ fn Driver.finish_pack(edit self, left_by: Size) -> Event {
   prove gathered.is_amplifier_overloaded == evidence.history.has_flagged_overload(evidence.pack)
   prove gathered.extent.is_clipped() == evidence.history.has_clipping(evidence.pack)
   prove gathered.extent == evidence.extent()
-  reading = @tracker.finish(left_by)
+  var reading = @tracker.finish(left_by)
   prove reading.samples == 0
     or reading.has_lost_samples
       == (evidence.history.has_gap(evidence.pack) or evidence.status_shows_loss)
+
+  // The bursts don't show that a pack's start was lost, if the eyes then lost sight of it too.
+  if @counters.sightings.show_inside(@packs_judged(), before: reading.start) {
+    reading.has_lost_samples = true
+  }
+
   @judge(reading)
 }
 

@@ -3,6 +3,7 @@
 // `Driver.poll` is proved to give `Evidence.verdict`. These check that rule in turn, so a mistake
 // that's made in both the rule and the code is still caught.
 
+import ./head { Status }
 import ./core/history { Delivery, History }
 import ./core/rules { Evidence }
 import ./core/signal { Direction }
@@ -30,6 +31,18 @@ pub proof fn no_pack_with_lost_samples_passes(evidence: Evidence, at: Int) {
   claim parts[at].burst.start == parts[at - 1].burst.start + parts[at - 1].burst.size
 
   each_gap_counts(evidence.history, evidence.pack, at)
+}
+
+// A pack's bursts had begun by the time of each status that showed it inside.
+pub proof fn no_pack_with_a_lost_start_passes(evidence: Evidence, status: Status) {
+  require evidence.verdict() is :pass, evidence.sightings.cover(status)
+  require status.aperture.is_occupied, status.aperture.packs_out + 1 == evidence.pack
+
+  claim any part in evidence.history.deliveries {
+    part.is_of(evidence.pack) and part.burst.start <= status.clock
+  }
+
+  has_first_burst(evidence.history, evidence.pack)
 }
 
 pub proof fn no_unread_pack_passes(evidence: Evidence) {
@@ -90,6 +103,17 @@ proof fn each_gap_counts(history: History, pack: Int, at: Int) {
   claim parts[at].burst.start == parts[at - 1].burst.start + parts[at - 1].burst.size
 
   if at < parts.size - 1 { each_gap_counts(history.without_last(), pack, at) }
+}
+
+proof fn has_first_burst(history: History, pack: Int) {
+  require history.samples_of(pack) > 0
+  decreases history.deliveries.size
+
+  claim any part in history.deliveries {
+    part.is_of(pack) and part.burst.start == history.start_of(pack)
+  }
+
+  if history.without_last().samples_of(pack) > 0 { has_first_burst(history.without_last(), pack) }
 }
 
 proof fn each_sample_counts(history: History, pack: Int) {

@@ -17,6 +17,7 @@ pub type Counters {
   pub readonly sightings: Sightings,
 }
   claim @packs_out <= @packs_in <= @packs_out + 1
+  claim every pub method except [read_status] { identical(@sightings, old @sightings) }
 
 pub fn Counters.new(status: Status) -> Counters {
   Counters {
@@ -44,7 +45,7 @@ pub spec fn Counters.are_ahead_of(self, status: Status) -> Bool {
 
 // Every status is read through this, so that none is overlooked.
 pub fn Counters.read_status(edit self, packs_judged: Size) -> Status uses Head {
-  claim Sightings.record(_, result, packs_judged) called
+  claim @sightings.cover(result) and @sightings.keep(old @sightings, packs_judged)
 
   status = Head.status()
   if status.clock < @clock or status.aperture.packs_out < @packs_out { @have_gone_back = true }

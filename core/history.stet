@@ -67,6 +67,16 @@ pub spec fn History.samples_of(self, pack: Int) -> Int {
   @without_last().samples_of(pack) + if latest.is_of(pack) { latest.burst.size } else { 0 }
 }
 
+// Where the pack's first burst starts, or 0 if it has none.
+pub spec fn History.start_of(self, pack: Int) -> Int {
+  decreases @deliveries.size
+  claim @samples_of(pack) > 0 or result == 0
+
+  latest = @deliveries.last() else return 0
+  is_first = latest.is_of(pack) and @without_last().samples_of(pack) == 0
+  if is_first { latest.burst.start } else { @without_last().start_of(pack) }
+}
+
 pub spec fn History.has_flagged_overload(self, pack: Int) -> Bool {
   decreases @deliveries.size
   claim pack <= @newest_pack() or not result

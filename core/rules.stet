@@ -4,6 +4,7 @@
 import ./events { Flaw, Piece, Verdict }
 import ./history { History }
 import ./product { Product }
+import ./sightings { Sightings }
 import ./signal { Extent }
 import ./tracker { any_direction }
 
@@ -11,6 +12,7 @@ import ./tracker { any_direction }
 pub spec data Evidence {
   pack: Int,
   history: History,
+  sightings: Sightings,
   status_shows_loss: Bool,  // By the head's clock, it had samples that never came.
   min_samples: Int,
   are_coils_usable: Bool,
@@ -27,6 +29,7 @@ pub spec fn Evidence.flaw(self) -> Flaw? {
   if not @are_coils_usable { return :unbalanced }
   if @history.has_flagged_overload(@pack) or @history.has_clipping(@pack) { return :overloaded }
   if @history.has_gap(@pack) or @status_shows_loss { return :incomplete }
+  if @sightings.have_inside(@pack, before: @history.start_of(@pack)) { return :incomplete }
   if @history.samples_of(@pack) < @min_samples { return :incomplete }
   if not @extent().moves_in_both_components() { return :incomplete }
   none

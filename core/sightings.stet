@@ -3,7 +3,7 @@
 import ../head { Aperture, Burst, Status }
 
 // The clocks of the first and the last status to show the aperture like this.
-type Sighting { aperture: Aperture, first: Size, last: Size }
+type Sighting { aperture: Aperture, first: Size, last: Size } where first <= last
 
 // There are at most two for each pack, however often the head is polled.
 pub type Sightings { all: List<Sighting> }
@@ -13,6 +13,26 @@ pub spec fn Sightings.cover(self, status: Status) -> Bool {
 
   any seen in @all {
     seen.aperture == status.aperture and seen.first <= status.clock <= seen.last
+  }
+}
+
+// Whether each status that was covered still is, unless the verdicts have passed it.
+pub spec fn Sightings.keep(self, earlier: Sightings, packs_judged: Int) -> Bool {
+  opaque
+
+  every status: Status {
+    if earlier.cover(status) and status.aperture.packs_out >= packs_judged { @cover(status) }
+  }
+}
+
+pub spec fn Sightings.have_inside(self, pack: Int, before: Int) -> Bool {
+  opaque
+
+  any status: Status {
+    @cover(status)
+      and status.aperture.is_occupied
+      and status.aperture.packs_out == pack - 1
+      and status.clock < before
   }
 }
 
@@ -31,10 +51,7 @@ pub fn Sightings.new(status: Status) -> Sightings { Sightings { all: [Sighting.n
 
 // Adds a status, and forgets those that the verdicts have passed.
 pub fn Sightings.record(edit self, status: Status, packs_judged: Size) {
-  claim @cover(status)
-  claim every earlier: Status {
-    if (old self).cover(earlier) and earlier.aperture.packs_out >= packs_judged { @cover(earlier) }
-  }
+  claim @cover(status) and @keep(old self, packs_judged)
 
   @all.retain(seen => seen.aperture.packs_out >= packs_judged)
   if edit @all.first_where(each => each.aperture == status.aperture) is some(seen) {
@@ -56,4 +73,19 @@ pub fn Sightings.contradict(self, burst: Burst) -> Bool {
     (packs_out < seen.aperture.packs_out and end > seen.first)
       or (packs_out > seen.aperture.packs_out and burst.start < seen.last)
   })
+}
+
+pub fn Sightings.show_inside(self, pack: Int, before: Int) -> Bool {
+  claim result == @have_inside(pack, before)
+
+  // This names the status that the claim asks for.
+  prove every seen in @all {
+    @cover(Status { clock: seen.first, aperture: seen.aperture, is_gate_closed: false })
+  }
+
+  @all.any(
+    seen => seen.aperture.is_occupied
+      and seen.aperture.packs_out + 1 == pack
+      and seen.first < before
+  )
 }

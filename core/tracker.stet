@@ -6,6 +6,7 @@ import ./signal { Direction, Extent, Scatter }
 
 pub data Reading {
   samples: Size = 0,
+  start: Size = 0,  // Where its first burst starts.
   has_lost_samples: Bool = false,
   is_amplifier_overloaded: Bool = false,
   extent: Extent = Extent.new(),
@@ -26,15 +27,13 @@ pub type Tracker {
   pub readonly next_sample: Int,  // Where the next burst starts, unless samples are lost.
   pub readonly reading: Reading,  // What has come so far of pack `packs_finished + 1`.
   pub readonly history: ProofOnly<History>,
-
-  // Whether a status showed this pack inside at a sample that never came.
-  pub readonly was_seen_unread: ProofOnly<Bool> = proof_only(false),
 }
   claim @next_sample == @history.end() and @history.newest_pack() <= @packs_finished + 1
 
   // The reading sums up just this pack's bursts.
   claim @reading.samples == @history.samples_of(@packs_finished + 1)
-  claim @reading.has_lost_samples == (@was_seen_unread or @history.has_gap(@packs_finished + 1))
+  claim @reading.start == @history.start_of(@packs_finished + 1)
+  claim @reading.has_lost_samples == @history.has_gap(@packs_finished + 1)
   claim @reading.is_amplifier_overloaded == @history.has_flagged_overload(@packs_finished + 1)
   claim @reading.extent.is_clipped() == @history.has_clipping(@packs_finished + 1)
   claim @reading.has_lost_samples
@@ -87,21 +86,13 @@ pub fn Tracker.include(edit self, burst: Burst, buffer: Buffer, direction: Direc
 
   if follows_loss { @reading.has_lost_samples = true }
   if burst.is_overloaded { @reading.is_amplifier_overloaded = true }
+  if @reading.samples == 0 { @reading.start = burst.start }
   @reading.samples += burst.size
 
   in_phase = buffer.in_phase[..burst.size]
   quadrature = buffer.quadrature[..burst.size]
   @reading.extent.include(direction else any_direction, in_phase, quadrature)
   if direction is none { @reading.scatter.include(in_phase, quadrature) }
-}
-
-// Takes a status that was read before the queue ran dry. The next burst won't show that this pack
-// lost samples, if the eyes have lost sight of it by then.
-pub fn Tracker.catch_up(edit self, status: Status) {
-  if status.aperture.is_occupied and status.clock > @next_sample {
-    @reading.has_lost_samples = true
-    @was_seen_unread = proof_only(true)
-  }
 }
 
 // Ends the next pack, which is known to have left by the sample `left_by`. If any samples before
@@ -113,13 +104,11 @@ pub fn Tracker.finish(edit self, left_by: Size) -> Reading {
 
   if left_by != @next_sample { @reading.has_lost_samples = true }
   @packs_finished += 1
-  @was_seen_unread = proof_only(false)
   replace(edit @reading, Reading {})
 }
 
 // Ends the next pack, and discards what had come of it.
 pub fn Tracker.abandon(edit self) {
   @packs_finished += 1
-  @was_seen_unread = proof_only(false)
   @reading = Reading {}
 }
