@@ -4,8 +4,7 @@ import metalcheck { Event }
 import ./rig { Change, Rig, clean_pack }
 
 // The driver learns of the pack from a burst, or from a status while samples are being lost.
-fn rig_with_hidden_pack(is_seen_in_burst: Bool) -> Rig {
-  var rig = Rig.tested()
+fn hide_pack(edit rig: Rig, is_seen_in_burst: Bool) {
   rig.head.is_occupied = true
   if is_seen_in_burst {
     rig.head.queue_burst(clean_pack())
@@ -17,6 +16,11 @@ fn rig_with_hidden_pack(is_seen_in_burst: Bool) -> Rig {
   rig.head.is_occupied = false
   rig.head.queue_silence()
   expect rig.poll() == []
+}
+
+fn rig_with_hidden_pack(is_seen_in_burst: Bool) -> Rig {
+  var rig = Rig.tested()
+  hide_pack(edit rig, is_seen_in_burst)
   rig
 }
 
@@ -71,6 +75,27 @@ test "a pack with lost samples doesn't pass if it was only seen as a test was be
   rig.head.is_occupied = false
   rig.head.queue_silence()
   expect rig.send(clean_pack()) == [:verdict(6, :unreadable(:incomplete))]
+}
+
+test "a pack that's out of sight isn't mistaken for drift" {
+  var rig = rig_with_hidden_pack(each(true, false))
+  rig.head.queue_burst(List.filled(256, (i16(0), i16(6000))))
+  expect rig.poll() == []
+  expect not rig.head.is_gate_closed
+}
+
+test "a balance doesn't end with a pack out of sight, whichever measurement it got in during" {
+  var rig = Rig.tested()
+  rig.driver.rebalance()
+  for _ in 0..each(1..=25) {
+    rig.head.queue_silence()
+    expect rig.poll() == []
+  }
+
+  hide_pack(edit rig, each(true, false))
+  expect rig.head.is_gate_closed
+  rig.head.end_pack()
+  expect rig.poll_once() == :verdict(6, :unreadable(:unbalanced))
 }
 
 type Call = poll_once | poll | begin_test
