@@ -65,7 +65,7 @@ pub unique type Driver {
   unread: Burst? = none,     // It's in the buffer, waiting for the verdicts on earlier packs.
   follow_up: Event? = none,  // What the latest verdict led to.
 }
-  claim @follow_up is not some(:verdict(_, _) | :notice(:balanced))
+  claim @follow_up is not some(:verdict(_, _) | :notice(:balanced | :balance_failed))
   claim @tracker.next_sample <= @counters.clock and @tracker.packs_finished <= @counters.packs_in
   claim @counters.have_gone_back or @tracker.packs_finished <= @counters.packs_out
 
@@ -328,11 +328,18 @@ pub fn Driver.poll(edit self) -> Event? fails HeadRestarted uses Head {
       and every Counters.read_status(checked, _) returned _ { not checked.have_gone_back }
   }
 
+  // A balance doesn't end on samples from after a pack got in, even one that's out of sight.
+  claim if succeeds and result is some(:notice(:balanced | :balance_failed)) {
+    pack = @packs_judged() + 1
+    @history().samples_of(pack) == 0
+      and not @counters.sightings.have_inside(pack, before: @history().end())
+  }
+
   // From a trim's write until the balance succeeds, the coils aren't used and the gate isn't
-  // opened. A pack that was partly read in that time can't pass afterward.
+  // opened.
   claim if succeeds and Head.write_trim called { not @coils.are_usable() }
   claim if succeeds and result is some(:notice(:balanced)) {
-    @coils.are_usable() and (@tracker.reading.samples == 0 or @tracker.reading.has_lost_samples)
+    @coils.are_usable()
   } else {
     @coils.are_usable() <= (old @coils).are_usable() and Head.open_gate never called
   }
