@@ -86,10 +86,7 @@ pub unique type Driver {
 
   // No call forgets a counter or a restart, and a restart closes the gate for good.
   claim every pub method {
-    @counters.clock >= old @counters.clock
-      and @counters.packs_out >= old @counters.packs_out
-      and @counters.packs_in >= old @counters.packs_in
-      and @counters.have_gone_back >= old @counters.have_gone_back
+    @counters.follow(old @counters)
       and (@counters.have_gone_back == old @counters.have_gone_back or Head.close_gate called)
       and (not @counters.have_gone_back or Head.open_gate never called)
   }
@@ -290,12 +287,7 @@ pub fn Driver.poll(edit self) -> Event? fails HeadRestarted uses Head {
     == (not @is_running()
       and old @follow_up is none
       and (old self).packs_judged() == @counters.packs_in)
-  claim if @is_running() and old @follow_up is none {
-    Head.status.calls.first() is some(opening)
-      and opening.result is some(seen)
-      and not (old @counters).are_ahead_of(seen)
-      and @counters.have_reached(seen)
-  }
+  claim if @is_running() and old @follow_up is none { Head.status returned _ }
 
   // Counters sees each status, and has passed each burst that adds to a reading or ends one.
   claim never uses Head.status except [Counters.read_status]
@@ -419,6 +411,7 @@ pub fn Driver.poll(edit self) -> Event? fails HeadRestarted uses Head {
     }
 
     @tracker.include(burst, @buffer, @product.direction)
+    if @has_pack_inside() { continue }
     match @coils.listen(burst, @buffer) {
       some(:balanced) => return :notice(:balanced)
       some(:failed) => return :notice(:balance_failed)
@@ -437,9 +430,16 @@ pub fn Driver.poll(edit self) -> Event? fails HeadRestarted uses Head {
 
 fn Driver.next_burst(edit self) -> Burst? { @unread.take() else Head.read_burst(edit @buffer) }
 
+// Whether the next pack had entered by the latest sample read, even if the eyes don't see it now.
+fn Driver.has_pack_inside(self) -> Bool {
+  @tracker.reading.samples > 0
+    or @counters.sightings.show_inside(@packs_judged() + 1, before: @tracker.next_sample)
+}
+
 // The head has restarted, so the packs that still need verdicts are taken to have no readings.
 fn Driver.wind_down(edit self) -> Event {
   proved require @counters.have_gone_back, @follow_up is none
+  claim identical(@counters, old @counters) and identical(@coils, old @coils)
 
   Head.close_gate()
   if @packs_judged() == @counters.packs_in { fail HeadRestarted {} }
@@ -457,6 +457,7 @@ fn Driver.finish_pack(edit self, left_by: Size) -> Event {
 
   claim result is :verdict(_, verdict) and verdict == evidence.verdict()
   claim @history() == (old self).history()
+  claim identical(@counters, old @counters) and identical(@coils, old @coils)
 
   // A pack passes only if its reading is whole, isn't overloaded, and shows no metal.
   spec gathered = old @tracker.reading

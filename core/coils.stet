@@ -114,6 +114,13 @@ pub fn Coils.adjust(edit self, edit counters: Counters, packs_judged: Size) uses
     last Head.status() returned seen and seen.is_gate_closed and not seen.aperture.is_occupied
   }
 
+  claim if Head.write_trim called { not @are_usable() }
+  claim counters.follow(old counters)
+  claim every Head.status() returned seen {
+    counters.have_reached(seen)
+      and (counters.have_gone_back or not (old counters).are_ahead_of(seen))
+  }
+
   if @stage is not (:due | :writing) { return }
 
   // An empty aperture isn't enough, since a pack could enter between the check and the write.

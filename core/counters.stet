@@ -43,6 +43,14 @@ pub spec fn Counters.are_ahead_of(self, status: Status) -> Bool {
   @clock > status.clock or @packs_out > status.aperture.packs_out
 }
 
+// Whether nothing that the earlier ones knew has been forgotten.
+pub spec fn Counters.follow(self, earlier: Counters) -> Bool {
+  @clock >= earlier.clock
+    and @packs_out >= earlier.packs_out
+    and @packs_in >= earlier.packs_in
+    and @have_gone_back >= earlier.have_gone_back
+}
+
 // Every status is read through this, so that none is overlooked.
 pub fn Counters.read_status(edit self, packs_judged: Size) -> Status uses Head {
   claim @sightings.cover(result) and @sightings.keep(old @sightings, packs_judged)
