@@ -54,6 +54,8 @@ pub spec fn Counters.follow(self, earlier: Counters) -> Bool {
 // Every status is read through this, so that none is overlooked.
 pub fn Counters.read_status(edit self, packs_judged: Size) -> Status uses Head {
   claim @sightings.cover(result) and @sightings.keep(old @sightings, packs_judged)
+  claim @packs_in
+    == max(old @packs_in, result.aperture.packs_out + Int(result.aperture.is_occupied))
 
   status = Head.status()
   if status.clock < @clock or status.aperture.packs_out < @packs_out { @have_gone_back = true }
@@ -63,6 +65,7 @@ pub fn Counters.read_status(edit self, packs_judged: Size) -> Status uses Head {
 }
 
 pub fn Counters.check_burst(edit self, burst: Burst, next_sample: Int, packs_judged: Size) {
+  claim @packs_in == max(old @packs_in, burst.aperture.packs_out + Int(burst.aperture.is_occupied))
   claim if not @have_gone_back {
     burst.start >= @drained_to and every status: Status {
       if @sightings.cover(status) { are_in_order(burst, status) }

@@ -28,12 +28,11 @@ pub spec fn Sightings.keep(self, earlier: Sightings, packs_judged: Int) -> Bool 
 pub spec fn Sightings.have_inside(self, pack: Int, before: Int) -> Bool {
   opaque
 
-  any status: Status {
-    @cover(status)
-      and status.aperture.is_occupied
-      and status.aperture.packs_out == pack - 1
-      and status.clock < before
-  }
+  any status: Status { @cover(status) and has_inside(status, pack, before) }
+}
+
+spec fn has_inside(status: Status, pack: Int, before: Int) -> Bool {
+  status.aperture.is_occupied and status.aperture.packs_out == pack - 1 and status.clock < before
 }
 
 // Whichever of the two is the newer hasn't counted fewer packs.
@@ -41,6 +40,10 @@ pub spec fn are_in_order(burst: Burst, status: Status) -> Bool {
   more_packs = burst.aperture.packs_out - status.aperture.packs_out
   (if burst.start + burst.size > status.clock { more_packs >= 0 })
     and if burst.start < status.clock { more_packs <= 0 }
+}
+
+spec fn Sighting.first_status(self) -> Status {
+  Status { clock: @first, aperture: @aperture, is_gate_closed: false }
 }
 
 fn Sighting.new(status: Status) -> Sighting {
@@ -52,7 +55,14 @@ pub fn Sightings.new(status: Status) -> Sightings { Sightings { all: [Sighting.n
 // Adds a status, and forgets those that the verdicts have passed.
 pub fn Sightings.record(edit self, status: Status, packs_judged: Size) {
   claim @cover(status) and @keep(old self, packs_judged)
+  claim every pack: Int, before: Int {
+    if @have_inside(pack, before) {
+      (old self).have_inside(pack, before) or has_inside(status, pack, before)
+    }
+  }
 
+  // This names the statuses that the second claim asks for.
+  prove every seen in @all { @cover(seen.first_status()) }
   @all.retain(seen => seen.aperture.packs_out >= packs_judged)
   if edit @all.first_where(each => each.aperture == status.aperture) is some(seen) {
     seen.first = min(seen.first, status.clock)
@@ -78,11 +88,8 @@ pub fn Sightings.contradict(self, burst: Burst) -> Bool {
 pub fn Sightings.show_inside(self, pack: Int, before: Int) -> Bool {
   claim result == @have_inside(pack, before)
 
-  // This names the status that the claim asks for.
-  prove every seen in @all {
-    @cover(Status { clock: seen.first, aperture: seen.aperture, is_gate_closed: false })
-  }
-
+  // This names the statuses that the claim asks for.
+  prove every seen in @all { @cover(seen.first_status()) }
   @all.any(
     seen => seen.aperture.is_occupied
       and seen.aperture.packs_out + 1 == pack
