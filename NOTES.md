@@ -4,16 +4,29 @@
 - **Is a pack still inside if the eyes lose sight of it without counting it out?** Taken as yes, so
   a balance waits for it, and a test begins after it. The cost is that something else which trips
   the eyes, such as a hand, can stall a balance behind its closed gate. That's reported as
-  `balance_slow`, and lasts until a pack is counted out or a new driver is started.
+  `balance_slow`, and lasts until a pack is counted out or a new driver is started. A hand just
+  before `begin_test` also makes the test begin one pack late, which ends in a needless hold. The
+  other choice is to believe the eyes once they've been clear for as long as the longest pack.
 - **Is a test that nobody runs a "missed" test piece?** Taken as yes. Once a test is overdue, the
   packs since the last successful one go on hold, as they do when a piece isn't detected.
 - **Are tests scheduled by packs or by the clock?** By packs, which limits the size of a hold. A
   caller that wants hourly tests too can begin one at any time.
 - **Is a test piece with an overloaded or incomplete reading missed?** Taken as neither missed nor
-  found. The test has to be repeated, and its deadline stays where it was.
+  found. The test has to be repeated, and its deadline stays where it was. So a run that ends on
+  spoiled tests gives no hold, even past the deadline. The other choice is to count it as missed.
 - **Must a hold reach back past a restart of the driver?** Taken as no, since the driver saves
   nothing. A new one balances, learns and tests afresh, and its holds begin with its own first pack.
-  The caller has to hold the packs after the old driver's `last_good_test`.
+  The caller has to hold the packs after the old driver's `last_good_test`. The other choice is to
+  give that hold when the head restarts, and to let `Settings` carry that number to a new driver.
+- **Is there a most that the pack counter can rise between two reports?** Taken as no. So one wild
+  reading gives an `unreadable` verdict for each number that it skipped, even once the next reading
+  has closed the gate. A limit would have to come from the belt's speed.
+- **Should overloads affect the balance?** Taken as no. A balance can succeed on overloaded samples,
+  and drift is only measured between packs. So on a belt with no gaps, drift can get every pack
+  rejected until the caller calls `rebalance`. A run of overloads could start a balance instead.
+- **Should a pack with far too weak a signal pass?** Taken as yes. If the head goes deaf, or its
+  samples freeze partway through a pack, metal passes, and is only held if the fault lasts until the
+  next test. A lower limit would catch a deaf head at once, but might reject hard-frozen packs.
 
 ## Rules that must always hold
 1. Every pack gets exactly one verdict.
@@ -41,7 +54,8 @@
   ordinary pack, and if it covers the due pack, `test_spoiled` is the only reminder.
 - A test can't be canceled. A pack that takes a test pack's place is judged as that piece.
 - If the head's counters go backward, the driver closes the gate, and every poll fails from then on,
-  once each event that was owed has been given. No test can be begun either. A counter that
-  drops and recovers goes unseen if no status or burst shows it.
-- When the head restarts, each pack that it had reported and that has no verdict yet is `unreadable`,
-  including one that's still inside. The caller has to divert any that the head never reported.
+  once each event that was owed has been given. No test can be begun either. A counter that drops
+  and recovers goes unseen if no status or burst shows it.
+- When the head restarts, each pack that it had reported and that has no verdict yet is
+  `unreadable`, including one that's still inside, which a new driver may then reject again. The
+  caller has to divert any that the head never reported.

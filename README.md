@@ -65,7 +65,7 @@ examples are built in the same way.
 | `Driver.start(settings)` | Takes over the head. Polling balances the coils, and then learns from the first 50 readable packs, which have to be clean. |
 | `poll()` | Returns the next verdict, hold or notice (core/events.stet), or none. It never waits. Call it until it returns none, before the head's queue fills. |
 | `begin_test()` | Says that the next three packs to enter carry the ferrous, non-ferrous and stainless pieces, in that order. Call it after the notices `learned`, `test_due` and `test_spoiled`, and to recover from a hold. It's refused during learning or another test, and once the head has restarted. |
-| `last_good_test()` | The last pack of the last successful test. **Keep later packs in the plant,** since they may yet be put on hold, and end each run with a test. |
+| `last_good_test()` | The last pack of the last successful test. **Keep later packs in the plant,** since they may yet be put on hold, and end each run with a test. Until there's one, it's the last pack to leave before this driver started, so don't use it to release an earlier driver's packs. |
 | `rebalance()` | Asks for a balance, as after `balance_failed`. Drift starts one without it. |
 
 `Settings` has the fewest samples in a whole pack, how many packs to learn from, how wide the limits
@@ -77,22 +77,21 @@ another device, provide the `Head` port of head.stet.
 These hold whatever the head returns, and for packs, bursts and schedules of any size.
 
 - **One verdict.** Verdicts come in the order of the packs' numbers, with none skipped or repeated,
-  and, unless the head restarts, none before it has counted the pack out.
-  When `poll` returns none, every pack that had
-  left by a status read during that call has had its verdict.
-- **The right verdict.** Each is exactly the one that core/rules.stet gives for what the head
-  returned. So a readable test pack is `missed` just when it's within the learned limits, and a
-  readable ordinary pack passes just when it's within them and a test is in force. The vectorized
-  loop gives the same answer as a plain one.
+  and, unless the head restarts, none before it has counted the pack out. When `poll` returns none,
+  every pack that had left by the start of that call has had its verdict.
+- **The right verdict.** Until the head restarts, each is exactly the one that core/rules.stet gives
+  for what the head returned. So a readable test pack is `missed` just when it's within the learned
+  limits, and a readable ordinary pack passes just when it's within them and a test is in force. The
+  vectorized loop gives the same answer as a plain one.
 - **Flawed readings.** A pack doesn't pass if one of its bursts was flagged as overloaded, a sample
   was at a rail, samples were lost next to one of its bursts, a status showed it inside before they
-  began, it had too few, or a balance had
-  written trims and hadn't yet succeeded. Nor does it if two of its samples are further apart,
-  across the product's direction, than the limit. The limits never move once they're learned.
+  began, it had too few, or a balance had written trims and hadn't yet succeeded. Nor does it if two
+  of its samples are further apart, across the product's direction, than the limit. The limits never
+  move once they're learned.
 - **Balancing.** A trim is written only after the head has said that its gate is closed and its
-  aperture is empty, with no opening of the gate since. Each pack that a burst or a
-  status showed inside has had its verdict by then. A balance doesn't end on samples from
-  after a pack got in. The gate opens only with the notice `balanced`.
+  aperture is empty, with no opening of the gate since. Each pack that a burst or a status showed
+  inside has had its verdict by then. A balance doesn't end on samples from after a pack got in. The
+  gate opens only with the notice `balanced`.
 - **Holds.** The event after a missed test piece is a hold on every pack since the last successful
   test. So is the event after the first ordinary pack past the deadline, if a test was still in
   force. Nothing else gives a hold.
@@ -100,9 +99,9 @@ These hold whatever the head returns, and for packs, bursts and schedules of any
   No pack passes before a test has found all three, between a hold and the next such test, or past
   the deadline.
 - **Restarts.** Each status is compared with those of earlier calls, and with their bursts. Each
-  burst that goes into a reading is compared with the statuses that have been read.
-  If a counter is lower, the gate is closed for good, and the packs that were seen but not judged
-  are `unreadable`. `poll` fails just when all of those have had their verdicts.
+  burst that goes into a reading is compared with each status that the verdicts haven't passed. If a
+  counter is lower, the gate is closed for good, and the packs that were seen but not judged are
+  `unreadable`. `poll` fails just when all of those have had their verdicts.
 
 ## Where the proofs stop
 
@@ -121,7 +120,7 @@ These hold whatever the head returns, and for packs, bursts and schedules of any
 - That metal is found and clean shrimp pass, and only on the simulator, whose figures are made up.
   In a simulated shift of 96,000 packs, it found all 960 fragments and rejected no clean pack. Small
   metal at just the shrimp's angle can't be told from shrimp.
-- That the balance measures the empty aperture, converges, follows drift, and says when it's slow.
+- That the balance converges, follows drift, doesn't take a pack for drift, and says when it's slow.
 - That the driver keeps the line going: a poll reads all that's queued, a sound head isn't taken to
   have restarted, a test can be begun, and one that finds its three pieces succeeds.
 - That a burst from before the queue was last found empty counts as a restart.
@@ -132,4 +131,4 @@ These hold whatever the head returns, and for packs, bursts and schedules of any
 
 A sample costs two integer multiplications, a subtraction and six comparisons, and no samples are
 kept. examples/bench.stet puts eight hours of them (28.8 million, in 96,000 packs) through the driver
-in about 10 ms, on one core with AVX2.
+in 12 to 30 ms, on one core of a busy machine.

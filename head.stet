@@ -53,7 +53,8 @@ pub port Head {
   // Discards the queued samples, and returns the status at that instant.
   clear_queue() -> Status
 
-  // A higher trim raises its own component, and may move the other one by less.
+  // A higher trim raises its own component, and may move the other one by up to half as much. A
+  // balance may never succeed with more than that, or if one step is over 128 counts.
   write_trim(component: Component, trim: Trim)
 
   // The gate may take time to close. From when the status says that it has, no pack enters the

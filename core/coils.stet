@@ -33,7 +33,7 @@ type Stage =
 type Offset = [Int; 2]
 
 // Finds the trims by successive approximation, one bit for each measurement. That needs only the
-// offset's sign, so it works while the converter is clipping, and with any size of trim step.
+// offset's sign, so it works while the converter is clipping, and without knowing a step's size.
 type Search {
   trims: [Trim; 2] = [top_bit; 2],
   component: Component = :in_phase,
