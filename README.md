@@ -78,7 +78,7 @@ These hold whatever the head returns, and for packs, bursts and schedules of any
 
 - **One verdict.** Verdicts come in the order of the packs' numbers, with none skipped or repeated,
   and, unless the head restarts, none before it has counted the pack out. When `poll` returns none,
-  every pack that had left by the start of that call has had its verdict.
+  the verdicts have caught up with a status that it read during that call.
 - **The right verdict.** Until the head restarts, each is exactly the one that core/rules.stet gives
   for what the head returned. So a readable test pack is `missed` just when it's within the learned
   limits, and a readable ordinary pack passes just when it's within them and a test is in force. The

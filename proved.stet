@@ -62,9 +62,12 @@ pub proof fn no_pack_that_strays_passes(evidence: Evidence, one: Sample, other: 
   claim evidence.product.direction is some(direction)
     and one.across(direction) - other.across(direction) <= evidence.product.across_limit() * 16_384
 
-  // The extent reaches both samples, and is itself within the limit.
   known = evidence.product.direction else any_direction
+
+  // The extent is within the limit, and reaches the one sample.
   extent_covers(evidence.history, evidence.pack, known, one)
+
+  // It reaches the other too.
   extent_covers(evidence.history, evidence.pack, known, other)
 }
 
