@@ -144,8 +144,10 @@ test "a hold that's owed when the head restarts is still given" {
 test "a counter that's only behind just before or after a trim's write stops the driver" {
   var rig = Rig.tested()
   rig.driver.rebalance()
-  rig.head.change_after(each(1, 2), each(Change { clock: -1 }, Change { packs_out: -1 }))
+  (statuses, trims_written) = (each(1, 2), rig.head.trims_written)
+  rig.head.change_after(statuses, each(Change { clock: -1 }, Change { packs_out: -1 }))
   expect rig.poll_once() fails HeadRestarted {}
+  expect (rig.head.trims_written == trims_written) == (statuses == 1)
   expect_stopped(edit rig)
 }
 
