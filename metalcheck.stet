@@ -424,6 +424,7 @@ pub fn Driver.poll(edit self) -> Event? fails HeadRestarted uses Head {
   // A pack that left while samples were being lost needs its verdict too.
   if status.aperture.packs_out > @packs_judged() { return @finish_pack(left_by: status.clock) }
   @coils.adjust(edit @counters, @packs_judged())
+  prove if Head.write_trim called { not @coils.are_usable() }  // Only `adjust` writes trims.
   if @counters.have_gone_back { return @wind_down() }
   if @coils.has_become_slow(status.clock) { :notice(:balance_slow) } else { none }
 }
