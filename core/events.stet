@@ -13,6 +13,7 @@ pub type Flaw =
   | overloaded  // A sample was clipped, or the amplifier saturated.
   | incomplete  // Samples were lost or too few, or one component never moved.
   | unbalanced  // The pack got in while the coils weren't balanced.
+  | weak        // No metal was seen, but the whole signal is so small that the head may be deaf.
 
 // The test pieces, in the order that they have to be run.
 pub type Piece = ferrous | non_ferrous | stainless

@@ -1,11 +1,11 @@
 // A driver on a simulated line, for the other tests. The line panics if a trim is written with a
 // pack inside.
 
-import metalcheck { Driver, Event, Learning, Schedule, Settings }
+import metalcheck { Driver, Event, Learning, Schedule, Settings, Verdict }
 import metalcheck/head { Head }
 import metalcheck/simulator { Echo, Line, Pack }
 
-pub data Plant { line: Line, driver: Driver }
+pub data Plant { line: Line, driver: Driver, samples_per_poll: Size = 25 }
 
 const settings: Settings = Settings {
   min_samples: 150,
@@ -14,6 +14,8 @@ const settings: Settings = Settings {
 }
 
 pub const clean: Pack = Pack {}
+
+pub const bolted: Pack = Pack { metal: Echo { counts: 90_000.0, degrees: 165.0 } }
 
 pub const test_packs: [Pack; 3] = [
   Pack { metal: simulator.ferrous },
@@ -50,6 +52,21 @@ pub fn Plant.tested() -> Plant {
   plant
 }
 
+// It has the default learning and schedule, and has passed a test. The next pack is number 54.
+pub fn Plant.with_defaults() -> Plant {
+  var line = Line.new(1)
+  driver = with Head = edit line { Driver.start(Settings { min_samples: 150 }) }
+  var plant = Plant { line, driver, samples_per_poll: 20 }
+  expect plant.send(List.filled(50, clean)).last() == :notice(:learned)
+  expect plant.run_test().last() == :notice(:test_succeeded)
+  plant
+}
+
+// The same verdict for each pack from the first to the last.
+pub fn verdicts(first: Size, last: Size, verdict: Verdict) -> List<Event> {
+  List.filled_by(last - first + 1, at => Event.verdict(first + at, verdict))
+}
+
 pub fn Plant.begin_test(edit self) -> Int {
   with Head = edit @line { @driver.begin_test() }
 }
@@ -68,11 +85,11 @@ pub fn Plant.poll(edit self) -> List<Event> {
   events
 }
 
-// Runs the line, and polls after every 25 samples.
+// Runs the line, and polls as it goes.
 pub fn Plant.run(edit self, samples: Size) -> List<Event> {
   var events = List<Event>()
-  for done in 0..samples by 25 {
-    @line.run(min(25, samples - done))
+  for done in 0..samples by @samples_per_poll {
+    @line.run(min(@samples_per_poll, samples - done))
     events.append(@poll())
   }
 
@@ -83,7 +100,7 @@ pub fn Plant.run(edit self, samples: Size) -> List<Event> {
 pub fn Plant.send(edit self, packs: [Pack]) -> List<Event> {
   var events = List<Event>()
   for pack in packs { @line.feed(pack) }
-  while not @line.is_empty() { events.append(@run(25)) }
+  while not @line.is_empty() { events.append(@run(@samples_per_poll)) }
   events
 }
 

@@ -103,6 +103,11 @@ pub fn clean_pack(size: Size = 4) -> List<Sample> {
   samples
 }
 
+// It swings this far across the quadrature axis, and this far along it.
+pub fn swinging_pack(in_phase: i16, quadrature: i16) -> List<Sample> {
+  [(0, 0), (in_phase, 0), (0, quadrature), (0, 0)]
+}
+
 // It's one count over the limit.
 pub fn metal_pack(size: Size = 5) -> List<Sample> { clean_pack(size - 1) + [(31, 0)] }
 
