@@ -113,13 +113,18 @@ pub fn metal_pack(size: Size = 5) -> List<Sample> { clean_pack(size - 1) + [(31,
 
 pub data Rig { head: ScriptedHead, driver: Driver }
 
-// Balances, learns from two packs and runs a test. So the next pack is number `packs_out + 6`.
-pub fn Rig.tested(schedule: Schedule = Schedule {}, packs_out: Size = 0) -> Rig {
+pub fn Rig.balanced(settings: Settings, packs_out: Size = 0) -> Rig {
   var scripted = ScriptedHead { packs_out }
-  settings = Settings { min_samples: 4, learning: Learning { packs_per_group: 1 }, schedule }
   driver = with Head = edit scripted { Driver.start(settings) }
   var rig = Rig { head: scripted, driver }
   while rig.poll() != [:notice(:balanced)] { rig.head.queue_silence() }
+  rig
+}
+
+// Balances, learns from two packs and runs a test. So the next pack is number `packs_out + 6`.
+pub fn Rig.tested(schedule: Schedule = Schedule {}, packs_out: Size = 0) -> Rig {
+  settings = Settings { min_samples: 4, learning: Learning { packs_per_group: 1 }, schedule }
+  var rig = Rig.balanced(settings, packs_out)
   expect rig.send(clean_pack(), 2).last() == :notice(:learned)
   expect rig.begin_test() == packs_out + 3
   expect rig.send(metal_pack(), 3).last() == :notice(:test_succeeded)

@@ -1,6 +1,6 @@
 // The lower limit on a pack's whole signal.
 
-import metalcheck { Hold, Verdict }
+import metalcheck { Hold, Learning, Settings, Verdict }
 import metalcheck/simulator { Pack }
 import ./plant { Plant, bolted, clean, verdicts }
 import ./rig { Rig, swinging_pack }
@@ -35,4 +35,43 @@ test "a deaf head still misses each test piece, and gives the holds" {
     :verdict(66, :test_piece(:stainless, :missed)),
     :hold(Hold { first_pack: 54, last_pack: 66, reason: :missed(:stainless) }),
   ]
+}
+
+type Swing = i16 where 100 <= it <= 4000
+type Percent = Int where 100 <= it <= 400
+
+test "the lower limit comes from the weakest pack that set the limits, with or without a test" (
+  swings: [Swing; 3],
+  limit_percent: Percent,
+  drawn: Swing,
+  is_tested: Bool,
+) {
+  learning = Learning { packs_per_group: 3, limit_percent }
+  var rig = Rig.balanced(Settings { min_samples: 4, learning })
+
+  // These only give the direction, so it doesn't matter that they're weaker than any other.
+  _ = rig.send([(1, 0), (-1, 0), (0, 9), (0, -9)], 3)
+  for swing in swings {
+    expect rig.send(swinging_pack(20, swing))[0] is :verdict(_, :reference)
+  }
+
+  if is_tested {
+    _ = rig.begin_test()
+    expect rig.send(swinging_pack(81, 1), 3).last() == :notice(:test_succeeded)
+  }
+
+  sums = swings.map(swing => 20 + Int(swing)).sorted()
+  near_limit = sums[0] * 100 / limit_percent
+  for sum in [2, near_limit - 1, near_limit, near_limit + 1, sums[0], Int(drawn)] {
+    expected: Verdict = if sum * 100 > sums[2] * limit_percent {
+      :metal
+    } else if sum * limit_percent / 100 < sums[0] {
+      :unreadable(:weak)
+    } else {
+      if is_tested { :pass } else { :held }
+    }
+
+    pack = rig.driver.packs_judged() + 1
+    expect rig.send(swinging_pack(1, i16(sum - 1))) == [:verdict(pack, expected)]
+  }
 }
