@@ -24,9 +24,6 @@
 - **Should overloads affect the balance?** Taken as no. A balance can succeed on overloaded samples,
   and drift is only measured between packs. So on a belt with no gaps, drift can get every pack
   rejected until the caller calls `rebalance`. A run of overloads could start a balance instead.
-- **Should a pack with far too weak a signal pass?** Taken as yes. If the head goes deaf, or its
-  samples freeze partway through a pack, metal passes, and is only held if the fault lasts until the
-  next test. A lower limit would catch a deaf head at once, but might reject hard-frozen packs.
 
 ## Rules that must always hold
 1. Every pack gets exactly one verdict.
@@ -37,11 +34,15 @@
    overdue.
 6. A pack that differs from clean shrimp in the way metal would never passes, and nor does one that
    carries a test piece.
+7. A pack whose signal is under the lower limit never passes.
 
 ## Other rules
 - A new product needs a new driver.
 - The packs that are learned from don't pass. A pack with a flawed reading isn't learned from.
-- Each limit is, by default, twice the most that a clean pack showed. A pack at the limit passes.
+- Each upper limit is, by default, twice the most that a clean pack showed. A pack at a limit passes.
+- A pack is weak if its two swings added together, times `limit_percent` / 100, are less than the
+  least such sum among the packs that set the limits. That only turns `pass` or `held` into
+  `unreadable(weak)`, so a deaf head still misses a test piece. It may reject hard-frozen packs.
 - A reading is also incomplete if it has fewer than `min_samples`, if one component never moves, if
   samples were lost just before or after it, or if the eyes lost sight of the pack.
 - The gate is closed during a balance, and stays closed after a failed one. A pack that gets in

@@ -6,7 +6,8 @@ test pieces. A simulated belt and detector head come with it.
 
 Wet, salty shrimp give a signal ten times that of a small fragment, but it keeps to one direction in
 the plane of the two signal components. The driver learns that direction, and flags a pack whose
-signal swings too far across it, or is far too strong.
+signal swings too far across it, or is far too strong. It also rejects a pack whose signal is far too
+weak, since the head may have gone deaf.
 
 ## Using it
 
@@ -71,6 +72,12 @@ examples are built in the same way.
 `Settings` has the fewest samples in a whole pack, how many packs to learn from, how wide the limits
 are, and the schedule. By default a test is due after 6,000 packs, and overdue 600 later. To drive
 another device, provide the `Head` port of head.stet.
+
+### What to watch for
+
+- **A weak head.** By default, a pack is `unreadable(weak)` if it shows no metal and its signal is
+  under half that of the weakest pack that set the limits. That lower limit can't catch a slight
+  loss of gain, or help with a product whose signal is no more than noise. That takes test pieces.
 
 ## What's proved
 

@@ -530,6 +530,7 @@ fn Driver.judge_pack(edit self, pack: Size, reading: Reading) -> Verdict {
   }
 
   if @product.sees_metal(reading.extent) { return :metal }
+  if @product.finds_weak(reading.extent) { return :unreadable(:weak) }
   if @is_trusted() { :pass } else { :held }
 }
 

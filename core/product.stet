@@ -9,7 +9,8 @@ import ./tracker { Reading }
 pub data Learning {
   packs_per_group: Int = 25,
 
-  // Each limit, as a percentage of the most that a clean pack showed.
+  // Each upper limit, as a percentage of the most that a clean pack showed. The lower limit is as
+  // many times smaller than the least.
   limit_percent: Int = 200,
 } where packs_per_group >= 1, limit_percent >= 100
 
@@ -23,12 +24,19 @@ pub type Product {
   pub readonly direction: Direction? = none,
   clean_residual: Int = 0,
   clean_strength: Int = 0,
+  least_strength: Int = Int.max_value(),
 }
   claim (@direction is none) == (@stage is :finding_direction)
   claim @clean_residual >= 0 and @clean_strength >= 0
 
 pub spec fn Product.across_limit(self) -> Int { @clean_residual * @learning.limit_percent / 100 }
 spec fn Product.strength_limit(self) -> Int { @clean_strength * @learning.limit_percent / 100 }
+
+pub spec fn Product.lower_limit(self) -> Int {
+  opaque
+
+  (@least_strength * 100).ceil_div(@learning.limit_percent)
+}
 
 pub spec fn Product.allows(self, extent: Extent) -> Bool {
   opaque
@@ -55,6 +63,7 @@ pub fn Product.learn(edit self, clean: Reading) {
   } else {
     @clean_residual = max(@clean_residual, clean.extent.residual())
     @clean_strength = max(@clean_strength, clean.extent.strength())
+    @least_strength = min(@least_strength, clean.extent.strength())
     if ends_stage { @stage = :learned }
   }
 }
@@ -65,6 +74,13 @@ pub fn Product.sees_metal(self, extent: Extent) -> Bool {
   claim result == not @allows(extent)
 
   @exceeds(extent.residual(), @clean_residual) or @exceeds(extent.strength(), @clean_strength)
+}
+
+// Shrimp always give a signal, so a head that hardly hears them wouldn't hear metal either.
+pub fn Product.finds_weak(self, extent: Extent) -> Bool {
+  claim result == (extent.total_width() < @lower_limit())
+
+  i128(extent.strength()) * @learning.limit_percent < i128(@least_strength) * 100
 }
 
 fn Product.exceeds(self, measured: Int, clean: Int) -> Bool {

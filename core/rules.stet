@@ -47,5 +47,6 @@ pub spec fn Evidence.verdict(self) -> Verdict {
   if @flaw() is some(flaw) { return :unreadable(flaw) }
   if not @product.is_learned() { return :reference }
   if not looks_clean { return :metal }
+  if @extent().total_width() < @product.lower_limit() { return :unreadable(:weak) }
   if @is_test_in_force { :pass } else { :held }
 }

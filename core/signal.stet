@@ -112,10 +112,11 @@ pub fn Extent.residual(self) -> Int { @across.swing().ceil_div(unit) }
 // The size of the whole signal, in counts.
 pub fn Extent.strength(self) -> Int { @in_phase.swing() + @quadrature.swing() }
 
+pub spec fn Extent.total_width(self) -> Int { @in_phase.width() + @quadrature.width() }
+
 // The limits are in counts, and a swing that's at its limit is within it.
 pub spec fn Extent.is_within(self, across_limit: Int, strength_limit: Int) -> Bool {
-  @across.width() <= across_limit * unit
-    and @in_phase.width() + @quadrature.width() <= strength_limit
+  @across.width() <= across_limit * unit and @total_width() <= strength_limit
 }
 
 pub spec fn Extent.moves_in_both_components(self) -> Bool {

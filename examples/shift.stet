@@ -35,8 +35,8 @@ fn main() {
 
   plant.line.faults.gain = 0.25
   plant.feed_clean(58)
-  plant.show("Water gets into the head and weakens it. Nobody notices.")
-  plant.show_test("The scheduled test does.")
+  plant.show("Water gets into the head and weakens it.")
+  plant.show_test("The scheduled test casts doubt on the earlier packs too.")
   plant.feed_clean(5)
   plant.show("More packs arrive.")
 

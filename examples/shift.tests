@@ -7,6 +7,7 @@ test "each mishap has the result that its caption leads up to" {
   expect stdout.out.contains("out of balance.\n  balanced\n  packs 155 to 184: pass")
   expect stdout.out.contains("packs 188 to 191: unreadable(incomplete)")
   expect stdout.out.contains("pack 195: unreadable(overloaded)")
+  expect stdout.out.contains("packs 196 to 253: unreadable(weak)")
   expect stdout.out.contains("HOLD packs 54 to 256: missed(stainless)")
   expect stdout.out.ends_with("test_succeeded\n")
 }

@@ -46,7 +46,10 @@ test "a hold reaches back past a failed test, but not past a successful one" {
 test "metal that a weakened head let through is held at the next test" {
   var plant = Plant.tested()
   plant.line.faults.gain = 0.2
-  expect plant.send([Pack { metal: simulator.stainless }]) == [:verdict(14, :pass)]
+
+  // It's so salty that its signal is still within the limits.
+  briny = Pack { shrimp: Echo { counts: 21_000.0, degrees: 70.0 }, metal: simulator.stainless }
+  expect plant.send([briny]) == [:verdict(14, :pass)]
   expect plant.run_test().last() == hold(14, 17, :missed(:stainless))
 }
 
