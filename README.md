@@ -87,14 +87,14 @@ These hold whatever the head returns, and for packs, bursts and schedules of any
   and, unless the head restarts, none before it has counted the pack out. When `poll` returns none,
   the verdicts have caught up with a status that it read during that call.
 - **The right verdict.** Until the head restarts, each is exactly the one that core/rules.stet gives
-  for what the head returned. So a readable test pack is `missed` just when it's within the learned
-  limits, and a readable ordinary pack passes just when it's within them and a test is in force. The
-  vectorized loop gives the same answer as a plain one.
+  for what the head returned. So a readable test pack is `missed` just when it's within the upper
+  limits, and a readable ordinary pack passes just when it's within those and the lower one, and a
+  test is in force. The vectorized loop gives the same answer as a plain one.
 - **Flawed readings.** A pack doesn't pass if one of its bursts was flagged as overloaded, a sample
   was at a rail, samples were lost next to one of its bursts, a status showed it inside before they
   began, it had too few, or a balance had written trims and hadn't yet succeeded. Nor does it if two
-  of its samples are further apart, across the product's direction, than the limit. The limits never
-  move once they're learned.
+  of its samples are further apart, across the product's direction, than the limit, or if its
+  two swings add up to less than the lower limit. The limits never move once they're learned.
 - **Balancing.** A trim is written only after the head has said that its gate is closed and its
   aperture is empty, with no opening of the gate since. Each pack that a burst or a status showed
   inside has had its verdict by then. A balance doesn't end on samples from after a pack got in. The
@@ -123,7 +123,8 @@ These hold whatever the head returns, and for packs, bursts and schedules of any
 
 ## What's only tested
 
-- That learning finds the shrimp's direction, and sets each limit from the worst clean pack.
+- That learning finds the shrimp's direction, and sets each limit from the clean pack that came
+  nearest to it.
 - That metal is found and clean shrimp pass, and only on the simulator, whose figures are made up.
   In a simulated shift of 96,000 packs, it found all 960 fragments and rejected no clean pack. Small
   metal at just the shrimp's angle can't be told from shrimp.

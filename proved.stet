@@ -6,7 +6,7 @@
 import ./head { Status }
 import ./core/history { Delivery, History }
 import ./core/rules { Evidence }
-import ./core/signal { Direction }
+import ./core/signal { Bounds, Direction }
 import ./core/tracker { any_direction }
 
 pub proof fn no_overloaded_pack_passes(evidence: Evidence, part: Delivery) {
@@ -69,6 +69,20 @@ pub proof fn no_pack_that_strays_passes(evidence: Evidence, one: Sample, other: 
 
   // It reaches the other too.
   extent_covers(evidence.history, evidence.pack, known, other)
+}
+
+// Any rectangle that holds all of its samples has two sides that add up to the lower limit.
+pub proof fn no_weak_pack_passes(evidence: Evidence, bounds: Bounds) {
+  require evidence.verdict() is :pass
+  require every part in evidence.history.deliveries {
+    if part.is_of(evidence.pack) { part.fits(bounds) }
+  }
+
+  claim (bounds.right - bounds.left) + (bounds.top - bounds.bottom)
+    >= evidence.product.lower_limit()
+
+  known = evidence.product.direction else any_direction
+  extent_fits(evidence.history, evidence.pack, known, bounds)
 }
 
 pub spec data Sample { part: Delivery, at: Int } where 0 <= at < part.burst.size
@@ -136,4 +150,16 @@ proof fn extent_covers(history: History, pack: Int, direction: Direction, sample
   if history.deliveries.last() != sample.part {
     extent_covers(history.without_last(), pack, direction, sample)
   }
+}
+
+proof fn extent_fits(history: History, pack: Int, direction: Direction, bounds: Bounds) {
+  require every part in history.deliveries {
+    if part.is_of(pack) { part.fits(bounds) }
+  }
+
+  decreases history.deliveries.size
+
+  claim history.extent_of(pack, direction).fits(bounds)
+
+  if history.deliveries.size > 0 { extent_fits(history.without_last(), pack, direction, bounds) }
 }

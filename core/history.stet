@@ -2,7 +2,7 @@
 // it's written to be plainly right, and none of it is stored or run.
 
 import ../head { Aperture, Buffer, Burst, Status }
-import ./signal { Direction, Extent, is_at_rail }
+import ./signal { Bounds, Direction, Extent, is_at_rail }
 
 // What one call of `Head.read_burst` gave.
 pub spec data Delivery { burst: Burst, buffer: Buffer }
@@ -19,6 +19,8 @@ spec fn Delivery.quadrature(self) -> [i16] { @buffer.quadrature[..@burst.size] }
 pub spec fn Delivery.is_clipped(self) -> Bool {
   any at in 0..@burst.size { is_at_rail(@in_phase()[at]) or is_at_rail(@quadrature()[at]) }
 }
+
+pub spec fn Delivery.fits(self, bounds: Bounds) -> Bool { bounds.hold(@in_phase(), @quadrature()) }
 
 pub spec fn History.with_burst(self, burst: Burst, buffer: Buffer) -> History {
   History { start: @start, deliveries: @deliveries + [Delivery { burst, buffer }] }

@@ -50,6 +50,20 @@ pub spec fn is_at_rail(value: Int) -> Bool { value == -32_768 or value == 32_767
 
 pub spec fn Extent.reaches(self, across: Int) -> Bool { @across.low <= across <= @across.high }
 
+// A rectangle in the plane of the two components.
+pub data Bounds { left: i16, right: i16, bottom: i16, top: i16 } where left <= right, bottom <= top
+
+pub spec fn Bounds.hold(self, xs: [i16], ys: [i16]) -> Bool {
+  (every x in xs { @left <= x <= @right }) and every y in ys { @bottom <= y <= @top }
+}
+
+pub spec fn Extent.fits(self, bounds: Bounds) -> Bool {
+  bounds.left <= @in_phase.low
+    and @in_phase.high <= bounds.right
+    and bounds.bottom <= @quadrature.low
+    and @quadrature.high <= bounds.top
+}
+
 // A plain version of `include`, which takes one sample at a time.
 pub spec fn Extent.with_samples(self, direction: Direction, xs: [i16], ys: [i16]) -> Extent {
   require xs.size == ys.size
@@ -59,6 +73,9 @@ pub spec fn Extent.with_samples(self, direction: Direction, xs: [i16], ys: [i16]
 
   claim result.across.low <= @across.low and result.across.high >= @across.high
   claim every at in 0..xs.size { result.reaches(direction.across(xs[at], ys[at])) }
+  claim every bounds: Bounds {
+    if @fits(bounds) and bounds.hold(xs, ys) { result.fits(bounds) }
+  }
 
   if xs.is_empty() { return self }
   last = xs.size - 1

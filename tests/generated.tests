@@ -5,7 +5,7 @@ import metalcheck/head { Head }
 import metalcheck/simulator { Echo, Pack }
 import ./plant { Plant }
 
-type Trouble = clipped | overload | lost_sample | rebalance | drift
+type Trouble = clipped | overload | lost_sample | rebalance | drift | deaf
 data Item { has_metal: Bool, trouble: Trouble? }
 type FewPacks = Int where 1 <= it <= 13
 type Step = pack(Item) | clean_packs(FewPacks) | odd_test([Item; 3]) | good_test
@@ -14,9 +14,11 @@ fn Item.flaw(self) -> Flaw? {
   match try @trouble {
     :clipped | :overload => :overloaded
     :lost_sample => :incomplete
-    :rebalance | :drift => none
+    :rebalance | :drift | :deaf => none
   }
 }
+
+fn Item.shows_metal(self) -> Bool { @has_metal and @trouble != :deaf }
 
 // The events that a shift should give. It starts where `Plant.tested` does.
 type Model {
@@ -41,7 +43,8 @@ fn Model.send_pack(edit self, item: Item) {
   is_overdue = @since_good_test.size > 12
   verdict: Verdict = match item.flaw() {
     some(flaw) => :unreadable(flaw)
-    none if item.has_metal => :metal
+    none if item.shows_metal() => :metal
+    none if item.trouble == :deaf => :unreadable(:weak)
     none => if @is_holding or is_overdue { :held } else { :pass }
   }
 
@@ -56,18 +59,18 @@ fn Model.send_test(edit self, items: [Item]) {
     @next_pack()
     finding: metalcheck.Finding = match items[at].flaw() {
       some(flaw) => :unreadable(flaw)
-      none => if items[at].has_metal { :found } else { :missed }
+      none => if items[at].shows_metal() { :found } else { :missed }
     }
 
     @events.push(:verdict(@pack, :test_piece(piece, finding)))
     if finding is :missed { @hold(:missed(piece)) }
   }
 
-  if items.all(item => item.has_metal and item.flaw() is none) {
+  if items.all(item => item.shows_metal() and item.flaw() is none) {
     @since_good_test.clear()
     @is_holding = false
     @events.push(:notice(:test_succeeded))
-  } else if items.all(item => item.has_metal or item.flaw() is not none) {
+  } else if items.all(item => item.shows_metal() or item.flaw() is not none) {
     @events.push(:notice(:test_spoiled))
   }
 }
@@ -84,6 +87,7 @@ fn send_item(edit plant: Plant, item: Item) -> List<Event> {
   var events = List<Event>(), pack = Pack {}
   if item.has_metal { pack.metal = simulator.stainless }
   if item.trouble == :clipped { pack.shrimp = Echo { counts: 50_000.0, degrees: 70.0 } }
+  plant.line.faults.gain = if item.trouble == :deaf { 0.0 } else { 1.0 }
   plant.line.feed(pack)
   while pack_inside(edit plant) is none { events.append(plant.run(25)) }
 
