@@ -21,7 +21,7 @@ pub type Finding = found | missed | unreadable(Flaw)
 
 // These packs, including the first and the last, mustn't ship on the verdicts that they were given.
 pub data Hold { first_pack: Int, last_pack: Int, reason: HoldReason }
-pub type HoldReason = missed(Piece) | overdue
+pub type HoldReason = missed(Piece) | overdue | restarted
 
 pub type Notice =
   | balanced

@@ -1,7 +1,7 @@
 // A driver on a simulated line, for the other tests. The line panics if a trim is written with a
 // pack inside.
 
-import metalcheck { Driver, Event, Learning, Schedule, Settings, Verdict }
+import metalcheck { Driver, Event, HeadRestarted, Learning, Schedule, Settings, Verdict }
 import metalcheck/head { Head }
 import metalcheck/simulator { Echo, Line, Pack }
 
@@ -76,13 +76,28 @@ pub fn Plant.run_test(edit self, packs: [Pack; 3] = test_packs) -> List<Event> {
   @send(packs)
 }
 
+fn Plant.poll_once(edit self) -> Event? {
+  with Head = edit @line { @driver.poll() }
+}
+
 pub fn Plant.poll(edit self) -> List<Event> {
   var events = List<Event>()
-  with Head = edit @line {
-    while @driver.poll() is some(event) { events.push(event) }
+  while @poll_once() is some(event) { events.push(event) }
+  events
+}
+
+// Expects these events behind a closed gate, and then that every poll fails.
+pub fn Plant.expect_stop(edit self, events: [Event]) {
+  for event in events {
+    expect @poll_once() == event
+    expect @line.is_gate_closed()
   }
 
-  events
+  for _ in 0..3 {
+    expect @poll_once() fails HeadRestarted {}
+    expect @line.is_gate_closed()
+    @line.run(30_000)
+  }
 }
 
 // Runs the line, and polls as it goes.
