@@ -14,10 +14,6 @@
 - **Is a test piece with an overloaded or incomplete reading missed?** Taken as neither missed nor
   found. The test has to be repeated, and its deadline stays where it was. So a run that ends on
   spoiled tests gives no hold, even past the deadline. The other choice is to count it as missed.
-- **Must a hold reach back past a restart of the driver?** Taken as no, since the driver saves
-  nothing. A new one balances, learns and tests afresh, and its holds begin with its own first pack.
-  The caller has to hold the packs after the old driver's `last_good_test`. The other choice is to
-  give that hold when the head restarts, and to let `Settings` carry that number to a new driver.
 - **Is there a most that the pack counter can rise between two reports?** Taken as no. So one wild
   reading gives an `unreadable` verdict for each number that it skipped, even once the next reading
   has closed the gate. A limit would have to come from the belt's speed.
@@ -35,6 +31,8 @@
 6. A pack that differs from clean shrimp in the way metal would never passes, and nor does one that
    carries a test piece.
 7. A pack whose signal is under the lower limit never passes.
+8. By the time `poll` first fails, each pack that passed since the last successful test has been put
+   on hold.
 
 ## Other rules
 - A new product needs a new driver.
@@ -60,3 +58,8 @@
 - When the head restarts, each pack that it had reported and that has no verdict yet is
   `unreadable`, including one that's still inside, which a new driver may then reject again. The
   caller has to divert any that the head never reported.
+- After those verdicts and their events comes one hold for `restarted`, from the pack after the last
+  successful test to the last with a verdict. There's none if there's no such pack, if no test has
+  succeeded, or if a hold has been given since.
+- The driver saves nothing. A new one balances, learns and tests afresh, and its holds begin with
+  its own first pack.

@@ -78,6 +78,10 @@ another device, provide the `Head` port of head.stet.
 - **A weak head.** By default, a pack is `unreadable(weak)` if it shows no metal and its signal is
   under half that of the weakest pack that set the limits. That lower limit can't catch a slight
   loss of gain, or help with a product whose signal is no more than noise. That takes test pieces.
+- **A restart.** If the head restarts, `poll` closes the gate, rejects the packs that it still owes
+  a verdict, holds those since the last successful test, and then fails. Poll until it does, and
+  then start a new driver. **A new driver's holds and tests never cover an earlier driver's packs.**
+  So if a driver ends in any other way, hold the packs after its `last_good_test()` yourself.
 
 ## What's proved
 
@@ -101,14 +105,16 @@ These hold whatever the head returns, and for packs, bursts and schedules of any
   gate opens only with the notice `balanced`.
 - **Holds.** The event after a missed test piece is a hold on every pack since the last successful
   test. So is the event after the first ordinary pack past the deadline, if a test was still in
-  force. Nothing else gives a hold.
+  force. After a restart, so is the last event, if a test is still in force and there's such a
+  pack. Nothing else gives a hold.
 - **Tests.** Just the three packs that `begin_test` names are judged as pieces, and they never pass.
   No pack passes before a test has found all three, between a hold and the next such test, or past
   the deadline.
 - **Restarts.** Each status is compared with those of earlier calls, and with their bursts. Each
   burst that goes into a reading is compared with each status that the verdicts haven't passed. If a
   counter is lower, the gate is closed for good, and the packs that were seen but not judged are
-  `unreadable`. `poll` fails just when all of those have had their verdicts.
+  `unreadable`. `poll` fails just when all of those have had their verdicts, and any hold has been
+  given.
 
 ## Where the proofs stop
 

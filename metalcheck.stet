@@ -236,7 +236,8 @@ pub fn Driver.begin_test(edit self) -> Int fails Refusal uses Head {
 pub fn Driver.rebalance(edit self) { @coils.request_balance() }
 
 // Returns the next event, or none once the driver has caught up with the head. If the head
-// restarts, this closes the gate and gives the verdicts that are owed, and then every call fails.
+// restarts, this closes the gate and gives the verdicts and the hold that are owed, and then every
+// call fails.
 pub fn Driver.poll(edit self) -> Event? fails HeadRestarted uses Head {
   claim terminates
 
@@ -253,8 +254,29 @@ pub fn Driver.poll(edit self) -> Event? fails HeadRestarted uses Head {
 
   claim if fails { @packs_judged() == @counters.packs_in }
 
+  // Once a restart's verdicts and their events have been given, there's one hold if a test is still
+  // in force and a pack has followed it. Otherwise the call fails.
+  spec holds_for_restart = succeeds and result is some(:hold(_)) and old @follow_up is none
+
+  claim (fails or holds_for_restart)
+    == (not @is_running()
+      and old @follow_up is none
+      and (old self).packs_judged() == @counters.packs_in)
+  claim if fails or holds_for_restart {
+    holds_for_restart == ((old self).is_trusted() and @packs_judged() > (old self).last_good_test())
+  }
+
+  claim if holds_for_restart {
+    succeeds
+      and result is some(:hold(hold))
+      and hold.first_pack == (old self).last_good_test() + 1
+      and hold.last_pack == @packs_judged()
+      and hold.reason is :restarted
+      and not @is_trusted()
+  }
+
   // After a restart, a pack's samples can't be told from another's, so none is judged on them.
-  claim if succeeds and not @is_running() and old @follow_up is none {
+  claim if succeeds and not @is_running() and old @follow_up is none and not holds_for_restart {
     result is some(:verdict(_, :unreadable(_) | :test_piece(_, :unreadable(_))))
   }
 
@@ -282,11 +304,7 @@ pub fn Driver.poll(edit self) -> Event? fails HeadRestarted uses Head {
   // Only a reference pack is learned from, so the limits never move once they're set.
   claim (succeeds and result is some(:verdict(_, :reference))) or identical(@product, old @product)
 
-  // Unless an event is owed, it fails if the head's counters have ever gone back.
-  claim fails
-    == (not @is_running()
-      and old @follow_up is none
-      and (old self).packs_judged() == @counters.packs_in)
+  // Unless an event is owed, each call looks for a restart.
   claim if @is_running() and old @follow_up is none { Head.status returned _ }
 
   // Counters sees each status, and has passed each burst that adds to a reading or ends one.
@@ -345,8 +363,8 @@ pub fn Driver.poll(edit self) -> Event? fails HeadRestarted uses Head {
       and hold.last_pack == pack
   }
 
-  // So is the event after the first ordinary pack that's past the deadline. Nothing else gives a
-  // hold, and nothing but a hold ends the trust in a test.
+  // So is the event after the first ordinary pack that's past the deadline. Only those and a
+  // restart give a hold, and nothing but a hold ends the trust in a test.
   spec misses_piece = succeeds and result is some(:verdict(_, :test_piece(_, :missed)))
   spec misses_deadline = succeeds
     and result is some(:verdict(pack, verdict))
@@ -355,10 +373,11 @@ pub fn Driver.poll(edit self) -> Event? fails HeadRestarted uses Head {
     and (old self).is_overdue(pack)
 
   claim (@follow_up is some(:hold(_))) == (misses_piece or misses_deadline)
-  claim if @is_trusted() < (old self).is_trusted() { @follow_up is some(:hold(_)) }
-  claim if succeeds and result is some(:hold(_) | :notice(:test_succeeded)) {
-    result == old @follow_up
+  claim if @is_trusted() < (old self).is_trusted() {
+    @follow_up is some(:hold(_)) or holds_for_restart
   }
+
+  claim if succeeds and result is some(:notice(:test_succeeded)) { result == old @follow_up }
 
   // Just the three packs that `begin_test` named are judged as pieces, and the third ends the test.
   claim if succeeds and result is some(:verdict(pack, verdict)) {
@@ -438,12 +457,16 @@ fn Driver.has_pack_inside(self) -> Bool {
 }
 
 // The head has restarted, so the packs that still need verdicts are taken to have no readings.
+// The hold comes last, so that it covers them too.
 fn Driver.wind_down(edit self) -> Event {
   proved require @counters.have_gone_back, @follow_up is none
   claim identical(@counters, old @counters) and identical(@coils, old @coils)
 
   Head.close_gate()
-  if @packs_judged() == @counters.packs_in { fail HeadRestarted {} }
+  if @packs_judged() == @counters.packs_in {
+    return @audit.record_restart(@packs_judged()) else fail HeadRestarted {}
+  }
+
   @tracker.abandon()
   @judge(Reading {})
 }

@@ -78,6 +78,15 @@ pub fn Audit.record_pack(edit self, pack: Size) -> Event? {
   if pack == due_at { :notice(:test_due) } else { none }
 }
 
+// The head has restarted, so no test can ever vouch for the packs since the last one.
+pub fn Audit.record_restart(edit self, last_pack: Size) -> Event? {
+  if @is_trusted and last_pack > @last_good_test {
+    @hold_up_to(last_pack, :restarted)
+  } else {
+    none
+  }
+}
+
 fn Audit.hold_up_to(edit self, pack: Size, reason: HoldReason) -> Event {
   @is_trusted = false
   :hold(Hold { first_pack: @last_good_test + 1, last_pack: pack, reason })

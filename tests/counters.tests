@@ -10,12 +10,16 @@ fn shift(edit head: ScriptedHead, counter: Counter, change: Int) {
   }
 }
 
-// The driver has to reject the packs up to the last that it saw, and then stay stopped, even once
-// both counters are past where they were.
-fn expect_stopped(edit rig: Rig, last_pack: Size = 5) {
+// The driver has to reject the packs up to the last that it saw, hold those that have followed a
+// test that's in force, and then stay stopped, even once both counters are past where they were.
+fn expect_stopped(edit rig: Rig, last_pack: Size = 5, is_on_hold: Bool = false) {
   for pack in rig.driver.packs_judged() + 1..=last_pack {
     expect rig.poll_once() == :verdict(pack, :unreadable(:incomplete))
     expect rig.head.is_gate_closed
+  }
+
+  if last_pack > 5 and not is_on_hold {
+    expect rig.poll_once() == :hold(Hold { first_pack: 6, last_pack, reason: :restarted })
   }
 
   for _ in 0..5 {
@@ -138,7 +142,7 @@ test "a hold that's owed when the head restarts is still given" {
   expect rig.poll_once() == :verdict(6, :test_piece(:ferrous, :missed))
   rig.head = ScriptedHead {}
   expect rig.poll_once() == :hold(Hold { first_pack: 6, last_pack: 6, reason: :missed(:ferrous) })
-  expect_stopped(edit rig, last_pack: 6)
+  expect_stopped(edit rig, last_pack: 6, is_on_hold: true)
 }
 
 test "a counter that's only behind just before or after a trim's write stops the driver" {
