@@ -106,7 +106,8 @@ These hold whatever the head returns, and for packs, bursts and schedules of any
 - **Holds.** The event after a missed test piece is a hold on every pack since the last successful
   test. So is the event after the first ordinary pack past the deadline, if a test was still in
   force. After a restart, so is the last event, if a test is still in force and there's such a
-  pack. Nothing else gives a hold.
+  pack. Nothing else gives a hold. By the time `poll` fails, each pack that passed has been
+  followed by a successful test, or put on hold.
 - **Tests.** Just the three packs that `begin_test` names are judged as pieces, and they never pass.
   No pack passes before a test has found all three, between a hold and the next such test, or past
   the deadline.

@@ -76,6 +76,7 @@ pub unique type Driver {
   claim @audit.schedule == @settings.schedule
   claim every pub method { @settings == old @settings }
   claim @product.is_learned() or not (@audit.is_trusted or @audit.is_testing())
+  claim @audit.last_good_test <= @tracker.packs_finished
 
   // Whatever its reason, a hold leaves out no pack that's been judged since the last good test.
   claim if @follow_up is some(:hold(hold)) {
@@ -158,6 +159,11 @@ spec fn Driver.is_running(self) -> Bool { not @counters.have_gone_back }
 
 spec fn Driver.is_overdue(self, pack: Int) -> Bool {
   pack - @last_good_test() > @settings.schedule.packs_between_tests + @settings.schedule.grace_packs
+}
+
+// Whether the pack has been judged, but no later test has succeeded, and its hold is yet to come.
+spec fn Driver.is_in_doubt(self, pack: Int) -> Bool {
+  @last_good_test() < pack <= @packs_judged() and (@is_trusted() or @follow_up is some(:hold(_)))
 }
 
 // All that the head has delivered since the driver started.
@@ -407,6 +413,20 @@ pub fn Driver.poll(edit self) -> Event? fails HeadRestarted uses Head {
   // A pack passes only under a test that's still in force, and never if it carries a piece.
   claim if succeeds and result is some(:verdict(pack, :pass)) {
     (old self).is_trusted() and (old @audit).promised_piece(pack) is none and not @is_overdue(pack)
+  }
+
+  // A pack that passes is in doubt until a later test succeeds or it's put on hold, and none is in
+  // doubt when polling fails.
+  claim if succeeds and result is some(:verdict(pack, :pass)) { @is_in_doubt(pack) }
+  claim every pack: Int {
+    if (old self).is_in_doubt(pack) and not @is_in_doubt(pack) {
+      pack < @last_good_test()
+        or (succeeds and result is some(:hold(hold)) and hold.first_pack <= pack <= hold.last_pack)
+    }
+  }
+
+  claim if fails {
+    every pack: Int { not @is_in_doubt(pack) }
   }
 
   if @follow_up.take() is some(event) { return event }
