@@ -351,6 +351,9 @@ pub fn Driver.poll(edit self) -> Event? fails HeadRestarted uses Head {
       and not @counters.sightings.have_inside(pack, before: @history().end())
   }
 
+  // Only `listen` opens the gate, and it claims not to on an overloaded measurement.
+  claim never uses Head.open_gate except [Coils.listen]
+
   // From a trim's write until the balance succeeds, the coils aren't used and the gate isn't
   // opened.
   claim if succeeds and Head.write_trim called { not @coils.are_usable() }

@@ -2,6 +2,7 @@
 
 import ../head { Buffer, Burst, Component, Head, Trim }
 import ./counters { Counters }
+import ./history { Delivery }
 
 // A balance ends once both components of the empty aperture's signal are this near to 0.
 const tolerance = 256
@@ -79,6 +80,14 @@ pub type Coils {
   average: Average = Average {},
   began_at: Size? = none,
   is_slow: Bool = false,
+  heard: ProofOnly<List<Delivery>> = proof_only([]),  // Each burst since the latest trims' write.
+}
+
+// Whether the empty aperture has given no overloaded sample since the latest trims settled.
+spec fn Coils.have_heard_no_overload(self) -> Bool {
+  every part in @heard {
+    part.burst.aperture.is_occupied or not part.is_overloaded_from(@settles_at)
+  }
 }
 
 pub fn Coils.new() -> Coils { Coils {} }
@@ -133,11 +142,16 @@ pub fn Coils.adjust(edit self, edit counters: Counters, packs_judged: Size) uses
   Head.write_trim(:quadrature, @search.trims[1])
   @settles_at = counters.read_status(packs_judged).clock + head.settling_samples
   @average = Average {}
+  @heard = proof_only([])
   @stage = :measuring
 }
 
 // Measures the empty aperture. Returns how a balance ended, if this burst ended one.
 pub fn Coils.listen(edit self, burst: Burst, buffer: Buffer) -> Outcome? uses Head {
+  // The gate never opens on an overloaded measurement.
+  claim @heard == old @heard + [Delivery { burst, buffer }]
+  claim if Head.open_gate called { @have_heard_no_overload() }
+
   offset = try @measure(burst, buffer)
   if @stage is :balanced and not is_within(offset, drift_limit) { @request_balance() }
   if @stage is not :measuring { return none }
@@ -155,6 +169,7 @@ pub fn Coils.listen(edit self, burst: Burst, buffer: Buffer) -> Outcome? uses He
 
 // Returns the offset each time that enough samples have come.
 fn Coils.measure(edit self, burst: Burst, buffer: Buffer) -> Offset? {
+  @heard = proof_only(@heard + [Delivery { burst, buffer }])
   first = max(@settles_at - burst.start, 0)
   if burst.aperture.is_occupied or first >= burst.size { return none }
 

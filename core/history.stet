@@ -20,6 +20,16 @@ pub spec fn Delivery.is_clipped(self) -> Bool {
   any at in 0..@burst.size { is_at_rail(@in_phase()[at]) or is_at_rail(@quadrature()[at]) }
 }
 
+// Whether one of its samples from this time on was flagged, or at a rail.
+pub spec fn Delivery.is_overloaded_from(self, clock: Int) -> Bool {
+  any at in 0..@burst.size {
+    @burst.start + at >= clock
+      and (@burst.is_overloaded
+        or is_at_rail(@buffer.in_phase[at])
+        or is_at_rail(@buffer.quadrature[at]))
+  }
+}
+
 pub spec fn Delivery.fits(self, bounds: Bounds) -> Bool { bounds.hold(@in_phase(), @quadrature()) }
 
 pub spec fn History.with_burst(self, burst: Burst, buffer: Buffer) -> History {

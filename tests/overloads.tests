@@ -1,6 +1,8 @@
 // What overloads do to a balance.
 
+import metalcheck { Event }
 import ./plant { Plant, clean }
+import ./rig { Rig, Sample }
 
 test "a balance fails while the amplifier is overloaded, and keeps the gate closed" {
   var plant = Plant.tested()
@@ -11,4 +13,45 @@ test "a balance fails while the amplifier is overloaded, and keeps the gate clos
   plant.line.faults.is_overloaded = false
   plant.driver.rebalance()
   expect plant.send([clean]) == [:notice(:balanced), :verdict(14, :pass)]
+}
+
+type Overload = flagged | in_phase_high | in_phase_low | quadrature_high | quadrature_low
+
+// Each pair cancels out, so the mean gives nothing away.
+table pair_with(overload: Overload?) -> [Sample; 2] {
+  some(:in_phase_high)   => [(32_767, 0), (-32_767, 0)]
+  some(:in_phase_low)    => [(32_766, 0), (-32_768, 0)]
+  some(:quadrature_high) => [(0, -32_767), (0, 32_767)]
+  some(:quadrature_low)  => [(0, -32_768), (0, 32_766)]
+  else                   => [(32_766, -32_767), (-32_767, 32_766)]
+}
+
+test "one overload anywhere in a measurement costs its round, unless the trims were settling" {
+  var rig = Rig.tested(), events = List<Event>(), measurements = 0
+  (overload, bad_pair) = (each(Overload.all), each(0..12))
+  (pairs_per_burst, bad_rounds) = (each(1, 3, 12), each(1, 6))
+  rig.driver.rebalance()
+  expect rig.poll() == []
+
+  // A round has a measurement for each bit of the two trims, and then one that checks them.
+  while events.is_empty() {
+    for pairs in List.filled_by(12, at => at).chunks(pairs_per_burst) {
+      is_bad = measurements < 25 * bad_rounds and pairs.has(bad_pair)
+      samples = pairs.flat_map(
+        at => copy pair_with(if is_bad and at == bad_pair { overload } else { none })[..]
+      )
+      rig.head.queue_burst(samples, is_overloaded: is_bad and overload is :flagged)
+    }
+
+    measurements += 1
+    events = rig.poll()
+  }
+
+  // The first four pairs are settling, and a flag covers its whole burst.
+  last_in_burst = (bad_pair + 1).round_up(pairs_per_burst) - 1
+  is_measured = (if overload is :flagged { last_in_burst } else { bad_pair }) >= 4
+  has_failed = is_measured and bad_rounds == 6
+  expect events == [:notice(if has_failed { :balance_failed } else { :balanced })]
+  expect rig.head.is_gate_closed == has_failed
+  expect measurements == 25 * if is_measured { min(bad_rounds + 1, 6) } else { 1 }
 }
