@@ -17,8 +17,7 @@
 - **Is there a most that the pack counter can rise between two reports?** Taken as no. So one wild
   reading gives an `unreadable` verdict for each number that it skipped, even once the next reading
   has closed the gate. A limit would have to come from the belt's speed.
-- **Should overloads affect the balance?** Taken as no. A balance can succeed on overloaded samples,
-  and drift is only measured between packs. So on a belt with no gaps, drift can get every pack
+- **Should overloads affect the balance?** Taken as no. Drift is only measured between packs. So on a belt with no gaps, drift can get every pack
   rejected until the caller calls `rebalance`. A run of overloads could start a balance instead.
 
 ## Rules that must always hold
@@ -33,6 +32,7 @@
 7. A pack whose signal is under the lower limit never passes.
 8. By the time `poll` first fails, each pack that passed since the last successful test has been put
    on hold.
+9. The gate never opens on an overloaded measurement.
 
 ## Other rules
 - A new product needs a new driver.
@@ -47,6 +47,8 @@
   anyway is `unreadable(unbalanced)`.
 - A balance starts when the empty aperture reads over 2,048 counts, and ends within 256. One that
   takes 10,000 samples is reported once, and carries on. It doesn't call for a new test.
+- A balance treats a measurement with a flagged or clipped sample as out of tolerance, so a lasting
+  overload ends in `balance_failed`. Samples from while the trims are settling don't count.
 - Each missed piece gives its own hold, so holds can overlap. A later successful test releases none.
 - Test packs count toward the schedule, but only an ordinary pack brings `test_due` or the hold for
   an overdue test. So if a spoiled test runs past the deadline, the hold comes with the next

@@ -102,7 +102,8 @@ These hold whatever the head returns, and for packs, bursts and schedules of any
 - **Balancing.** A trim is written only after the head has said that its gate is closed and its
   aperture is empty, with no opening of the gate since. Each pack that a burst or a status showed
   inside has had its verdict by then. A balance doesn't end on samples from after a pack got in. The
-  gate opens only with the notice `balanced`.
+  gate opens only with the notice `balanced`, and never on a measurement with a sample that was
+  flagged as overloaded or at a rail.
 - **Holds.** The event after a missed test piece is a hold on every pack since the last successful
   test. So is the event after the first ordinary pack past the deadline, if a test was still in
   force. After a restart, so is the last event, if a test is still in force and there's such a

@@ -45,12 +45,15 @@ type Search {
 fn is_within(offset: Offset, limit: Int) -> Bool { offset.all(mean => mean.abs() <= limit) }
 
 // Takes the offset that the present trims gave. Returns none if it has chosen others to try.
-fn Search.step(edit self, offset: Offset) -> Outcome? {
+fn Search.step(edit self, offset: Offset, is_overloaded: Bool) -> Outcome? {
   claim (result == :balanced)
-    == (old @trial_bit == 0 and -256 <= offset[0] <= 256 and -256 <= offset[1] <= 256)
+    == (old @trial_bit == 0
+      and not is_overloaded
+      and -256 <= offset[0] <= 256
+      and -256 <= offset[1] <= 256)
 
   if @trial_bit == 0 {
-    if is_within(offset, tolerance) { return :balanced }
+    if not is_overloaded and is_within(offset, tolerance) { return :balanced }
     if @round >= max_rounds { return :failed }
     @round += 1
     @begin(:in_phase)
@@ -71,7 +74,7 @@ fn Search.begin(edit self, component: Component) {
   @trims[Int(component)] = top_bit
 }
 
-type Average { sums: [Int; 2] = [0; 2], samples: Size = 0 }
+type Average { sums: [Int; 2] = [0; 2], samples: Size = 0, is_overloaded: Bool = false }
 
 pub type Coils {
   stage: Stage = :writing,
@@ -82,6 +85,7 @@ pub type Coils {
   is_slow: Bool = false,
   heard: ProofOnly<List<Delivery>> = proof_only([]),  // Each burst since the latest trims' write.
 }
+  claim if @stage is :measuring and not @average.is_overloaded { @have_heard_no_overload() }
 
 // Whether the empty aperture has given no overloaded sample since the latest trims settled.
 spec fn Coils.have_heard_no_overload(self) -> Bool {
@@ -152,11 +156,14 @@ pub fn Coils.listen(edit self, burst: Burst, buffer: Buffer) -> Outcome? uses He
   claim @heard == old @heard + [Delivery { burst, buffer }]
   claim if Head.open_gate called { @have_heard_no_overload() }
 
-  offset = try @measure(burst, buffer)
+  @measure(burst, buffer)
+  if @average.samples < window { return none }
+  Average { sums, samples, is_overloaded } = replace(edit @average, Average {})
+  offset = [sums[0] / samples, sums[1] / samples]
   if @stage is :balanced and not is_within(offset, drift_limit) { @request_balance() }
   if @stage is not :measuring { return none }
 
-  outcome = @search.step(offset)
+  outcome = @search.step(offset, is_overloaded)
   @stage = match outcome {
     some(:balanced) => :balanced
     some(:failed) => :failed
@@ -167,11 +174,11 @@ pub fn Coils.listen(edit self, burst: Burst, buffer: Buffer) -> Outcome? uses He
   outcome
 }
 
-// Returns the offset each time that enough samples have come.
-fn Coils.measure(edit self, burst: Burst, buffer: Buffer) -> Offset? {
+// Adds the samples that show the latest trims to the average.
+fn Coils.measure(edit self, burst: Burst, buffer: Buffer) {
   @heard = proof_only(@heard + [Delivery { burst, buffer }])
   first = max(@settles_at - burst.start, 0)
-  if burst.aperture.is_occupied or first >= burst.size { return none }
+  if burst.aperture.is_occupied or first >= burst.size { return }
 
   for at in first..burst.size {
     @average.sums[0] += buffer.in_phase[at]
@@ -179,7 +186,16 @@ fn Coils.measure(edit self, burst: Burst, buffer: Buffer) -> Offset? {
   }
 
   @average.samples += burst.size - first
-  if @average.samples < window { return none }
-  Average { sums, samples } = replace(edit @average, Average {})
-  [sums[0] / samples, sums[1] / samples]
+
+  // Only a balance needs to know, and looking would slow down each gap between two packs.
+  if @stage is :measuring and has_overload(burst, buffer, first) { @average.is_overloaded = true }
 }
+
+// Whether a sample of the burst is overloaded, leaving out those before `first`.
+fn has_overload(burst: Burst, buffer: Buffer, first: Size) -> Bool {
+  burst.is_overloaded
+    or buffer.in_phase[first..burst.size].any(is_clipped)
+    or buffer.quadrature[first..burst.size].any(is_clipped)
+}
+
+fn is_clipped(value: i16) -> Bool { value == head.low_rail or value == head.high_rail }

@@ -168,8 +168,19 @@ test "whenever faults strike, each pack gets one verdict, and no bad one passes"
   // A balance keeps the gate closed until samples come.
   plant.line.faults.is_losing_samples = false
 
+  // So does one that an overload has made fail, until that's cleared and another is asked for.
+  while not plant.line.is_empty() {
+    if events.last_where(event => event is :notice(:balanced | :balance_failed))
+        == :notice(:balance_failed) {
+      plant.line.faults.is_overloaded = false
+      plant.driver.rebalance()
+    }
+
+    events.append(plant.run(25))
+  }
+
   var judged = List<Int>()
-  for event in events + plant.send([]) + plant.poll() {
+  for event in events + plant.poll() {
     :verdict(pack, verdict) = event else continue
     judged.push(pack)
     expect verdict != :pass or not bad.has(pack)
