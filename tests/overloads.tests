@@ -1,7 +1,8 @@
 // What overloads do to a balance.
 
 import metalcheck { Event }
-import ./plant { Plant, clean }
+import metalcheck/simulator { Echo, Pack }
+import ./plant { Plant, bolted, clean, verdicts }
 import ./rig { Rig, Sample }
 
 test "a balance fails while the amplifier is overloaded, and keeps the gate closed" {
@@ -54,4 +55,34 @@ test "one overload anywhere in a measurement costs its round, unless the trims w
   expect events == [:notice(if has_failed { :balance_failed } else { :balanced })]
   expect rig.head.is_gate_closed == has_failed
   expect measurements == 25 * if is_measured { min(bad_rounds + 1, 6) } else { 1 }
+}
+
+test "drift on a belt with no gaps is balanced out once three packs have been overloaded" {
+  var plant = Plant.with_defaults()
+  plant.send_halfway()
+  plant.line.faults.imbalance = Echo { counts: 78_000.0, degrees: 250.0 }
+  expect plant.send(List.filled(99, Pack { gap: 0 }))
+    == verdicts(54, 57, :unreadable(:overloaded)) + [:notice(:balanced)] + verdicts(58, 153, :pass)
+}
+
+test "overloaded packs with a clean one among them start no balance" {
+  var plant = Plant.with_defaults()
+  trims_written = plant.line.trims_written
+  expect plant.send([bolted, bolted, clean, bolted, bolted]) + plant.run(4000)
+    == verdicts(54, 55, :unreadable(:overloaded))
+      + [:verdict(56, :pass)]
+      + verdicts(57, 58, :unreadable(:overloaded))
+  expect plant.line.trims_written == trims_written and not plant.line.is_gate_closed()
+}
+
+test "a lasting overload stops the line after three packs, until it's cleared" {
+  var plant = Plant.with_defaults()
+  plant.line.faults.is_overloaded = true
+  for _ in 0..100 { plant.line.feed() }
+  expect plant.run(40_000)
+    == verdicts(54, 56, :unreadable(:overloaded)) + [:notice(:balance_failed)]
+  expect plant.line.is_gate_closed()
+  plant.line.faults.is_overloaded = false
+  plant.driver.rebalance()
+  expect plant.send([]) == [:notice(:balanced)] + verdicts(57, 153, :pass)
 }
