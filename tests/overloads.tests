@@ -3,7 +3,7 @@
 import metalcheck { Event }
 import metalcheck/simulator { Echo, Pack }
 import ./plant { Plant, bolted, clean, verdicts }
-import ./rig { Rig, Sample }
+import ./rig { Rig, Sample, clean_pack, metal_pack, swinging_pack }
 
 test "a balance fails while the amplifier is overloaded, and keeps the gate closed" {
   var plant = Plant.tested()
@@ -85,4 +85,47 @@ test "a lasting overload stops the line after three packs, until it's cleared" {
   plant.line.faults.is_overloaded = false
   plant.driver.rebalance()
   expect plant.send([]) == [:notice(:balanced)] + verdicts(57, 153, :pass)
+}
+
+type Other = clean | metal | weak | unread
+type Step = flagged | clipped | other(Other) | begin_test | rebalance
+
+fn finish_balance(edit rig: Rig) {
+  while rig.poll() != [:notice(:balanced)] { rig.head.queue_silence() }
+}
+
+test "a balance starts just at the third overloaded pack since any other verdict or balance" (
+  steps: [Step; 24],
+) {
+  var rig = Rig.tested(), in_a_row = 0
+  for step in steps {
+    match step {
+      :flagged | :clipped => {
+        rig.head.is_occupied = true
+        samples = swinging_pack(20, if step is :clipped { 32_767 } else { 2000 })
+        rig.head.queue_burst(samples, is_overloaded: step is :flagged)
+        rig.head.end_pack()
+        in_a_row += 1
+      }
+      :other(other) => {
+        rig.head.queue_pack(match other {
+          :clean => clean_pack()
+          :metal => metal_pack()
+          :weak => swinging_pack(20, 500)
+          :unread => []
+        })
+
+        in_a_row = 0
+      }
+      :begin_test => _ = rig.begin_test() catch :test_under_way {}
+      :rebalance => rig.driver.rebalance()
+    }
+
+    _ = rig.poll()
+    expect rig.head.is_gate_closed == (in_a_row == 3 or step is :rebalance)
+    if rig.head.is_gate_closed {
+      finish_balance(edit rig)
+      in_a_row = 0
+    }
+  }
 }
