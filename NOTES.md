@@ -17,8 +17,6 @@
 - **Is there a most that the pack counter can rise between two reports?** Taken as no. So one wild
   reading gives an `unreadable` verdict for each number that it skipped, even once the next reading
   has closed the gate. A limit would have to come from the belt's speed.
-- **Should overloads affect the balance?** Taken as no. Drift is only measured between packs. So on a belt with no gaps, drift can get every pack
-  rejected until the caller calls `rebalance`. A run of overloads could start a balance instead.
 
 ## Rules that must always hold
 1. Every pack gets exactly one verdict.
@@ -47,6 +45,9 @@
   anyway is `unreadable(unbalanced)`.
 - A balance starts when the empty aperture reads over 2,048 counts, and ends within 256. One that
   takes 10,000 samples is reported once, and carries on. It doesn't call for a new test.
+- Drift is only measured between packs. So the third pack in a row that's judged overloaded, test
+  packs included, also asks for a balance. The count starts again after any other verdict, and when
+  a balance ends.
 - A balance treats a measurement with a flagged or clipped sample as out of tolerance, so a lasting
   overload ends in `balance_failed`. Samples from while the trims are settling don't count.
 - Each missed piece gives its own hold, so holds can overlap. A later successful test releases none.

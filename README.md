@@ -67,7 +67,7 @@ examples are built in the same way.
 | `poll()` | Returns the next verdict, hold or notice (core/events.stet), or none. It never waits. Call it until it returns none, before the head's queue fills. |
 | `begin_test()` | Says that the next three packs to enter carry the ferrous, non-ferrous and stainless pieces, in that order. Call it after the notices `learned`, `test_due` and `test_spoiled`, and to recover from a hold. It's refused during learning or another test, and once the head has restarted. |
 | `last_good_test()` | The last pack of the last successful test. **Keep later packs in the plant,** since they may yet be put on hold, and end each run with a test. Until there's one, it's the last pack to leave before this driver started, so don't use it to release an earlier driver's packs. |
-| `rebalance()` | Asks for a balance, as after `balance_failed`. Drift starts one without it. |
+| `rebalance()` | Asks for a balance, as after `balance_failed`. Drift starts one without it, and so do three overloaded packs in a row. |
 
 `Settings` has the fewest samples in a whole pack, how many packs to learn from, how wide the limits
 are, and the schedule. By default a test is due after 6,000 packs, and overdue 600 later. To drive
@@ -137,6 +137,7 @@ These hold whatever the head returns, and for packs, bursts and schedules of any
   In a simulated shift of 96,000 packs, it found all 960 fragments and rejected no clean pack. Small
   metal at just the shrimp's angle can't be told from shrimp.
 - That the balance converges, follows drift, doesn't take a pack for drift, and says when it's slow.
+  That three overloaded packs in a row start one, and that a lasting overload makes it fail.
 - That the driver keeps the line going: a poll reads all that's queued, a sound head isn't taken to
   have restarted, a test can be begun, and one that finds its three pieces succeeds.
 - That a burst from before the queue was last found empty counts as a restart.

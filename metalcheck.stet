@@ -238,7 +238,8 @@ pub fn Driver.begin_test(edit self) -> Int fails Refusal uses Head {
   first_pack
 }
 
-// Asks for a balance, which begins once the aperture is empty. Drift starts one without this.
+// Asks for a balance, which begins once the aperture is empty. Drift starts one without this, and
+// so do three overloaded packs in a row.
 pub fn Driver.rebalance(edit self) { @coils.request_balance() }
 
 // Returns the next event, or none once the driver has caught up with the head. If the head
@@ -483,7 +484,7 @@ fn Driver.has_pack_inside(self) -> Bool {
 // The hold comes last, so that it covers them too.
 fn Driver.wind_down(edit self) -> Event {
   proved require @counters.have_gone_back, @follow_up is none
-  claim identical(@counters, old @counters) and identical(@coils, old @coils)
+  claim identical(@counters, old @counters) and @coils.are_usable() == (old @coils).are_usable()
 
   Head.close_gate()
   if @packs_judged() == @counters.packs_in {
@@ -504,7 +505,7 @@ fn Driver.finish_pack(edit self, left_by: Size) -> Event {
 
   claim result is :verdict(_, verdict) and verdict == evidence.verdict()
   claim @history() == (old self).history()
-  claim identical(@counters, old @counters) and identical(@coils, old @coils)
+  claim identical(@counters, old @counters) and @coils.are_usable() == (old @coils).are_usable()
 
   // A pack passes only if its reading is whole, isn't overloaded, and shows no metal.
   spec gathered = old @tracker.reading
@@ -548,6 +549,7 @@ fn Driver.judge(edit self, reading: Reading) -> Event {
     none => @judge_pack(pack, reading)
   }
 
+  @coils.record_pack(verdict is :unreadable(:overloaded) | :test_piece(_, :unreadable(:overloaded)))
   :verdict(pack, verdict)
 }
 

@@ -10,6 +10,9 @@ const tolerance = 256
 // A new one starts once drift has used up a sixteenth of the converter's range.
 const drift_limit = 2048
 
+// This many overloaded packs in a row start one too, since drift goes unseen if the packs touch.
+const overload_limit = 3
+
 // How many samples are averaged for one measurement.
 const window = 16
 
@@ -83,6 +86,7 @@ pub type Coils {
   average: Average = Average {},
   began_at: Size? = none,
   is_slow: Bool = false,
+  overloads_in_a_row: Size = 0,
   heard: ProofOnly<List<Delivery>> = proof_only([]),  // Each burst since the latest trims' write.
 }
   claim if @stage is :measuring and not @average.is_overloaded { @have_heard_no_overload() }
@@ -109,6 +113,12 @@ pub fn Coils.request_balance(edit self) {
   @search = Search {}
   @began_at = none
   @is_slow = false
+}
+
+// Takes note of a pack's verdict.
+pub fn Coils.record_pack(edit self, is_overloaded: Bool) {
+  @overloads_in_a_row = if is_overloaded { @overloads_in_a_row + 1 } else { 0 }
+  if @overloads_in_a_row == overload_limit { @request_balance() }
 }
 
 // Returns true once for a balance that drags on. It has the belt stopped, so somebody should know.
@@ -170,6 +180,7 @@ pub fn Coils.listen(edit self, burst: Burst, buffer: Buffer) -> Outcome? uses He
     none => :writing
   }
 
+  if outcome is not none { @overloads_in_a_row = 0 }
   if @stage is :balanced { Head.open_gate() }
   outcome
 }
