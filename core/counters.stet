@@ -17,6 +17,9 @@ pub type Counters {
   pub readonly sightings: Sightings,
 }
   claim @packs_out <= @packs_in <= @packs_out + 1
+
+  // A pack takes at least one sample, so no report can make up more packs than that allows.
+  claim every pub method { @packs_out - old @packs_out <= max(@clock - old @clock, 1) }
   claim every pub method except [read_status] { identical(@sightings, old @sightings) }
 
 pub fn Counters.new(status: Status) -> Counters {
