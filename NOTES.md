@@ -14,9 +14,6 @@
 - **Is a test piece with an overloaded or incomplete reading missed?** Taken as neither missed nor
   found. The test has to be repeated, and its deadline stays where it was. So a run that ends on
   spoiled tests gives no hold, even past the deadline. The other choice is to count it as missed.
-- **Is there a most that the pack counter can rise between two reports?** Taken as no. So one wild
-  reading gives an `unreadable` verdict for each number that it skipped, even once the next reading
-  has closed the gate. A limit would have to come from the belt's speed.
 
 ## Rules that must always hold
 1. Every pack gets exactly one verdict.
@@ -58,6 +55,9 @@
 - If the head's counters go backward, the driver closes the gate, and every poll fails from then on,
   once each event that was owed has been given. No test can be begun either. A counter that drops
   and recovers goes unseen if no status or burst shows it.
+- A status or a burst is false if it shows the pack count risen by more than one, and by more than
+  the clock, since the newest report that's been read. A burst's clock is that of its last sample.
+  A false one counts as a restart, and a pack that only it shows gets no verdict.
 - When the head restarts, each pack that it had reported and that has no verdict yet is
   `unreadable`, including one that's still inside, which a new driver may then reject again. The
   caller has to divert any that the head never reported.

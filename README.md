@@ -82,6 +82,9 @@ another device, provide the `Head` port of head.stet.
   a verdict, holds those since the last successful test, and then fails. Poll until it does, and
   then start a new driver. **A new driver's holds and tests never cover an earlier driver's packs.**
   So if a driver ends in any other way, hold the packs after its `last_good_test()` yourself.
+- **A false pack count.** One that has risen by more than one, and by more than the clock, is taken
+  as a restart. A smaller false jump can't be told from lost samples, so each number that it skips
+  gets an `unreadable` verdict.
 
 ## What's proved
 
@@ -117,6 +120,8 @@ These hold whatever the head returns, and for packs, bursts and schedules of any
   counter is lower, the gate is closed for good, and the packs that were seen but not judged are
   `unreadable`. `poll` fails just when all of those have had their verdicts, and any hold has been
   given.
+- **False counts.** A status or a burst that raises the pack count by more than one, and by more
+  than the clock, is a restart too, and adds no pack to those that get a verdict.
 
 ## Where the proofs stop
 

@@ -46,7 +46,8 @@ Refusal is Shown {
   }
 }
 
-// The head's counters went backward, so its pack numbers no longer mean what they did.
+// The head's counters went backward, or its pack count rose impossibly fast. So its pack numbers no
+// longer mean what they did.
 pub data HeadRestarted {}
 
 HeadRestarted is Shown {
@@ -100,7 +101,7 @@ pub unique type Driver {
   // Each status counts, whatever it was read for.
   claim every pub method {
     every Head.status() returned seen {
-      @counters.have_reached(seen)
+      @counters.have_heeded(seen)
         and (@counters.have_gone_back or not (old @counters).are_ahead_of(seen))
     }
   }

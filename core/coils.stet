@@ -140,7 +140,7 @@ pub fn Coils.adjust(edit self, edit counters: Counters, packs_judged: Size) uses
   claim if Head.write_trim called { not @are_usable() }
   claim counters.follow(old counters)
   claim every Head.status() returned seen {
-    counters.have_reached(seen)
+    counters.have_heeded(seen)
       and (counters.have_gone_back or not (old counters).are_ahead_of(seen))
   }
 

@@ -1,4 +1,5 @@
-// Remembers how far the head's counters have come, and notices when they go backward.
+// Remembers how far the head's counters have come, and notices when they go backward, or when the
+// pack count leaps ahead of the clock. Either is taken as a restart.
 //
 // Comparing them with the driver's own progress isn't enough, since that's far behind when samples
 // are lost or polling is late. A pack could then take the number of one that had left unread.
@@ -7,7 +8,7 @@ import ../head { Aperture, Burst, Head, Status }
 import ./sightings { Sightings, are_in_order }
 
 pub type Counters {
-  // The highest values that the head has reported, in a status or a burst.
+  // The highest values that the head has reported, in a status or a burst that wasn't false.
   pub readonly clock: Int,
   pub readonly packs_out: Size,
   pub readonly packs_in: Int,  // This still counts a pack that the eyes have lost sight of.
@@ -42,6 +43,16 @@ pub spec fn Counters.have_reached(self, status: Status) -> Bool {
   @clock >= status.clock and @have_counted(status.aperture)
 }
 
+// Whether a report is false, since it has more new packs than there was time for.
+spec fn Counters.rule_out(self, clock: Int, aperture: Aperture) -> Bool {
+  aperture.packs_out > @packs_out + max(clock - @clock, 1)
+}
+
+// Whether the status has been counted, or else was false and has been taken as a restart.
+pub spec fn Counters.have_heeded(self, status: Status) -> Bool {
+  @have_reached(status) or (@have_gone_back and @rule_out(status.clock, status.aperture))
+}
+
 pub spec fn Counters.are_ahead_of(self, status: Status) -> Bool {
   @clock > status.clock or @packs_out > status.aperture.packs_out
 }
@@ -57,8 +68,11 @@ pub spec fn Counters.follow(self, earlier: Counters) -> Bool {
 // Every status is read through this, so that none is overlooked.
 pub fn Counters.read_status(edit self, packs_judged: Size) -> Status uses Head {
   claim @sightings.cover(result) and @sightings.keep(old @sightings, packs_judged)
-  claim @packs_in
-    == max(old @packs_in, result.aperture.packs_out + Int(result.aperture.is_occupied))
+  claim if (old self).rule_out(result.clock, result.aperture) {
+    @have_gone_back and @packs_in == old @packs_in
+  } else {
+    @packs_in == max(old @packs_in, result.aperture.packs_out + Int(result.aperture.is_occupied))
+  }
 
   status = Head.status()
   if status.clock < @clock or status.aperture.packs_out < @packs_out { @have_gone_back = true }
@@ -68,7 +82,12 @@ pub fn Counters.read_status(edit self, packs_judged: Size) -> Status uses Head {
 }
 
 pub fn Counters.check_burst(edit self, burst: Burst, next_sample: Int, packs_judged: Size) {
-  claim @packs_in == max(old @packs_in, burst.aperture.packs_out + Int(burst.aperture.is_occupied))
+  claim if (old self).rule_out(burst.start + burst.size, burst.aperture) {
+    @have_gone_back and @packs_in == old @packs_in
+  } else {
+    @packs_in == max(old @packs_in, burst.aperture.packs_out + Int(burst.aperture.is_occupied))
+  }
+
   claim if not @have_gone_back {
     burst.start >= @drained_to and every status: Status {
       if @sightings.cover(status) { are_in_order(burst, status) }
@@ -83,6 +102,13 @@ pub fn Counters.check_burst(edit self, burst: Burst, next_sample: Int, packs_jud
 pub fn Counters.mark_drained(edit self, status: Status) { @drained_to = status.clock }
 
 fn Counters.raise_to(edit self, clock: Int, aperture: Aperture) {
+  // A false count isn't kept, or each pack that it made up would be owed a verdict.
+  new_packs = aperture.packs_out - @packs_out
+  if new_packs > 1 and new_packs > clock - @clock {
+    @have_gone_back = true
+    return
+  }
+
   @clock = max(@clock, clock)
   @packs_out = max(@packs_out, aperture.packs_out)
   @packs_in = max(@packs_in, packs_in(aperture))

@@ -34,7 +34,9 @@ test "either counter going back by one stops the driver, though the other goes o
   (back, forward) = each((Counter.clock, Counter.packs), (Counter.packs, Counter.clock))
   shift(edit rig.head, back, -1)
   shift(edit rig.head, forward, each(0, 1, 1000))
-  expect_stopped(edit rig, last_pack: max(5, rig.head.packs_out))
+
+  // A thousand packs in no time at all are false, so they're owed no verdicts.
+  expect_stopped(edit rig, last_pack: if rig.head.packs_out == 6 { 6 } else { 5 })
 }
 
 test "a counter that's only behind in a burst stops the driver" {
@@ -200,5 +202,13 @@ test "the driver stops just if two of the reports that it read show the packs go
   _ = rig.poll() catch _ { has_stopped = true }
   counts = rig.head.reports.sorted_by(seen => seen.clock).map(seen => seen.aperture.packs_out)
   expect has_stopped == not counts.is_sorted()
-  expect rig.driver.packs_judged() == counts.max()
+
+  // An old burst that's two packs ahead of a newer status is false, and its packs get no verdicts.
+  var clock = 0, packs_out = 0
+  for seen in rig.head.reports {
+    if seen.aperture.packs_out - packs_out > max(seen.clock - clock, 1) { break }
+    (clock, packs_out) = (max(clock, seen.clock), max(packs_out, seen.aperture.packs_out))
+  }
+
+  expect rig.driver.packs_judged() == packs_out
 }
