@@ -68,7 +68,7 @@ pub unique type Driver {
 }
   claim @follow_up is not some(:verdict(_, _) | :notice(:balanced | :balance_failed))
   claim @tracker.next_sample <= @counters.clock and @tracker.packs_finished <= @counters.packs_in
-  claim @counters.have_gone_back or @tracker.packs_finished <= @counters.packs_out
+  claim @counters.show_restart or @tracker.packs_finished <= @counters.packs_out
 
   claim @unread is none or @tracker.next_sample < @counters.clock
   claim @tracker.is_measured_along(@product.direction)
@@ -89,20 +89,20 @@ pub unique type Driver {
   // No call forgets a counter or a restart, and a restart closes the gate for good.
   claim every pub method {
     @counters.follow(old @counters)
-      and (@counters.have_gone_back == old @counters.have_gone_back or Head.close_gate called)
-      and (not @counters.have_gone_back or Head.open_gate never called)
+      and (@counters.show_restart == old @counters.show_restart or Head.close_gate called)
+      and (not @counters.show_restart or Head.open_gate never called)
   }
 
   // What a head says after it has restarted can't add to the packs that are owed a verdict.
   claim every pub method {
-    not old @counters.have_gone_back or identical(@counters, old @counters)
+    not old @counters.show_restart or identical(@counters, old @counters)
   }
 
   // Each status counts, whatever it was read for.
   claim every pub method {
     every Head.status() returned seen {
       @counters.have_heeded(seen)
-        and (@counters.have_gone_back or not (old @counters).are_ahead_of(seen))
+        and (@counters.show_restart or not (old @counters).are_ahead_of(seen))
     }
   }
 
@@ -156,7 +156,7 @@ pub fn Driver.last_good_test(self) -> Size { @audit.last_good_test }
 // Whether a test vouches for the detector. No pack passes while this is false.
 pub fn Driver.is_trusted(self) -> Bool { @audit.is_trusted }
 
-spec fn Driver.is_running(self) -> Bool { not @counters.have_gone_back }
+spec fn Driver.is_running(self) -> Bool { not @counters.show_restart }
 
 spec fn Driver.is_overdue(self, pack: Int) -> Bool {
   pack - @last_good_test() > @settings.schedule.packs_between_tests + @settings.schedule.grace_packs
@@ -197,7 +197,7 @@ spec fn shows_none_after(aperture: Aperture, pack: Int) -> Bool {
 }
 
 spec fn has_passed_check(burst: Burst) -> Bool {
-  last Counters.check_burst(checked, burst, _, _) returned _ and not checked.have_gone_back
+  last Counters.check_burst(checked, burst, _, _) returned _ and not checked.show_restart
 }
 
 spec fn bursts_read() -> [Burst] {
@@ -220,7 +220,7 @@ pub fn Driver.begin_test(edit self) -> Int fails Refusal uses Head {
   }
 
   claim every Head.status() returned seen {
-    if (old @counters).are_ahead_of(seen) { fails and @counters.have_gone_back }
+    if (old @counters).are_ahead_of(seen) { fails and @counters.show_restart }
   }
 
   claim never uses Head.status except [Counters.read_status]
@@ -228,8 +228,8 @@ pub fn Driver.begin_test(edit self) -> Int fails Refusal uses Head {
 
   if not @product.is_learned() { fail :still_learning }
   if @audit.is_testing() { fail :test_under_way }
-  if not @counters.have_gone_back { _ = @counters.read_status(@packs_judged()) }
-  if @counters.have_gone_back {
+  if not @counters.show_restart { _ = @counters.read_status(@packs_judged()) }
+  if @counters.show_restart {
     Head.close_gate()
     fail :head_restarted
   }
@@ -342,8 +342,8 @@ pub fn Driver.poll(edit self) -> Event? fails HeadRestarted uses Head {
 
   // Nor once the head has restarted.
   claim before Head.write_trim(_, _) {
-    not old @counters.have_gone_back
-      and every Counters.read_status(checked, _) returned _ { not checked.have_gone_back }
+    not old @counters.show_restart
+      and every Counters.read_status(checked, _) returned _ { not checked.show_restart }
   }
 
   // A balance doesn't end on samples from after a pack got in, even one that's out of sight.
@@ -435,11 +435,11 @@ pub fn Driver.poll(edit self) -> Event? fails HeadRestarted uses Head {
   }
 
   if @follow_up.take() is some(event) { return event }
-  if @counters.have_gone_back { return @wind_down() }
+  if @counters.show_restart { return @wind_down() }
 
   // This is read before the queue, so that an empty queue means no older sample is still to come.
   status = @counters.read_status(@packs_judged())
-  if @counters.have_gone_back { return @wind_down() }
+  if @counters.show_restart { return @wind_down() }
 
   // On a slow bus the queue is never empty, so newer samples are left for the next call.
   while @tracker.next_sample < status.clock and @next_burst() is some(burst) {
@@ -448,7 +448,7 @@ pub fn Driver.poll(edit self) -> Event? fails HeadRestarted uses Head {
     invariant @unread is none or @tracker.next_sample < status.clock
 
     @counters.check_burst(burst, @tracker.next_sample, @packs_judged())
-    if @counters.have_gone_back { return @wind_down() }
+    if @counters.show_restart { return @wind_down() }
     if burst.aperture.packs_out > @packs_judged() {
       @unread = burst
       return @finish_pack(left_by: burst.start)
@@ -469,7 +469,7 @@ pub fn Driver.poll(edit self) -> Event? fails HeadRestarted uses Head {
   if status.aperture.packs_out > @packs_judged() { return @finish_pack(left_by: status.clock) }
   @coils.adjust(edit @counters, @packs_judged())
   prove if Head.write_trim called { not @coils.are_usable() }  // Only `adjust` writes trims.
-  if @counters.have_gone_back { return @wind_down() }
+  if @counters.show_restart { return @wind_down() }
   if @coils.has_become_slow(status.clock) { :notice(:balance_slow) } else { none }
 }
 
@@ -484,7 +484,7 @@ fn Driver.has_pack_inside(self) -> Bool {
 // The head has restarted, so the packs that still need verdicts are taken to have no readings.
 // The hold comes last, so that it covers them too.
 fn Driver.wind_down(edit self) -> Event {
-  proved require @counters.have_gone_back, @follow_up is none
+  proved require @counters.show_restart, @follow_up is none
   claim identical(@counters, old @counters) and @coils.are_usable() == (old @coils).are_usable()
 
   Head.close_gate()

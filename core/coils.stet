@@ -140,8 +140,7 @@ pub fn Coils.adjust(edit self, edit counters: Counters, packs_judged: Size) uses
   claim if Head.write_trim called { not @are_usable() }
   claim counters.follow(old counters)
   claim every Head.status() returned seen {
-    counters.have_heeded(seen)
-      and (counters.have_gone_back or not (old counters).are_ahead_of(seen))
+    counters.have_heeded(seen) and (counters.show_restart or not (old counters).are_ahead_of(seen))
   }
 
   if @stage is not (:due | :writing) { return }
@@ -150,7 +149,7 @@ pub fn Coils.adjust(edit self, edit counters: Counters, packs_judged: Size) uses
   Head.close_gate()
   status = counters.read_status(packs_judged)
   if not status.is_gate_closed or status.aperture.is_occupied { return }
-  if counters.have_gone_back or counters.packs_in != packs_judged { return }
+  if counters.show_restart or counters.packs_in != packs_judged { return }
 
   Head.write_trim(:in_phase, @search.trims[0])
   Head.write_trim(:quadrature, @search.trims[1])

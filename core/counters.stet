@@ -12,7 +12,7 @@ pub type Counters {
   pub readonly clock: Int,
   pub readonly packs_out: Size,
   pub readonly packs_in: Int,  // This still counts a pack that the eyes have lost sight of.
-  pub readonly have_gone_back: Bool = false,
+  pub readonly show_restart: Bool = false,
 
   pub readonly drained_to: Size,  // Each sample before this one has been read or lost.
   pub readonly sightings: Sightings,
@@ -50,7 +50,7 @@ spec fn Counters.rule_out(self, clock: Int, aperture: Aperture) -> Bool {
 
 // Whether the status has been counted, or else was false and has been taken as a restart.
 pub spec fn Counters.have_heeded(self, status: Status) -> Bool {
-  @have_reached(status) or (@have_gone_back and @rule_out(status.clock, status.aperture))
+  @have_reached(status) or (@show_restart and @rule_out(status.clock, status.aperture))
 }
 
 pub spec fn Counters.are_ahead_of(self, status: Status) -> Bool {
@@ -62,20 +62,20 @@ pub spec fn Counters.follow(self, earlier: Counters) -> Bool {
   @clock >= earlier.clock
     and @packs_out >= earlier.packs_out
     and @packs_in >= earlier.packs_in
-    and @have_gone_back >= earlier.have_gone_back
+    and @show_restart >= earlier.show_restart
 }
 
 // Every status is read through this, so that none is overlooked.
 pub fn Counters.read_status(edit self, packs_judged: Size) -> Status uses Head {
   claim @sightings.cover(result) and @sightings.keep(old @sightings, packs_judged)
   claim if (old self).rule_out(result.clock, result.aperture) {
-    @have_gone_back and @packs_in == old @packs_in
+    @show_restart and @packs_in == old @packs_in
   } else {
     @packs_in == max(old @packs_in, result.aperture.packs_out + Int(result.aperture.is_occupied))
   }
 
   status = Head.status()
-  if status.clock < @clock or status.aperture.packs_out < @packs_out { @have_gone_back = true }
+  if status.clock < @clock or status.aperture.packs_out < @packs_out { @show_restart = true }
   @sightings.record(status, packs_judged)
   @raise_to(status.clock, status.aperture)
   status
@@ -83,19 +83,19 @@ pub fn Counters.read_status(edit self, packs_judged: Size) -> Status uses Head {
 
 pub fn Counters.check_burst(edit self, burst: Burst, next_sample: Int, packs_judged: Size) {
   claim if (old self).rule_out(burst.start + burst.size, burst.aperture) {
-    @have_gone_back and @packs_in == old @packs_in
+    @show_restart and @packs_in == old @packs_in
   } else {
     @packs_in == max(old @packs_in, burst.aperture.packs_out + Int(burst.aperture.is_occupied))
   }
 
-  claim if not @have_gone_back {
+  claim if not @show_restart {
     burst.start >= @drained_to and every status: Status {
       if @sightings.cover(status) { are_in_order(burst, status) }
     }
   }
 
   is_behind = burst.start < max(next_sample, @drained_to) or burst.aperture.packs_out < packs_judged
-  if is_behind or @sightings.contradict(burst) { @have_gone_back = true }
+  if is_behind or @sightings.contradict(burst) { @show_restart = true }
   @raise_to(burst.start + burst.size, burst.aperture)
 }
 
@@ -105,7 +105,7 @@ fn Counters.raise_to(edit self, clock: Int, aperture: Aperture) {
   // A false count isn't kept, or each pack that it made up would be owed a verdict.
   new_packs = aperture.packs_out - @packs_out
   if new_packs > 1 and new_packs > clock - @clock {
-    @have_gone_back = true
+    @show_restart = true
     return
   }
 
