@@ -446,6 +446,8 @@ pub fn Driver.poll(edit self) -> Event? fails HeadRestarted uses Head {
     decreases status.clock - @tracker.next_sample
     invariant @coils.are_usable() == (old @coils).are_usable()
     invariant @unread is none or @tracker.next_sample < status.clock
+    invariant @is_running()
+    invariant @history().extends((old self).history(), bursts_read())
 
     @counters.check_burst(burst, @tracker.next_sample, @packs_judged())
     if @counters.show_restart { return @wind_down() }
@@ -463,6 +465,7 @@ pub fn Driver.poll(edit self) -> Event? fails HeadRestarted uses Head {
     }
   }
 
+  prove @history().extends((old self).history(), bursts_read())
   @counters.mark_drained(status)
 
   // A pack that left while samples were being lost needs its verdict too.
