@@ -1,19 +1,7 @@
 # Notes
 
 ## Open questions
-- **Is a pack still inside if the eyes lose sight of it without counting it out?** Taken as yes, so
-  a balance waits for it, and a test begins after it. The cost is that something else which trips
-  the eyes, such as a hand, can stall a balance behind its closed gate. That's reported as
-  `balance_slow`, and lasts until a pack is counted out or a new driver is started. A hand just
-  before `begin_test` also makes the test begin one pack late, which ends in a needless hold. The
-  other choice is to believe the eyes once they've been clear for as long as the longest pack.
-- **Is a test that nobody runs a "missed" test piece?** Taken as yes. Once a test is overdue, the
-  packs since the last successful one go on hold, as they do when a piece isn't detected.
-- **Are tests scheduled by packs or by the clock?** By packs, which limits the size of a hold. A
-  caller that wants hourly tests too can begin one at any time.
-- **Is a test piece with an overloaded or incomplete reading missed?** Taken as neither missed nor
-  found. The test has to be repeated, and its deadline stays where it was. So a run that ends on
-  spoiled tests gives no hold, even past the deadline. The other choice is to count it as missed.
+None.
 
 ## Rules that must always hold
 1. Every pack gets exactly one verdict.
@@ -32,12 +20,16 @@
 ## Other rules
 - A new product needs a new driver.
 - The packs that are learned from don't pass. A pack with a flawed reading isn't learned from.
-- Each upper limit is, by default, twice the most that a clean pack showed. A pack at a limit passes.
+- Each upper limit is, by default, twice the most that a clean pack showed. A pack at a limit
+  passes.
 - A pack is weak if its two swings added together, times `limit_percent` / 100, are less than the
   least such sum among the packs that set the limits. That only turns `pass` or `held` into
   `unreadable(weak)`, so a deaf head still misses a test piece. It may reject hard-frozen packs.
 - A reading is also incomplete if it has fewer than `min_samples`, if one component never moves, if
   samples were lost just before or after it, or if the eyes lost sight of the pack.
+- A pack is still inside if the eyes lose sight of it without counting it out. So a balance waits
+  for it, and a test begins after it. A hand that trips the eyes counts as such a pack: it stalls a
+  balance, and just before `begin_test` it makes the test begin one pack late, which ends in a hold.
 - The gate is closed during a balance, and stays closed after a failed one. A pack that gets in
   anyway is `unreadable(unbalanced)`.
 - A balance starts when the empty aperture reads over 2,048 counts, and ends within 256. One that
@@ -47,6 +39,11 @@
   a balance ends.
 - A balance treats a measurement with a flagged or clipped sample as out of tolerance, so a lasting
   overload ends in `balance_failed`. Samples from while the trims are settling don't count.
+- Tests are scheduled by packs, and not by the clock. A caller may begin one early. Once one
+  is overdue, the packs since the last successful one go on hold, as they do for a missed piece.
+- A test piece with a flawed reading is neither missed nor found. The test has to be repeated, and
+  its deadline stays where it was. So a run that ends on spoiled tests gives no hold, even past the
+  deadline, unless the head restarts.
 - Each missed piece gives its own hold, so holds can overlap. A later successful test releases none.
 - Test packs count toward the schedule, but only an ordinary pack brings `test_due` or the hold for
   an overdue test. So if a spoiled test runs past the deadline, the hold comes with the next

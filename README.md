@@ -6,8 +6,8 @@ test pieces. A simulated belt and detector head come with it.
 
 Wet, salty shrimp give a signal ten times that of a small fragment, but it keeps to one direction in
 the plane of the two signal components. The driver learns that direction, and flags a pack whose
-signal swings too far across it, or is far too strong. It also rejects a pack whose signal is far too
-weak, since the head may have gone deaf.
+signal swings too far across it, or is far too strong. It also rejects a pack whose signal is far
+too weak, since the head may have gone deaf.
 
 ## Using it
 
@@ -78,6 +78,12 @@ another device, provide the `Head` port of head.stet.
 - **A weak head.** By default, a pack is `unreadable(weak)` if it shows no metal and its signal is
   under half that of the weakest pack that set the limits. That lower limit can't catch a slight
   loss of gain, or help with a product whose signal is no more than noise. That takes test pieces.
+- **Stale samples.** The head has to drop stale samples rather than repeat them, since a freeze
+  partway through a pack may go unseen.
+- **A hand in the eyes.** It's taken for a pack that's still inside, so a balance waits behind its
+  closed gate, and gives `balance_slow`. To clear that, put a pack through the aperture from past
+  the gate, so that the eyes count it out. It's rejected, and the balance goes on. Or start a new
+  driver, and hold the old one's packs as below.
 - **A restart.** If the head restarts, `poll` closes the gate, rejects the packs that it still owes
   a verdict, holds those since the last successful test, and then fails. Poll until it does, and
   then start a new driver. **A new driver's holds and tests never cover an earlier driver's packs.**
@@ -100,8 +106,8 @@ These hold whatever the head returns, and for packs, bursts and schedules of any
 - **Flawed readings.** A pack doesn't pass if one of its bursts was flagged as overloaded, a sample
   was at a rail, samples were lost next to one of its bursts, a status showed it inside before they
   began, it had too few, or a balance had written trims and hadn't yet succeeded. Nor does it if two
-  of its samples are further apart, across the product's direction, than the limit, or if its
-  two swings add up to less than the lower limit. The limits never move once they're learned.
+  of its samples are further apart, across the product's direction, than the limit, or if its two
+  swings add up to less than the lower limit. The limits never move once they're learned.
 - **Balancing.** A trim is written only after the head has said that its gate is closed and its
   aperture is empty, with no opening of the gate since. Each pack that a burst or a status showed
   inside has had its verdict by then. A balance doesn't end on samples from after a pack got in. The
@@ -109,9 +115,9 @@ These hold whatever the head returns, and for packs, bursts and schedules of any
   flagged as overloaded or at a rail.
 - **Holds.** The event after a missed test piece is a hold on every pack since the last successful
   test. So is the event after the first ordinary pack past the deadline, if a test was still in
-  force. After a restart, so is the last event, if a test is still in force and there's such a
-  pack. Nothing else gives a hold. By the time `poll` fails, each pack that passed has been
-  followed by a successful test, or put on hold.
+  force. So is the last event after a restart, if a test is still in force and a pack has followed
+  it. Nothing else gives a hold. By the time `poll` fails, each pack that passed has been followed
+  by a successful test, or put on hold.
 - **Tests.** Just the three packs that `begin_test` names are judged as pieces, and they never pass.
   No pack passes before a test has found all three, between a hold and the next such test, or past
   the deadline.
@@ -126,7 +132,7 @@ These hold whatever the head returns, and for packs, bursts and schedules of any
 ## Where the proofs stop
 
 - **At the head.** It's up to the head that its eyes notice each pack, that it flags each overload,
-  that a closed gate keeps packs out, and that its calls return.
+  that its samples are fresh, that a closed gate keeps packs out, and that its calls return.
 - **At the caller.** It has to keep polling, divert the packs, act on holds, put the right pieces
   through, and leave the head to the driver.
 - **At the learned figures.** The proofs apply the direction and the limits, but don't show that
@@ -136,8 +142,8 @@ These hold whatever the head returns, and for packs, bursts and schedules of any
 
 ## What's only tested
 
-- That learning finds the shrimp's direction, and sets each limit from the clean pack that came
-  nearest to it.
+- That learning finds the shrimp's direction, and sets the upper limits from the worst clean pack
+  and the lower one from the weakest.
 - That metal is found and clean shrimp pass, and only on the simulator, whose figures are made up.
   In a simulated shift of 96,000 packs, it found all 960 fragments and rejected no clean pack. Small
   metal at just the shrimp's angle can't be told from shrimp.
@@ -146,8 +152,8 @@ These hold whatever the head returns, and for packs, bursts and schedules of any
 - That the driver keeps the line going: a poll reads all that's queued, a sound head isn't taken to
   have restarted, a test can be begun, and one that finds its three pieces succeeds.
 - That a burst from before the queue was last found empty counts as a restart.
-- The reason that a hold gives, and the notices `learned`, `test_due` and `test_spoiled`. Generated
-  shifts are compared with a model.
+- The reasons `missed` and `overdue` in a hold, and the notices `learned`, `test_due` and
+  `test_spoiled`. Generated shifts are compared with a model.
 
 ## Speed
 

@@ -3,6 +3,7 @@
 // A belt carries packs through a gate, and then one at a time through the aperture, which the coils
 // surround. The head samples the coils' signal all the time, with or without a pack, and queues the
 // samples. It loses those that don't fit in the queue, but never loses count of samples or packs.
+// It has to drop a stale sample rather than repeat it, since the driver may not see a freeze.
 
 pub module
 

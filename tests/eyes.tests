@@ -35,6 +35,17 @@ test "a balance waits until the pack has been counted out" {
   expect rig.head.trims_written > trims_written
 }
 
+test "a balance that a hand has stalled goes on once a pack is put through, as README.md says" {
+  var rig = rig_with_hidden_pack(each(true, false))
+  rig.driver.rebalance()
+  expect rig.poll() == []
+  rig.head.clock += 10_000
+  expect rig.poll() == [:notice(:balance_slow)]
+  expect rig.send(clean_pack()) == [:verdict(6, :unreadable(:incomplete))]
+  while rig.poll() != [:notice(:balanced)] { rig.head.queue_silence() }
+  expect rig.send(clean_pack()) == [:verdict(7, :pass)]
+}
+
 test "a test begins after the pack, so that its last piece isn't taken for shrimp" {
   var rig = rig_with_hidden_pack(each(true, false))
   expect rig.begin_test() == 7
