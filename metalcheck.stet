@@ -446,7 +446,7 @@ pub fn Driver.poll(edit self) -> Event? fails HeadRestarted uses Head {
     decreases status.clock - @tracker.next_sample
     invariant @coils.are_usable() == (old @coils).are_usable()
     invariant @unread is none or @tracker.next_sample < status.clock
-    invariant @is_running()
+    invariant @is_running() and @counters.have_reached(status)
     invariant @history().extends((old self).history(), bursts_read())
 
     @counters.check_burst(burst, @tracker.next_sample, @packs_judged())
@@ -472,6 +472,8 @@ pub fn Driver.poll(edit self) -> Event? fails HeadRestarted uses Head {
   if status.aperture.packs_out > @packs_judged() { return @finish_pack(left_by: status.clock) }
   @coils.adjust(edit @counters, @packs_judged())
   prove if Head.write_trim called { not @coils.are_usable() }  // Only `adjust` writes trims.
+  prove @counters.have_reached(status)
+  prove every Head.status() returned seen { @counters.have_heeded(seen) }
   if @counters.show_restart { return @wind_down() }
   if @coils.has_become_slow(status.clock) { :notice(:balance_slow) } else { none }
 }
