@@ -25,6 +25,7 @@ None.
 - A pack is weak if its two swings added together, times `limit_percent` / 100, are less than the
   least such sum among the packs that set the limits. That only turns `pass` or `held` into
   `unreadable(weak)`, so a deaf head still misses a test piece. It may reject hard-frozen packs.
+  While the limits are being learned, no pack is weak.
 - A reading is also incomplete if it has fewer than `min_samples`, if one component never moves, if
   samples were lost just before or after it, or if the eyes lost sight of the pack.
 - A pack is still inside if the eyes lose sight of it without counting it out. So a balance waits
@@ -41,9 +42,9 @@ None.
   overload ends in `balance_failed`. Samples from while the trims are settling don't count.
 - Tests are scheduled by packs, and not by the clock. A caller may begin one early. Once one
   is overdue, the packs since the last successful one go on hold, as they do for a missed piece.
-- A test piece with a flawed reading is neither missed nor found. The test has to be repeated, and
-  its deadline stays where it was. So a run that ends on spoiled tests gives no hold, even past the
-  deadline, unless the head restarts.
+- A test piece that's overloaded, incomplete or unbalanced is neither missed nor found. The test has
+  to be repeated, and its deadline stays where it was. So a run that ends on spoiled tests gives no
+  hold, even past the deadline, unless the head restarts.
 - Each missed piece gives its own hold, so holds can overlap. A later successful test releases none.
 - Test packs count toward the schedule, but only an ordinary pack brings `test_due` or the hold for
   an overdue test. So if a spoiled test runs past the deadline, the hold comes with the next
