@@ -470,6 +470,11 @@ pub fn Driver.poll(edit self) -> Event? fails HeadRestarted uses Head {
 
   // A pack that left while samples were being lost needs its verdict too.
   if status.aperture.packs_out > @packs_judged() { return @finish_pack(left_by: status.clock) }
+  prove @counters.packs_in >= old @counters.packs_in >= @packs_judged()
+  prove every Head.read_burst(_) returned answer {
+    if answer is some(burst) { @counters.have_counted(burst.aperture) }
+  }
+
   @coils.adjust(edit @counters, @packs_judged())
   prove if Head.write_trim called { not @coils.are_usable() }  // Only `adjust` writes trims.
   prove @counters.have_reached(status)
@@ -512,6 +517,13 @@ fn Driver.finish_pack(edit self, left_by: Size) -> Event {
   claim result is :verdict(_, verdict) and verdict == evidence.verdict()
   claim @history() == (old self).history()
   claim identical(@counters, old @counters) and @coils.are_usable() == (old @coils).are_usable()
+
+  // This is claimed here too, since it shortens `poll`'s proof.
+  claim if result is :verdict(pack, :test_piece(_, :missed)) {
+    @follow_up is some(:hold(_))
+      and pack == @packs_judged()
+      and @last_good_test() == (old self).last_good_test()
+  }
 
   // A pack passes only if its reading is whole, isn't overloaded, and shows no metal.
   spec gathered = old @tracker.reading
