@@ -158,5 +158,5 @@ These hold whatever the head returns, and for packs, bursts and schedules of any
 ## Speed
 
 A sample costs two integer multiplications, a subtraction and six comparisons, and no samples are
-kept. examples/bench.stet puts eight hours of them (28.8 million, in 96,000 packs) through the driver
-in 12 to 30 ms, on one core of a busy machine.
+kept. examples/bench.stet puts eight hours of them (28.8 million, in 96,000 packs) through the
+driver in 20 to 60 ms, on one core of a busy machine.

@@ -171,7 +171,7 @@ test "a restart after a missed piece gives no second hold" {
   plant.expect_stop([])
 }
 
-test "nor is there one if a verdict that the restart owes has brought the hold for an overdue test" {
+test "nor is there one if a verdict that's owed has brought the hold for an overdue test" {
   var plant = Plant.tested()
   expect plant.send(List.filled(12, clean)).last() == :verdict(25, :pass)
   plant.send_halfway()
