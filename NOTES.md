@@ -16,6 +16,10 @@ None.
 8. By the time `poll` first fails, each pack that passed since the last successful test has been put
    on hold.
 9. The gate never opens on an overloaded measurement.
+10. No pack passes on a direction more than `max_turn_degrees` from the tested one, which is the one
+    on which the last successful test was judged.
+11. Once learning has ended, only packs that passed move the direction, and nothing moves the
+    limits.
 
 ## Other rules
 - A new product needs a new driver.
@@ -25,7 +29,23 @@ None.
 - A pack is weak if its two swings added together, times `limit_percent` / 100, are less than the
   least such sum among the packs that set the limits. That only turns `pass` or `held` into
   `unreadable(weak)`, so a deaf head still misses a test piece. It may reject hard-frozen packs.
-  While the limits are being learned, no pack is weak.
+  While the limits are being learned, no pack is weak. One silent pack among those that set the
+  limits leaves the lower one catching nothing, and the owner has let that stand.
+- `max_turn_degrees` is from 0 to 10. With 0, the default, the driver doesn't follow the shrimp.
+- Otherwise the packs that pass are counted in groups of `packs_per_group`. A full group's direction
+  is found as in learning, from that group alone, and is the driver's from the next pack on, test
+  packs included.
+- Any hold drops a partly filled group, and leaves the direction where it is. A balance keeps the
+  group, and so does a test that gives no hold.
+- If a group's direction is past the bound, the driver's goes only that far, on that side, and is
+  free to come back. Directions 180 degrees apart are the same, and a turn is measured the short way
+  round. One of just 90 degrees counts as upward. Angles are right to 0.01 degree.
+- `product_turned` is given when a group's direction is more than half of `max_turn_degrees` from
+  the tested one, at most once between two successful tests. It follows the verdict that filled the
+  group and any `test_due` for that pack, and comes before any other event, even if the head
+  restarts or a test has been begun. It gives no hold and moves no deadline.
+- The caller can ask for the direction, whatever the setting, once learning has ended. It's in
+  degrees as the simulator measures them, from 0 up to but not including 180.
 - A reading is also incomplete if it has fewer than `min_samples`, if one component never moves, if
   samples were lost just before or after it, or if the eyes lost sight of the pack.
 - A pack is still inside if the eyes lose sight of it without counting it out. So a balance waits
