@@ -156,6 +156,12 @@ pub fn Driver.last_good_test(self) -> Size { @audit.last_good_test }
 // Whether a test vouches for the detector. No pack passes while this is false.
 pub fn Driver.is_trusted(self) -> Bool { @audit.is_trusted }
 
+// The direction on which the next pack will be judged, or none until learning has ended. It's
+// measured from the in-phase axis toward the quadrature one, from 0 up to but not including 180.
+pub fn Driver.direction_degrees(self) -> F64? {
+  if @product.is_learned() { @product.direction?.degrees() } else { none }
+}
+
 spec fn Driver.is_running(self) -> Bool { not @counters.show_restart }
 
 spec fn Driver.is_overdue(self, pack: Int) -> Bool {

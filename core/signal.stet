@@ -13,6 +13,12 @@ pub fn Direction.from_radians(angle: F64) -> Direction {
   Direction { cos: coefficient(angle.cos()), sin: coefficient(angle.sin()) }
 }
 
+// The angle from the in-phase axis toward the quadrature one, from 0 up to but not including 180.
+pub fn Direction.degrees(self) -> F64 {
+  angle = F64(@sin).atan2(F64(@cos)).to_degrees()
+  if @sin == 0 { 0.0 } else if @sin < 0 { angle + 180.0 } else { angle }
+}
+
 // How far a sample is from the line in this direction, times `unit`.
 pub spec fn Direction.across(self, x: Int, y: Int) -> Int { y * @cos - x * @sin }
 

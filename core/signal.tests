@@ -63,3 +63,12 @@ test "a product at any angle is learned and taken out, whatever each pack's offs
   expect extent_of(all.direction(), stroke(degrees, 500.0)).residual() <= 3
   expect (extent_of(all.direction(), stroke(degrees + 30, 500.0)).residual() - 10_000).abs() <= 3
 }
+
+test "a direction's angle is under 180 degrees, whichever way it points" {
+  degrees = each(-360..=360)
+  angle = Direction.from_radians(F64(degrees).to_radians()).degrees()
+  expect (angle - F64(degrees.floor_mod(180))).abs() < 0.003
+}
+
+expect 179.99 < Direction { cos: 16_384, sin: -1 }.degrees() < 180.0
+expect 179.99 < Direction { cos: -16_384, sin: 1 }.degrees() < 180.0

@@ -108,6 +108,9 @@ pub fn swinging_pack(in_phase: i16, quadrature: i16) -> List<Sample> {
   [(0, 0), (in_phase, 0), (0, quadrature), (0, 0)]
 }
 
+// It's a clean pack, turned by about 0.057 degree for each count that it leans.
+pub fn leaning_pack(lean: i16) -> List<Sample> { [(10, 0), (-10, 0), (-lean, 1000), (lean, -1000)] }
+
 // It's one count over the limit.
 pub fn metal_pack(size: Size = 5) -> List<Sample> { clean_pack(size - 1) + [(31, 0)] }
 
