@@ -170,18 +170,27 @@ pub type Scatter {
 
 pub fn Scatter.new() -> Scatter { Scatter {} }
 
-pub fn Scatter.include(edit self, in_phase: [i16], quadrature: [i16]) {
-  require in_phase.size == quadrature.size
+// A sample costs three integer multiplications and five additions. Only a burst's sums are added as
+// floats, which can't overflow however long a pack stays inside.
+pub simd fn Scatter.include(edit self, in_phase: [i16], quadrature: [i16]) {
+  require in_phase.size == quadrature.size, in_phase.size <= head.max_burst
+
+  var x_sum: i32 = 0, y_sum: i32 = 0, xx_sum = 0, yy_sum = 0, xy_sum = 0
+  for at in 0..in_phase.size {
+    (x, y) = (i32(in_phase[at]), i32(quadrature[at]))
+    x_sum += x
+    y_sum += y
+    xx_sum += x * x
+    yy_sum += y * y
+    xy_sum += x * y
+  }
 
   @count += F64(in_phase.size)
-  for at in 0..in_phase.size {
-    (x, y) = (F64(in_phase[at]), F64(quadrature[at]))
-    @x += x
-    @y += y
-    @xx += x * x
-    @yy += y * y
-    @xy += x * y
-  }
+  @x += F64(x_sum)
+  @y += F64(y_sum)
+  @xx += F64(xx_sum)
+  @yy += F64(yy_sum)
+  @xy += F64(xy_sum)
 }
 
 // Adds a pack's samples less their own mean, so that drift between packs can't tilt the axis.

@@ -39,6 +39,31 @@ test "the largest samples and coefficients don't overflow" {
   expect extent_of(corner, [(-32_768, -32_768), (32_767, 32_767)]).residual() == 131_070
 }
 
+test "a scatter's sums are exact, however the samples are split" (
+  points: List<(i16, i16)>,
+  split: u8,
+) {
+  var scatter = Scatter.new()
+  for burst in points.chunks(Int(split) + 1) {
+    scatter.include(burst.map(point => point.0), burst.map(point => point.1))
+  }
+
+  expect scatter == Scatter {
+    count: F64(points.size),
+    x: points.sum(((x, _)) => F64(x)),
+    y: points.sum(((_, y)) => F64(y)),
+    xx: points.sum(((x, _)) => F64(x) * F64(x)),
+    yy: points.sum(((_, y)) => F64(y) * F64(y)),
+    xy: points.sum(((x, y)) => F64(x) * F64(y)),
+  }
+}
+
+test "a full burst of the largest samples doesn't overflow a scatter" {
+  var scatter = Scatter.new()
+  scatter.include([head.low_rail; head.max_burst], [head.low_rail; head.max_burst])
+  expect scatter.x == F64(-32_768 * 256) and scatter.xy == F64(32_768 * 32_768 * 256)
+}
+
 // Points that go 10,000 counts each way along a line, whose middle is at (offset, 0).
 fn stroke(degrees: Int, offset: F64) -> List<(i16, i16)> {
   angle = F64(degrees).to_radians()
