@@ -19,6 +19,66 @@ pub fn Direction.degrees(self) -> F64 {
   if @sin == 0 { 0.0 } else if @sin < 0 { angle + 180.0 } else { angle }
 }
 
+// A bound on a turn, in degrees.
+pub type MaxTurn = Int where 0 <= it <= 10
+
+const billion = 1_000_000_000
+
+// These are in billionths, and rounded down so that a bound errs on the safe side.
+table tangent(degrees: MaxTurn) -> Int {
+  0  => 0
+  1  => 17_455_064
+  2  => 34_920_769
+  3  => 52_407_779
+  4  => 69_926_811
+  5  => 87_488_663
+  6  => 105_104_235
+  7  => 122_784_560
+  8  => 140_540_834
+  9  => 158_384_440
+  10 => 176_326_980
+}
+
+// Whether the angle between the two lines is at most this.
+pub spec fn Direction.is_within(self, degrees: MaxTurn, other: Direction) -> Bool {
+  opaque
+
+  along = Int(@cos) * other.cos + Int(@sin) * other.sin
+  @across(other.cos, other.sin).abs() * billion <= along.abs() * tangent(degrees)
+}
+
+// The cosine and the sine of the angle from this vector to the other, times their lengths.
+fn Direction.dot(self, other: Direction) -> Int { Int(@cos) * other.cos + Int(@sin) * other.sin }
+fn Direction.cross(self, other: Direction) -> Int { Int(@cos) * other.sin - Int(@sin) * other.cos }
+
+// This uses integers, so that no rounding can let a turn past its bound.
+fn Direction.can_turn_to(self, other: Direction, bound: MaxTurn) -> Bool {
+  @cross(other).abs() * billion <= @dot(other).abs() * tangent(bound)
+}
+
+// The turn from this line to the other, the short way round. A right angle counts as upward.
+pub fn Direction.degrees_to(self, other: Direction) -> F64 {
+  if @dot(other) == 0 { 90.0 } else { (F64(@cross(other)) / F64(@dot(other))).atan().to_degrees() }
+}
+
+// Returns the goal if it's within the bound, and otherwise goes only that far toward it.
+pub fn Direction.turned_toward(self, goal: Direction, bound: MaxTurn) -> Direction {
+  claim @is_within(bound, result)
+  claim if @is_within(bound, goal) { result == goal }
+
+  if @can_turn_to(goal, bound) { return goal }
+  side = if @degrees_to(goal) < 0.0 { -1.0 } else { 1.0 }
+
+  // Rounding its coefficients can take a direction 0.0025 degree past the bound, so this may have
+  // to step back up to three times.
+  for thousandths in reverse 1..bound * 1000 + 1 {
+    turned = Direction.from_radians((@degrees() + side * F64(thousandths) / 1000.0).to_radians())
+    if @can_turn_to(turned, bound) { return turned }
+  }
+
+  self
+}
+
 // How far a sample is from the line in this direction, times `unit`.
 pub spec fn Direction.across(self, x: Int, y: Int) -> Int { y * @cos - x * @sin }
 

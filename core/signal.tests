@@ -97,3 +97,34 @@ test "a direction's angle is under 180 degrees, whichever way it points" {
 
 expect 179.99 < Direction { cos: 16_384, sin: -1 }.degrees() < 180.0
 expect 179.99 < Direction { cos: -16_384, sin: 1 }.degrees() < 180.0
+
+test "each tangent is rounded down to a billionth" {
+  degrees = each(0..=10)
+  expect F64(tangent(degrees)) == (F64(degrees).to_radians().tan() * 1e9).floor()
+}
+
+fn at_degrees(degrees: F64) -> Direction { Direction.from_radians(degrees.to_radians()) }
+
+fn short_way(degrees: F64) -> F64 { degrees - 180.0 * (degrees / 180.0).round() }
+
+test "a turn goes the short way round, and stops at the bound but never past it" {
+  bound = each(0..=10)
+  for hundredths in -18_000..18_000 by 97 {
+    start = at_degrees(F64(hundredths) / 100.0)
+    for turn in [0.0, 0.4, F64(bound) - 0.001, F64(bound), F64(bound) + 0.001, 45.0, 89.9] {
+      for wanted in [turn, -turn, 180.0 + turn, 180.0 - turn] {
+        goal = at_degrees(start.degrees() + wanted)
+        expect (start.degrees_to(goal) - short_way(wanted)).abs() < 0.003
+
+        turned = short_way(start.turned_toward(goal, bound).degrees() - start.degrees())
+        expect turned.abs() <= F64(bound) + 1e-12  // This is just the test's own rounding.
+        expect (turned - short_way(wanted).clamp(-F64(bound), F64(bound))).abs() < 0.006
+      }
+    }
+  }
+}
+
+test "a turn of just 90 degrees goes upward" {
+  goal = at_degrees(each(0.0, 180.0))
+  expect 91.99 < at_degrees(each(90.0, 270.0)).turned_toward(goal, 2).degrees() <= 92.0
+}
