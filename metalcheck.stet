@@ -14,6 +14,7 @@ import ./core/history { History }
 import ./core/product { Product }
 import ./core/rules { Evidence }
 import ./core/sightings { Sightings }
+import ./core/signal
 import ./core/tracker { Reading, Tracker }
 
 pub type Event = events.Event
@@ -25,6 +26,7 @@ pub type Hold = events.Hold
 pub type HoldReason = events.HoldReason
 pub type Notice = events.Notice
 pub type Learning = product.Learning
+pub type MaxTurn = signal.MaxTurn
 pub type Schedule = audit.Schedule
 
 pub data Settings {
@@ -316,7 +318,8 @@ pub fn Driver.poll(edit self) -> Event? fails HeadRestarted uses Head {
   }
 
   // Only a reference pack is learned from, so the limits never move once they're set.
-  claim (succeeds and result is some(:verdict(_, :reference))) or identical(@product, old @product)
+  claim (succeeds and result is some(:verdict(_, :reference)))
+    or @product.has_limits_of(old @product)
 
   // Unless an event is owed, each call looks for a restart.
   claim if @is_running() and old @follow_up is none { Head.status returned _ }
@@ -324,7 +327,7 @@ pub fn Driver.poll(edit self) -> Event? fails HeadRestarted uses Head {
   // Counters sees each status, and has passed each burst that adds to a reading or ends one.
   claim never uses Head.status except [Counters.read_status]
   claim before Counters.read_status(_, judged) { judged == (old self).packs_judged() }
-  claim before Tracker.include(_, burst, _, _) { has_passed_check(burst) }
+  claim before Tracker.include(_, burst, _, _, _) { has_passed_check(burst) }
   claim before Driver.finish_pack(driver, _) {
     if driver.unread is some(next) { has_passed_check(next) }
   }
@@ -462,7 +465,7 @@ pub fn Driver.poll(edit self) -> Event? fails HeadRestarted uses Head {
       return @finish_pack(left_by: burst.start)
     }
 
-    @tracker.include(burst, @buffer, @product.direction)
+    @tracker.include(burst, @buffer, @product.direction, @product.is_followed())
     if @has_pack_inside() { continue }
     match @coils.listen(burst, @buffer) {
       some(:balanced) => return :notice(:balanced)
@@ -573,6 +576,7 @@ fn Driver.judge(edit self, reading: Reading) -> Event {
     none => @judge_pack(pack, reading)
   }
 
+  if @follow_up is some(:hold(_)) { @product.drop_group() }
   @coils.record_pack(verdict is :unreadable(:overloaded) | :test_piece(_, :unreadable(:overloaded)))
   :verdict(pack, verdict)
 }
@@ -587,6 +591,7 @@ fn Driver.judge_test_pack(edit self, pack: Size, piece: Piece, reading: Reading)
   }
 
   @follow_up = @audit.record_piece(pack, piece, finding)
+  if @follow_up == :notice(:test_succeeded) { @product.mark_tested() }
   :test_piece(piece, finding)
 }
 
@@ -603,7 +608,9 @@ fn Driver.judge_pack(edit self, pack: Size, reading: Reading) -> Verdict {
 
   if @product.sees_metal(reading.extent) { return :metal }
   if @product.finds_weak(reading.extent) { return :unreadable(:weak) }
-  if @is_trusted() { :pass } else { :held }
+  if not @is_trusted() { return :held }
+  @product.follow(reading)
+  :pass
 }
 
 fn Driver.flaw_in(self, reading: Reading) -> Flaw? {

@@ -1,9 +1,10 @@
 // Learns what clean packs look like, and says whether another pack differs in the way metal would.
 //
 // The first group of clean packs gives the product's direction. The second is measured against that
-// direction, and gives the limits. So no samples have to be kept.
+// direction, and gives the limits. So no samples have to be kept. After that, each group of packs
+// that pass can turn the direction, but only so far from the one that was last tested.
 
-import ./signal { Direction, Extent, Scatter }
+import ./signal { Direction, Extent, MaxTurn, Scatter }
 import ./tracker { Reading }
 
 pub data Learning {
@@ -12,6 +13,10 @@ pub data Learning {
   // Each upper limit, as a percentage of the most that a clean pack showed. The lower limit is as
   // many times smaller than the least.
   limit_percent: Int = 200,
+
+  // How far the direction may follow the product from where it was last tested, up to 10. With 0,
+  // it stays as it was learned.
+  max_turn_degrees: MaxTurn = 0,
 } where packs_per_group >= 1, limit_percent >= 100
 
 type Stage = finding_direction | finding_limits | learned
@@ -19,9 +24,10 @@ type Stage = finding_direction | finding_limits | learned
 pub type Product {
   learning: Learning,
   stage: Stage = :finding_direction,
-  packs_in_stage: Size = 0,
+  packs_in_group: Size = 0,
   scatter: Scatter = Scatter.new(),
   pub readonly direction: Direction? = none,
+  pub readonly tested_direction: Direction? = none,  // The last successful test was judged on it.
   clean_residual: Int = 0,
   clean_strength: Int = 0,
   least_strength: Int = Int.max_value(),
@@ -38,6 +44,14 @@ pub spec fn Product.lower_limit(self) -> Int {
   (@least_strength * 100).ceil_div(@learning.limit_percent)
 }
 
+// Whether it has learned just what the earlier one had, apart from the direction.
+pub spec fn Product.has_limits_of(self, earlier: Product) -> Bool {
+  @stage == earlier.stage
+    and @across_limit() == earlier.across_limit()
+    and @strength_limit() == earlier.strength_limit()
+    and @lower_limit() == earlier.lower_limit()
+}
+
 pub spec fn Product.allows(self, extent: Extent) -> Bool {
   opaque
 
@@ -46,18 +60,20 @@ pub spec fn Product.allows(self, extent: Extent) -> Bool {
 
 pub fn Product.new(learning: Learning) -> Product { Product { learning } }
 pub fn Product.is_learned(self) -> Bool { @stage is :learned }
+pub fn Product.is_followed(self) -> Bool { @learning.max_turn_degrees > 0 }
 
 pub fn Product.learn(edit self, clean: Reading) {
   require not @is_learned()
 
-  @packs_in_stage += 1
-  ends_stage = @packs_in_stage == @learning.packs_per_group
-  if ends_stage { @packs_in_stage = 0 }
+  @packs_in_group += 1
+  ends_stage = @packs_in_group == @learning.packs_per_group
+  if ends_stage { @packs_in_group = 0 }
 
   if @stage is :finding_direction {
     @scatter.include_centered(clean.scatter)
     if ends_stage {
       @direction = @scatter.direction()
+      @scatter = Scatter.new()
       @stage = :finding_limits
     }
   } else {
@@ -67,6 +83,25 @@ pub fn Product.learn(edit self, clean: Reading) {
     if ends_stage { @stage = :learned }
   }
 }
+
+// Counts a pack that has passed toward a group, and turns the direction if that fills it.
+pub fn Product.follow(edit self, passed: Reading) {
+  if not @is_followed() { return }
+  @scatter.include_centered(passed.scatter)
+  @packs_in_group += 1
+  if @packs_in_group < @learning.packs_per_group { return }
+
+  tested = @tested_direction else panic("no pack passes before a test has succeeded")
+  @direction = tested.turned_toward(@scatter.direction(), @learning.max_turn_degrees)
+  @drop_group()
+}
+
+pub fn Product.drop_group(edit self) {
+  @packs_in_group = 0
+  @scatter = Scatter.new()
+}
+
+pub fn Product.mark_tested(edit self) { @tested_direction = @direction }
 
 // Metal at just the product's angle leaves no residual, however large it is. So the whole signal
 // has a limit too.

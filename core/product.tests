@@ -74,4 +74,4 @@ test "the direction comes from the whole of the first group" {
 }
 
 // README.md and NOTES.md promise these.
-expect Learning {} == Learning { packs_per_group: 25, limit_percent: 200 }
+expect Learning {} == Learning { packs_per_group: 25, limit_percent: 200, max_turn_degrees: 0 }

@@ -10,7 +10,7 @@ pub data Reading {
   has_lost_samples: Bool = false,
   is_amplifier_overloaded: Bool = false,
   extent: Extent = Extent.new(),
-  scatter: Scatter = Scatter.new(),  // Only gathered until the direction is known.
+  scatter: Scatter = Scatter.new(),  // Only gathered to find the direction, or to follow it.
 }
 
 pub fn Reading.is_overloaded(self) -> Bool { @is_amplifier_overloaded or @extent.is_clipped() }
@@ -57,7 +57,13 @@ pub fn Tracker.new(status: Status) -> Tracker {
   }
 }
 
-pub fn Tracker.include(edit self, burst: Burst, buffer: Buffer, direction: Direction?) {
+pub fn Tracker.include(
+  edit self,
+  burst: Burst,
+  buffer: Buffer,
+  direction: Direction?,
+  is_following: Bool = false,
+) {
   require burst.aperture.packs_out == @packs_finished
   proved require burst.aperture.packs_out == @packs_finished, burst.start >= @next_sample
 
@@ -92,7 +98,7 @@ pub fn Tracker.include(edit self, burst: Burst, buffer: Buffer, direction: Direc
   in_phase = buffer.in_phase[..burst.size]
   quadrature = buffer.quadrature[..burst.size]
   @reading.extent.include(direction else any_direction, in_phase, quadrature)
-  if direction is none { @reading.scatter.include(in_phase, quadrature) }
+  if direction is none or is_following { @reading.scatter.include(in_phase, quadrature) }
 }
 
 // Ends the next pack, which is known to have left by the sample `left_by`. If any samples before

@@ -1,8 +1,32 @@
 // The product's direction, and how the driver follows it.
 
-import metalcheck { Learning, Settings }
-import ./plant { Plant }
-import ./rig { Rig, leaning_pack }
+import metalcheck { Event, Hold, Learning, Schedule, Settings }
+import ./plant { Plant, verdicts }
+import ./rig { Rig, Sample, leaning_pack }
+
+// It has learned an angle of 90 degrees and a limit across of 40, and has passed a test. With
+// groups of 1, the next pack is number 6, and with groups of 2 it's number 8.
+fn Rig.following(
+  max_turn_degrees: Int = 2,
+  packs_per_group: Size = 1,
+  schedule: Schedule = Schedule {},
+) -> Rig {
+  learning = Learning { packs_per_group, max_turn_degrees }
+  var rig = Rig.balanced(Settings { min_samples: 4, learning, schedule })
+  expect rig.send(leaning_pack(0), 2 * packs_per_group).last() == :notice(:learned)
+  rig.pass_test()
+  rig
+}
+
+// These show metal on any direction near either axis.
+const piece: List<Sample> = [(0, 0), (1000, 0), (0, 1000), (0, 0)]
+
+fn Rig.pass_test(edit self) {
+  _ = @begin_test()
+  expect @send(piece, 3).last() == :notice(:test_succeeded)
+}
+
+fn Rig.lean(edit self, lean: i16) -> List<Event> { @send(leaning_pack(lean)) }
 
 fn Rig.is_at(self, degrees: F64) -> Bool {
   @driver.direction_degrees() is some(angle) and (angle - degrees).abs() <= 0.01
@@ -20,4 +44,105 @@ test "there's no angle until learning has ended, even once the first group has b
 
 test "the angle is measured as the simulator's are" {
   expect Plant.with_defaults().driver.direction_degrees() is some(angle) and 69.8 < angle < 70.2
+}
+
+test "the direction follows up to the bound, and goes further only after a test" {
+  var rig = Rig.following()
+  expect rig.lean(14) == [:verdict(6, :pass)] and rig.is_at(90.80)
+  expect rig.lean(28) == [:verdict(7, :pass)] and rig.is_at(91.60)
+  expect rig.lean(42) == [:verdict(8, :pass)] and rig.is_at(92.00)
+  expect rig.lean(56) == [:verdict(9, :metal)]
+  rig.pass_test()
+  expect rig.lean(42) == [:verdict(13, :pass)] and rig.is_at(92.40)
+  expect rig.lean(56) == [:verdict(14, :pass)] and rig.is_at(93.21)
+}
+
+test "with a bound of 0, the direction stays as it was learned" {
+  var rig = Rig.following(max_turn_degrees: 0)
+  expect rig.lean(14) == [:verdict(6, :pass)] and rig.is_at(90.0)
+  expect rig.lean(28) == [:verdict(7, :metal)] and rig.is_at(90.0)
+}
+
+test "the direction comes back from one bound and stops at the other, even across 0 degrees" {
+  is_swapped = each(false, true)
+  learning = Learning { packs_per_group: 1, max_turn_degrees: 2 }
+  var rig = Rig.balanced(Settings { min_samples: 4, learning })
+  _ = rig.send(swapped_if(is_swapped, leaning_pack(0)), 2)
+  rig.pass_test()
+  expect rig.is_at(if is_swapped { 0.0 } else { 90.0 })
+
+  angles = if is_swapped {
+    [0.80, 1.60, 2.00, 1.60, 0.80, 0.00, 179.20, 178.40, 178.00]
+  } else {
+    [89.20, 88.40, 88.00, 88.40, 89.20, 90.00, 90.80, 91.60, 92.00]
+  }
+
+  for at, lean in [i16(-14), -28, -42, -28, -14, 0, 14, 28, 42] {
+    expect rig.send(swapped_if(is_swapped, leaning_pack(lean))) == [:verdict(6 + at, :pass)]
+    expect rig.is_at(angles[at])
+  }
+}
+
+fn swapped_if(is_swapped: Bool, samples: [Sample]) -> List<Sample> {
+  samples.map(((x, y)) => if is_swapped { (y, x) } else { (x, y) })
+}
+
+test "no pack that's rejected moves the direction" {
+  var rig = Rig.following()
+  expect rig.lean(28) == [:verdict(6, :metal)] and rig.is_at(90.0)
+  rig.head.is_occupied = true
+  rig.head.queue_burst(leaning_pack(14), is_overloaded: true)
+  rig.head.end_pack()
+  expect rig.poll() == [:verdict(7, :unreadable(:overloaded))] and rig.is_at(90.0)
+  expect rig.send([(-14, 1000), (14, -1000)]) == [:verdict(8, :unreadable(:incomplete))]
+  expect rig.is_at(90.0)
+  expect rig.send([(10, 0), (-10, 0), (-6, 400), (6, -400)]) == [:verdict(9, :unreadable(:weak))]
+  expect rig.is_at(90.0)
+  expect rig.lean(0) == [:verdict(10, :pass)] and rig.is_at(90.0)
+}
+
+test "a balance and a successful test keep a partly filled group" {
+  var rig = Rig.following(packs_per_group: 2)
+  expect rig.lean(14) == [:verdict(8, :pass)] and rig.is_at(90.0)
+  rig.driver.rebalance()
+  while rig.poll() != [:notice(:balanced)] { rig.head.queue_silence() }
+  rig.pass_test()
+  expect rig.lean(14) == [:verdict(12, :pass)] and rig.is_at(90.80)
+}
+
+test "a hold drops a partly filled group, and held packs don't count toward the next" {
+  var rig = Rig.following(packs_per_group: 2)
+  expect rig.lean(14) == [:verdict(8, :pass)]
+  expect rig.begin_test() == 9
+  expect rig.lean(14) == [
+    :verdict(9, :test_piece(:ferrous, :missed)),
+    :hold(Hold { first_pack: 8, last_pack: 9, reason: :missed(:ferrous) }),
+  ]
+
+  _ = rig.send(piece, 2)
+  expect rig.send(leaning_pack(14), 2) == verdicts(12, 13, :held) and rig.is_at(90.0)
+  rig.pass_test()
+  expect rig.lean(14) == [:verdict(17, :pass)] and rig.is_at(90.0)
+  expect rig.lean(14) == [:verdict(18, :pass)] and rig.is_at(90.80)
+}
+
+test "the next pack is judged on the new direction, even if it was already queued" {
+  var rig = Rig.following()
+  for lean in [i16(14), 28] {
+    rig.head.is_occupied = true
+    rig.head.queue_burst(leaning_pack(lean))
+    rig.head.packs_out += 1
+  }
+
+  rig.head.is_occupied = false
+  expect rig.poll()[..2] == verdicts(6, 7, :pass)
+}
+
+test "a test that's begun before a group fills is judged on that group's direction" {
+  var rig = Rig.following()
+  rig.head.queue_pack(leaning_pack(14))
+  expect rig.begin_test() == 7
+
+  // This would be found at 90 degrees.
+  expect rig.lean(28)[..2] == [:verdict(6, :pass), :verdict(7, :test_piece(:ferrous, :missed))]
 }
