@@ -65,10 +65,12 @@ pub unique type Driver {
   audit: Audit,
   counters: Counters,
   buffer: Buffer = Buffer {},
-  unread: Burst? = none,     // It's in the buffer, waiting for the verdicts on earlier packs.
-  follow_up: Event? = none,  // What the latest verdict led to.
+  unread: Burst? = none,           // It's in the buffer, waiting for the verdicts on earlier packs.
+  follow_up: Event? = none,        // What the latest verdict led to.
+  owes_turn_notice: Bool = false,  // It led to `product_turned`, which comes after `follow_up`.
 }
-  claim @follow_up is not some(:verdict(_, _) | :notice(:balanced | :balance_failed))
+  claim @follow_up
+    is not some(:verdict(_, _) | :notice(:balanced | :balance_failed | :product_turned))
   claim @tracker.next_sample <= @counters.clock and @tracker.packs_finished <= @counters.packs_in
   claim @counters.show_restart or @tracker.packs_finished <= @counters.packs_out
 
@@ -111,6 +113,7 @@ pub unique type Driver {
   // No other call can undo what `poll` promises, such as by dropping a hold.
   claim every pub method except [poll] {
     @follow_up == old @follow_up
+      and @owes_turn_notice == old @owes_turn_notice
       and identical(@tracker, old @tracker)
       and identical(@product, old @product)
       and @history() == (old self).history()
@@ -165,6 +168,8 @@ pub fn Driver.direction_degrees(self) -> F64? {
 }
 
 spec fn Driver.is_running(self) -> Bool { not @counters.show_restart }
+
+spec fn Driver.owes_event(self) -> Bool { @follow_up is not none or @owes_turn_notice }
 
 spec fn Driver.is_overdue(self, pack: Int) -> Bool {
   pack - @last_good_test() > @settings.schedule.packs_between_tests + @settings.schedule.grace_packs
@@ -272,11 +277,11 @@ pub fn Driver.poll(edit self) -> Event? fails HeadRestarted uses Head {
 
   // Once a restart's verdicts and their events have been given, there's one hold if a test is still
   // in force and a pack has followed it. Otherwise the call fails.
-  spec holds_for_restart = succeeds and result is some(:hold(_)) and old @follow_up is none
+  spec holds_for_restart = succeeds and result is some(:hold(_)) and not (old self).owes_event()
 
   claim (fails or holds_for_restart)
     == (not @is_running()
-      and old @follow_up is none
+      and not (old self).owes_event()
       and (old self).packs_judged() == @counters.packs_in)
   claim if fails or holds_for_restart {
     holds_for_restart == ((old self).is_trusted() and @packs_judged() > (old self).last_good_test())
@@ -292,7 +297,10 @@ pub fn Driver.poll(edit self) -> Event? fails HeadRestarted uses Head {
   }
 
   // After a restart, a pack's samples can't be told from another's, so none is judged on them.
-  claim if succeeds and not @is_running() and old @follow_up is none and not holds_for_restart {
+  claim if succeeds
+      and not @is_running()
+      and not (old self).owes_event()
+      and not holds_for_restart {
     result is some(:verdict(_, :unreadable(_) | :test_piece(_, :unreadable(_))))
   }
 
@@ -322,7 +330,7 @@ pub fn Driver.poll(edit self) -> Event? fails HeadRestarted uses Head {
     or @product.has_limits_of(old @product)
 
   // Unless an event is owed, each call looks for a restart.
-  claim if @is_running() and old @follow_up is none { Head.status returned _ }
+  claim if @is_running() and not (old self).owes_event() { Head.status returned _ }
 
   // Counters sees each status, and has passed each burst that adds to a reading or ends one.
   claim never uses Head.status except [Counters.read_status]
@@ -444,6 +452,7 @@ pub fn Driver.poll(edit self) -> Event? fails HeadRestarted uses Head {
   }
 
   if @follow_up.take() is some(event) { return event }
+  if replace(edit @owes_turn_notice, false) { return :notice(:product_turned) }
   if @counters.show_restart { return @wind_down() }
 
   // This is read before the queue, so that an empty queue means no older sample is still to come.
@@ -609,7 +618,7 @@ fn Driver.judge_pack(edit self, pack: Size, reading: Reading) -> Verdict {
   if @product.sees_metal(reading.extent) { return :metal }
   if @product.finds_weak(reading.extent) { return :unreadable(:weak) }
   if not @is_trusted() { return :held }
-  @product.follow(reading)
+  @owes_turn_notice = @product.follow(reading)
   :pass
 }
 

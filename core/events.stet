@@ -30,6 +30,7 @@ pub type Notice =
   | learned         // Packs are held until a test succeeds.
   | test_due
   | test_succeeded
-  | test_spoiled  // No piece was missed, but one was unreadable, so the test has to be repeated.
+  | test_spoiled    // No piece was missed, but one was unreadable, so the test has to be repeated.
+  | product_turned  // It's over halfway to the bound on following it, so a test is wanted soon.
 
 pub type Event = verdict(Size, Verdict) | hold(Hold) | notice(Notice)

@@ -28,6 +28,7 @@ pub type Product {
   scatter: Scatter = Scatter.new(),
   pub readonly direction: Direction? = none,
   pub readonly tested_direction: Direction? = none,  // The last successful test was judged on it.
+  has_reported_turn: Bool = false,                   // Since that test.
   clean_residual: Int = 0,
   clean_strength: Int = 0,
   least_strength: Int = Int.max_value(),
@@ -84,16 +85,22 @@ pub fn Product.learn(edit self, clean: Reading) {
   }
 }
 
-// Counts a pack that has passed toward a group, and turns the direction if that fills it.
-pub fn Product.follow(edit self, passed: Reading) {
-  if not @is_followed() { return }
+// Counts a pack that has passed toward a group, and turns the direction if that fills it. Returns
+// true for the first group since the last successful test that has used over half of the bound.
+pub fn Product.follow(edit self, passed: Reading) -> Bool {
+  if not @is_followed() { return false }
   @scatter.include_centered(passed.scatter)
   @packs_in_group += 1
-  if @packs_in_group < @learning.packs_per_group { return }
+  if @packs_in_group < @learning.packs_per_group { return false }
 
   tested = @tested_direction else panic("no pack passes before a test has succeeded")
-  @direction = tested.turned_toward(@scatter.direction(), @learning.max_turn_degrees)
+  found = @scatter.direction()
+  @direction = tested.turned_toward(found, @learning.max_turn_degrees)
   @drop_group()
+
+  if @has_reported_turn { return false }
+  @has_reported_turn = tested.degrees_to(found).abs() > F64(@learning.max_turn_degrees) / 2.0
+  @has_reported_turn
 }
 
 pub fn Product.drop_group(edit self) {
@@ -101,7 +108,10 @@ pub fn Product.drop_group(edit self) {
   @scatter = Scatter.new()
 }
 
-pub fn Product.mark_tested(edit self) { @tested_direction = @direction }
+pub fn Product.mark_tested(edit self) {
+  @tested_direction = @direction
+  @has_reported_turn = false
+}
 
 // Metal at just the product's angle leaves no residual, however large it is. So the whole signal
 // has a limit too.

@@ -1,8 +1,8 @@
 // The product's direction, and how the driver follows it.
 
-import metalcheck { Event, Hold, Learning, Schedule, Settings }
+import metalcheck { Event, HeadRestarted, Hold, Learning, Schedule, Settings }
 import ./plant { Plant, verdicts }
-import ./rig { Rig, Sample, leaning_pack }
+import ./rig { Rig, Sample, ScriptedHead, leaning_pack }
 
 // It has learned an angle of 90 degrees and a limit across of 40, and has passed a test. With
 // groups of 1, the next pack is number 6, and with groups of 2 it's number 8.
@@ -17,6 +17,8 @@ fn Rig.following(
   rig.pass_test()
   rig
 }
+
+const turned: Event = :notice(:product_turned)
 
 // These show metal on any direction near either axis.
 const piece: List<Sample> = [(0, 0), (1000, 0), (0, 1000), (0, 0)]
@@ -49,12 +51,12 @@ test "the angle is measured as the simulator's are" {
 test "the direction follows up to the bound, and goes further only after a test" {
   var rig = Rig.following()
   expect rig.lean(14) == [:verdict(6, :pass)] and rig.is_at(90.80)
-  expect rig.lean(28) == [:verdict(7, :pass)] and rig.is_at(91.60)
+  expect rig.lean(28) == [:verdict(7, :pass), turned] and rig.is_at(91.60)
   expect rig.lean(42) == [:verdict(8, :pass)] and rig.is_at(92.00)
   expect rig.lean(56) == [:verdict(9, :metal)]
   rig.pass_test()
   expect rig.lean(42) == [:verdict(13, :pass)] and rig.is_at(92.40)
-  expect rig.lean(56) == [:verdict(14, :pass)] and rig.is_at(93.21)
+  expect rig.lean(56) == [:verdict(14, :pass), turned] and rig.is_at(93.21)
 }
 
 test "with a bound of 0, the direction stays as it was learned" {
@@ -78,7 +80,9 @@ test "the direction comes back from one bound and stops at the other, even acros
   }
 
   for at, lean in [i16(-14), -28, -42, -28, -14, 0, 14, 28, 42] {
-    expect rig.send(swapped_if(is_swapped, leaning_pack(lean))) == [:verdict(6 + at, :pass)]
+    notices: List<Event> = if at == 1 { [turned] } else { [] }
+    expect rig.send(swapped_if(is_swapped, leaning_pack(lean)))
+      == verdicts(6 + at, 6 + at, :pass) + notices
     expect rig.is_at(angles[at])
   }
 }
@@ -135,7 +139,7 @@ test "the next pack is judged on the new direction, even if it was already queue
   }
 
   rig.head.is_occupied = false
-  expect rig.poll()[..2] == verdicts(6, 7, :pass)
+  expect rig.poll() == verdicts(6, 7, :pass) + [turned]
 }
 
 test "a test that's begun before a group fills is judged on that group's direction" {
@@ -145,4 +149,42 @@ test "a test that's begun before a group fills is judged on that group's directi
 
   // This would be found at 90 degrees.
   expect rig.lean(28)[..2] == [:verdict(6, :pass), :verdict(7, :test_piece(:ferrous, :missed))]
+}
+
+test "the notice needs a turn of over half the bound, on either side" {
+  // These lean 0.46, 0.52, 0.97 and 1.03 degrees.
+  (bound, lean, has_notice) = each((1, 8, false), (1, 9, true), (2, 17, false), (2, 18, true))
+  var rig = Rig.following(max_turn_degrees: bound)
+  expect rig.lean(i16(lean * each(1, -1))).has(turned) == has_notice
+}
+
+test "the notice comes after test_due, and moves no deadline" {
+  var rig = Rig.following(schedule: Schedule { packs_between_tests: 2, grace_packs: 1 })
+  expect rig.lean(14) + rig.lean(28) == verdicts(6, 7, :pass) + [:notice(:test_due), turned]
+  expect rig.send(leaning_pack(28), 2) == [
+    :verdict(8, :pass),
+    :verdict(9, :held),
+    :hold(Hold { first_pack: 6, last_pack: 9, reason: :overdue }),
+  ]
+}
+
+test "both notices come before a restart's hold, even if a refused test has seen the restart" {
+  var rig = Rig.following(schedule: Schedule { packs_between_tests: 2 })
+  expect rig.lean(14) == [:verdict(6, :pass)]
+  rig.head.queue_pack(leaning_pack(28))
+  expect rig.poll_once() == :verdict(7, :pass)
+  rig.head = ScriptedHead {}
+  if each(false, true) { expect rig.begin_test() fails :head_restarted }
+  expect rig.poll_once() == :notice(:test_due)
+  expect rig.poll_once() == turned
+  expect rig.poll_once() == :hold(Hold { first_pack: 6, last_pack: 7, reason: :restarted })
+  expect rig.poll_once() fails HeadRestarted {}
+}
+
+test "a spoiled test moves neither the bound nor the right to another notice" {
+  var rig = Rig.following()
+  expect (rig.lean(14) + rig.lean(28)).last() == turned
+  _ = rig.begin_test()
+  expect (rig.send(piece, 2) + rig.send([])).last() == :notice(:test_spoiled)
+  expect rig.lean(42) == [:verdict(11, :pass)] and rig.is_at(92.0)
 }
