@@ -53,9 +53,10 @@ pub fn Plant.tested() -> Plant {
 }
 
 // It has the default learning and schedule, and has passed a test. The next pack is number 54.
-pub fn Plant.with_defaults() -> Plant {
+pub fn Plant.with_defaults(max_turn_degrees: Int = 0) -> Plant {
   var line = Line.new(1)
-  driver = with Head = edit line { Driver.start(Settings { min_samples: 150 }) }
+  learning = Learning { max_turn_degrees }
+  driver = with Head = edit line { Driver.start(Settings { min_samples: 150, learning }) }
   var plant = Plant { line, driver, samples_per_poll: 20 }
   expect plant.send(List.filled(50, clean)).last() == :notice(:learned)
   expect plant.run_test().last() == :notice(:test_succeeded)
