@@ -1,7 +1,7 @@
 // Times the driver on eight hours of samples. The head replays a recording, since the simulator is
 // far slower than the driver.
 
-import metalcheck { Driver, Schedule, Settings }
+import metalcheck { Driver, Learning, Schedule, Settings }
 import metalcheck/head { Aperture, Buffer, Burst, Component, Head, Status, Trim }
 import metalcheck/simulator { Line, Pack, ferrous, non_ferrous, stainless }
 
@@ -67,8 +67,13 @@ fn record(edit line: Line) -> Replay {
 }
 
 fn main() {
+  for max_turn_degrees in [0, 2] { time_shift(Learning { max_turn_degrees }) }
+}
+
+fn time_shift(learning: Learning) {
   var line = Line.new(seed: 1)
-  settings = Settings { min_samples: 150, schedule: Schedule { packs_between_tests: shift_packs } }
+  schedule = Schedule { packs_between_tests: shift_packs }
+  settings = Settings { min_samples: 150, learning, schedule }
   var driver = with Head = edit line { Driver.start(settings) }
   for _ in 0..50 { line.feed() }
   run(edit driver, edit line)
@@ -86,7 +91,8 @@ fn main() {
   took = Clock.monotonic() - began
   samples = replay.clock - first_sample
   nanoseconds = took.float_seconds() * 1e9 / F64(samples)
+  Console.print("With max_turn_degrees {learning.max_turn_degrees}:")
   Console.print(
-    "{passed} packs passed, {samples} samples in {took}: {nanoseconds.to_fixed(2)} ns each"
+    "  {passed} packs passed, {samples} samples in {took}: {nanoseconds.to_fixed(2)} ns each"
   )
 }

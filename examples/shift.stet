@@ -1,15 +1,20 @@
-// A bad day at the freezing plant: a fragment, drift, a late poll, an overload and a weakening
-// head.
+// A bad day at the freezing plant: a fragment, drift, a late poll, an overload, a weakening head
+// and shrimp that warm.
 
-import metalcheck { Driver, Event, Schedule, Settings }
+import metalcheck { Driver, Event, Learning, Schedule, Settings }
 import metalcheck/head { Head }
 import metalcheck/simulator { Echo, Line, Pack, ferrous, non_ferrous, stainless }
 
-type Plant { line: Line, driver: Driver }
+type Plant { line: Line, driver: Driver, shrimp: Echo = Pack {}.shrimp }
 
 fn main() {
   var line = Line.new(seed: 1)
-  settings = Settings { min_samples: 150, schedule: Schedule { packs_between_tests: 200 } }
+  settings = Settings {
+    min_samples: 150,
+    learning: Learning { max_turn_degrees: 2 },
+    schedule: Schedule { packs_between_tests: 200 },
+  }
+
   driver = with Head = edit line { Driver.start(settings) }
   var plant = Plant { line, driver }
 
@@ -44,16 +49,35 @@ fn main() {
   plant.show_test("The head is dried, and tested again.")
   plant.feed_clean(60)
   plant.show("Production starts again.")
+
+  plant.feed_clean(130, turn_degrees: 1.5)
+  plant.show("The shrimp warm as they wait for the belt, and their direction turns.")
+  plant.show_direction()
+  plant.show_test("A test lets the driver follow them further.")
+  plant.feed_clean(180, turn_degrees: 0.9)
+  plant.show("They go on warming.")
+  plant.show_direction()
   plant.show_test("The shift ends with a test.")
 }
 
-fn Plant.feed_clean(edit self, packs: Size) {
-  for _ in 0..packs { @line.feed() }
+// The shrimp turn evenly, by this much in all.
+fn Plant.feed_clean(edit self, packs: Size, turn_degrees: F64 = 0.0) {
+  for _ in 0..packs {
+    @shrimp.degrees += turn_degrees / F64(packs)
+    @line.feed(Pack { shrimp: @shrimp })
+  }
+}
+
+fn Plant.show_direction(self) {
+  degrees = @driver.direction_degrees() else panic("learning has ended")
+  Console.print(
+    "  shrimp at {@shrimp.degrees.to_fixed(1)} degrees, driver at {degrees.to_fixed(1)}"
+  )
 }
 
 fn Plant.show_test(edit self, caption: Str) {
   _ = with Head = edit @line { @driver.begin_test() }
-  for metal in [ferrous, non_ferrous, stainless] { @line.feed(Pack { metal }) }
+  for metal in [ferrous, non_ferrous, stainless] { @line.feed(Pack { shrimp: @shrimp, metal }) }
   @show(caption)
 }
 
