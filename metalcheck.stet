@@ -71,6 +71,7 @@ pub unique type Driver {
 }
   claim @follow_up
     is not some(:verdict(_, _) | :notice(:balanced | :balance_failed | :product_turned))
+  claim not @owes_turn_notice or @follow_up is none | some(:notice(:test_due))
   claim @tracker.next_sample <= @counters.clock and @tracker.packs_finished <= @counters.packs_in
   claim @counters.show_restart or @tracker.packs_finished <= @counters.packs_out
 
@@ -82,6 +83,10 @@ pub unique type Driver {
   claim every pub method { @settings == old @settings }
   claim @product.is_learned() or not (@audit.is_trusted or @audit.is_testing())
   claim @audit.last_good_test <= @tracker.packs_finished
+
+  // So is the bound on a turn, and a test that's in force has a direction that it was judged on.
+  claim @product.learning == @settings.learning
+  claim not @audit.is_trusted or @product.tested_direction is not none
 
   // Whatever its reason, a hold leaves out no pack that's been judged since the last good test.
   claim if @follow_up is some(:hold(hold)) {
@@ -325,9 +330,26 @@ pub fn Driver.poll(edit self) -> Event? fails HeadRestarted uses Head {
       and verdict == (old self).evidence(@history(), @counters.sightings, seen.clock).verdict()
   }
 
-  // Only a reference pack is learned from, so the limits never move once they're set.
-  claim (succeeds and result is some(:verdict(_, :reference)))
-    or @product.has_limits_of(old @product)
+  // Only a verdict changes what's known of the product, and only as core/rules.stet allows.
+  claim if succeeds and result is some(:verdict(_, verdict)) {
+    rules.allow_change(old @product, @product, verdict, @follow_up, @owes_turn_notice)
+  } else {
+    identical(@product, old @product)
+  }
+
+  // No pack passes on a direction that's past the bound from the tested one.
+  claim if succeeds and result is some(:verdict(_, :pass)) {
+    (old @product).is_near_tested(@settings.learning.max_turn_degrees)
+  }
+
+  // `product_turned` is given just when it's owed, and nothing gets ahead of it but `test_due`.
+  claim (succeeds and result == :notice(:product_turned))
+    == (old @owes_turn_notice and old @follow_up is none)
+  claim if not (succeeds and result is some(:verdict(_, _))) {
+    @owes_turn_notice == (old @owes_turn_notice and old @follow_up == :notice(:test_due))
+  }
+
+  claim if succeeds and result is some(:verdict(_, _)) { not old @owes_turn_notice }
 
   // Unless an event is owed, each call looks for a restart.
   claim if @is_running() and not (old self).owes_event() { Head.status returned _ }
@@ -512,8 +534,11 @@ fn Driver.has_pack_inside(self) -> Bool {
 // The head has restarted, so the packs that still need verdicts are taken to have no readings.
 // The hold comes last, so that it covers them too.
 fn Driver.wind_down(edit self) -> Event {
-  proved require @counters.show_restart, @follow_up is none
+  proved require @counters.show_restart, not @owes_event()
   claim identical(@counters, old @counters) and @coils.are_usable() == (old @coils).are_usable()
+  claim if succeeds and result is :verdict(_, verdict) {
+    rules.allow_change(old @product, @product, verdict, @follow_up, @owes_turn_notice)
+  }
 
   Head.close_gate()
   if @packs_judged() == @counters.packs_in {
@@ -525,7 +550,7 @@ fn Driver.wind_down(edit self) -> Event {
 }
 
 fn Driver.finish_pack(edit self, left_by: Size) -> Event {
-  proved require @tracker.packs_finished < @counters.packs_out, @follow_up is none
+  proved require @tracker.packs_finished < @counters.packs_out, not @owes_event()
   proved require if @unread is some(next) {
     next.start == left_by and next.aperture.packs_out > @tracker.packs_finished
   }
@@ -535,6 +560,9 @@ fn Driver.finish_pack(edit self, left_by: Size) -> Event {
   claim result is :verdict(_, verdict) and verdict == evidence.verdict()
   claim @history() == (old self).history()
   claim identical(@counters, old @counters) and @coils.are_usable() == (old @coils).are_usable()
+  claim if result is :verdict(_, verdict) {
+    rules.allow_change(old @product, @product, verdict, @follow_up, @owes_turn_notice)
+  }
 
   // This is claimed here too, since it shortens `poll`'s proof.
   claim if result is :verdict(pack, :test_piece(_, :missed)) {
@@ -577,7 +605,10 @@ fn Driver.finish_pack(edit self, left_by: Size) -> Event {
 
 // Judges the pack that the tracker has just ended.
 fn Driver.judge(edit self, reading: Reading) -> Event {
-  proved require @tracker.reading.samples == 0
+  proved require @tracker.reading.samples == 0, not @owes_turn_notice
+  claim if result is :verdict(_, verdict) {
+    rules.allow_change(old @product, @product, verdict, @follow_up, @owes_turn_notice)
+  }
 
   pack = @packs_judged()
   verdict = match @audit.piece_in(pack) {
@@ -592,7 +623,7 @@ fn Driver.judge(edit self, reading: Reading) -> Event {
 
 // A flawed reading would get the pack rejected, but it says nothing about the sensitivity.
 fn Driver.judge_test_pack(edit self, pack: Size, piece: Piece, reading: Reading) -> Verdict {
-  proved require pack == @tracker.packs_finished
+  proved require pack == @tracker.packs_finished, not @owes_turn_notice
 
   finding: Finding = match @flaw_in(reading) {
     some(flaw) => :unreadable(flaw)
@@ -605,7 +636,9 @@ fn Driver.judge_test_pack(edit self, pack: Size, piece: Piece, reading: Reading)
 }
 
 fn Driver.judge_pack(edit self, pack: Size, reading: Reading) -> Verdict {
-  proved require pack == @tracker.packs_finished, @tracker.reading.samples == 0
+  proved require pack == @tracker.packs_finished,
+    @tracker.reading.samples == 0,
+    not @owes_turn_notice
 
   @follow_up = @audit.record_pack(pack)
   if @flaw_in(reading) is some(flaw) { return :unreadable(flaw) }

@@ -22,19 +22,36 @@ pub data Learning {
 type Stage = finding_direction | finding_limits | learned
 
 pub type Product {
-  learning: Learning,
+  pub readonly learning: Learning,
   stage: Stage = :finding_direction,
   packs_in_group: Size = 0,
   scatter: Scatter = Scatter.new(),
   pub readonly direction: Direction? = none,
   pub readonly tested_direction: Direction? = none,  // The last successful test was judged on it.
-  has_reported_turn: Bool = false,                   // Since that test.
+  pub readonly has_reported_turn: Bool = false,      // Since that test.
   clean_residual: Int = 0,
   clean_strength: Int = 0,
   least_strength: Int = Int.max_value(),
 }
   claim (@direction is none) == (@stage is :finding_direction)
   claim @clean_residual >= 0 and @clean_strength >= 0
+  claim @tested_direction is none
+    or (@stage is :learned and @is_near_tested(@learning.max_turn_degrees))
+
+pub spec fn Product.is_near_tested(self, bound: MaxTurn) -> Bool {
+  @tested_direction is some(tested)
+    and @direction is some(present)
+    and tested.is_within(bound, present)
+}
+
+// Whether it holds nothing toward the next direction.
+pub spec fn Product.has_empty_group(self) -> Bool {
+  @packs_in_group == 0 and identical(@scatter, Scatter.new())
+}
+
+pub spec fn Product.has_group_of(self, earlier: Product) -> Bool {
+  @packs_in_group == earlier.packs_in_group and identical(@scatter, earlier.scatter)
+}
 
 pub spec fn Product.across_limit(self) -> Int { @clean_residual * @learning.limit_percent / 100 }
 spec fn Product.strength_limit(self) -> Int { @clean_strength * @learning.limit_percent / 100 }
@@ -109,6 +126,8 @@ pub fn Product.drop_group(edit self) {
 }
 
 pub fn Product.mark_tested(edit self) {
+  proved require @is_learned()
+
   @tested_direction = @direction
   @has_reported_turn = false
 }

@@ -1,7 +1,8 @@
-// The verdict that a pack has to get, worked out from what the head delivered. Only claims use
-// this. It mustn't call the code that it checks, or one slip would change both.
+// The verdict that a pack has to get, worked out from what the head delivered, and what that
+// verdict may do to the product. Only claims use this. It mustn't call the code that it checks, or
+// one slip would change both.
 
-import ./events { Flaw, Piece, Verdict }
+import ./events { Event, Flaw, Piece, Verdict }
 import ./history { History }
 import ./product { Product }
 import ./sightings { Sightings }
@@ -49,4 +50,42 @@ pub spec fn Evidence.verdict(self) -> Verdict {
   if not looks_clean { return :metal }
   if @extent().total_width() < @product.lower_limit() { return :unreadable(:weak) }
   if @is_test_in_force { :pass } else { :held }
+}
+
+// Whether a pack's verdict may change the product like this. The last two say what it led to.
+pub spec fn allow_change(
+  before: Product,
+  after: Product,
+  verdict: Verdict,
+  follow_up: Event?,
+  brings_turn_notice: Bool,
+) -> Bool {
+  opaque
+
+  // Only a reference pack is learned from, so the limits never move once they're set.
+  if verdict is :reference {
+    return not before.is_learned() and after.tested_direction is none and not brings_turn_notice
+  }
+
+  if not after.has_limits_of(before) { return false }
+
+  // Only a successful test changes the tested direction, to the one on which it was judged.
+  is_tested = follow_up == :notice(:test_succeeded)
+  tested = if is_tested { before.direction } else { before.tested_direction }
+  if after.tested_direction != tested { return false }
+
+  // There's one notice at most between two successful tests.
+  if brings_turn_notice and before.has_reported_turn { return false }
+  has_reported = brings_turn_notice or (before.has_reported_turn and not is_tested)
+  if after.has_reported_turn != has_reported { return false }
+
+  // Only a pack that passes moves the direction, counts toward a group or brings the notice.
+  if verdict is :pass and before.learning.max_turn_degrees > 0 { return true }
+  after.direction == before.direction
+    and not brings_turn_notice
+    and if follow_up is some(:hold(_)) {
+      after.has_empty_group()
+    } else {
+      after.has_group_of(before)
+    }
 }
