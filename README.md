@@ -7,7 +7,8 @@ test pieces. A simulated belt and detector head come with it.
 Wet, salty shrimp give a signal ten times that of a small fragment, but it keeps to one direction in
 the plane of the two signal components. The driver learns that direction, and flags a pack whose
 signal swings too far across it, or is far too strong. It also rejects a pack whose signal is far
-too weak, since the head may have gone deaf.
+too weak, since the head may have gone deaf. The direction turns as the shrimp warm, and the driver
+can be set to follow it.
 
 ## Using it
 
@@ -56,8 +57,8 @@ Its output ends with:
     divert pack 55: metal
     pack 56 passes
 
-The demo is a shift with a fragment, drift, a stalled computer and a missed test piece. The other
-examples are built in the same way.
+The demo is a shift with a fragment, drift, a stalled computer, a missed test piece and shrimp that
+warm. The other examples are built in the same way.
 
     stet build examples/shift.stet -o tmp/shift && tmp/shift
 
@@ -65,19 +66,41 @@ examples are built in the same way.
 |-|-|
 | `Driver.start(settings)` | Takes over the head. Polling balances the coils, and then learns from the first 50 readable packs, which have to be clean. |
 | `poll()` | Returns the next verdict, hold or notice (core/events.stet), or none. It never waits. Call it until it returns none, before the head's queue fills. |
-| `begin_test()` | Says that the next three packs to enter carry the ferrous, non-ferrous and stainless pieces, in that order. Call it after the notices `learned`, `test_due` and `test_spoiled`, and to recover from a hold. It's refused during learning or another test, and once the head has restarted. |
+| `begin_test()` | Says that the next three packs to enter carry the ferrous, non-ferrous and stainless pieces, in that order. Call it after the notices `learned`, `test_due`, `test_spoiled` and `product_turned`, and to recover from a hold. It's refused during learning or another test, and once the head has restarted. |
 | `last_good_test()` | The last pack of the last successful test. **Keep later packs in the plant,** since they may yet be put on hold, and end each run with a test. Until there's one, it's the last pack to leave before this driver started, so don't use it to release an earlier driver's packs. |
+| `direction_degrees()` | The direction on which the next pack will be judged, for the shift log. It's measured as the simulator's angles are, from 0 up to but not including 180. There's none until learning has ended. |
 | `rebalance()` | Asks for a balance, as after `balance_failed`. Drift starts one without it, and so do three overloaded packs in a row. |
 
 `Settings` has the fewest samples in a whole pack, how many packs to learn from, how wide the limits
 are, and the schedule. By default a test is due after 6,000 packs, and overdue 600 later. To drive
 another device, provide the `Head` port of head.stet.
 
+### Following the shrimp
+
+Set `learning: Learning { max_turn_degrees: 2 }`, or any bound up to 10. With the default of 0, the
+direction stays as it was learned.
+
+Each `packs_per_group` packs that pass then give a new direction, which applies from the next pack
+on. A hold drops a partly filled group, and the limits never move. Since the turn may be toward
+stainless steel, the driver goes no further than the bound from the direction on which the last
+successful test was judged. Once a group is over halfway there, the notice `product_turned` asks for
+a test. It comes once at most between two successful tests, gives no hold and moves no deadline.
+
+- **A sudden turn isn't followed,** since no pack passes at it. It takes a test, to vouch for the
+  packs that passed before it, and then a new driver.
+- **Test pieces have to ride on packs that would pass without them,** since any reject for metal
+  counts as a piece found. So after a sudden turn, don't put them on the shrimp that turned.
+- **A test checks the direction at its own time.** Packs between two tests may have been judged up
+  to the bound away from the first one's. If the shrimp turned back meanwhile, that can be up to
+  twice the bound from the second one's.
+
 ### What to watch for
 
 - **A weak head.** By default, a pack is `unreadable(weak)` if it shows no metal and its signal is
   under half that of the weakest pack that set the limits. That lower limit can't catch a slight
   loss of gain, or help with a product whose signal is no more than noise. That takes test pieces.
+- **A silent pack while learning.** If the head hears only noise from even one of the packs that set
+  the limits, the lower limit catches nothing for as long as that driver runs, and nothing says so.
 - **Stale samples.** The head has to drop stale samples rather than repeat them, since a freeze
   partway through a pack may go unseen.
 - **A hand in the eyes.** It's taken for a pack that's still inside, so a balance waits behind its
@@ -121,6 +144,12 @@ These hold whatever the head returns, and for packs, bursts and schedules of any
 - **Tests.** Just the three packs that `begin_test` names are judged as pieces, and they never pass.
   No pack passes before a test has found all three, between a hold and the next such test, or past
   the deadline.
+- **Following.** No pack passes on a direction more than `max_turn_degrees` from the one on which
+  the last successful test was judged. Once learning has ended, the direction moves, and a group
+  grows, only with the verdict `pass`, and never with a bound of 0. The hold for a missed piece or
+  an overdue test empties the group, and no other rejected pack, test or balance changes it.
+  `product_turned` comes once at most between two successful tests, only after a `pass`, and with
+  nothing between them but `test_due`, even if the head restarts.
 - **Restarts.** Each status is compared with those of earlier calls, and with their bursts. Each
   burst that goes into a reading is compared with each status that the verdicts haven't passed. If a
   counter is lower, the gate is closed for good, and the packs that were seen but not judged are
@@ -136,7 +165,8 @@ These hold whatever the head returns, and for packs, bursts and schedules of any
 - **At the caller.** It has to keep polling, divert the packs, act on holds, put the right pieces
   through, and leave the head to the driver.
 - **At the learned figures.** The proofs apply the direction and the limits, but don't show that
-  they're good ones.
+  they're good ones. The bound on a turn is proved against a table of tangents, which is only
+  tested.
 - **At a panic.** Overflows and indexes that the compiler couldn't rule out are checked at run time.
   A call that fails such a check panics, and gives no verdict.
 
@@ -144,6 +174,9 @@ These hold whatever the head returns, and for packs, bursts and schedules of any
 
 - That learning finds the shrimp's direction, and sets the upper limits from the worst clean pack
   and the lower one from the weakest.
+- That the direction does follow: that it's found from just a full group's own samples, and stops no
+  more than 0.01 degree short of the bound, on the right side. That `product_turned` comes at half
+  of the bound, and that `direction_degrees` is right. Drawn runs are compared with a model.
 - That metal is found and clean shrimp pass, and only on the simulator, whose figures are made up.
   In a simulated shift of 96,000 packs, it found all 960 fragments and rejected no clean pack. Small
   metal at just the shrimp's angle can't be told from shrimp.
@@ -159,4 +192,6 @@ These hold whatever the head returns, and for packs, bursts and schedules of any
 
 A sample costs two integer multiplications, a subtraction and six comparisons, and no samples are
 kept. examples/bench.stet puts eight hours of them (28.8 million, in 96,000 packs) through the
-driver in 20 to 60 ms, on one core of a busy machine.
+driver in about 22 ms, or 0.8 ns a sample, on one core. While following, a sample costs three more
+integer multiplications and five additions, and the same run takes about 34 ms, or 1.2 ns a sample.
+Those are the medians of 60 runs, which ranged from 14 to 33 ms and from 23 to 44 ms.
