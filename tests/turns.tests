@@ -35,7 +35,8 @@ fn Rig.is_at(self, degrees: F64) -> Bool {
 }
 
 test "there's no angle until learning has ended, even once the first group has been read" {
-  var rig = Rig.balanced(Settings { min_samples: 4, learning: Learning { packs_per_group: 1 } })
+  learning = Learning { packs_per_group: 1, max_turn_degrees: each(0, 2) }
+  var rig = Rig.balanced(Settings { min_samples: 4, learning })
   for _ in 0..2 {
     expect rig.driver.direction_degrees() is none
     _ = rig.send(leaning_pack(0))

@@ -1,6 +1,5 @@
 // Shrimp that turn slowly as they warm, on the simulator.
 
-import arrays
 import metalcheck { Hold }
 import metalcheck/simulator { Echo, Pack }
 import ./plant { Plant, test_packs }
@@ -29,7 +28,9 @@ test "a long turn toward stainless steel ends in a missed piece, and its hold" {
     shrimp = shrimp_at(70.0 - F64(number) / 200.0)
     if not plant.send([Pack { shrimp }]).has(:notice(:product_turned)) { continue }
 
-    events = plant.run_test(arrays.map(test_packs, pack => Pack { ..pack, shrimp }))
+    var pieces = test_packs
+    for edit piece in pieces { piece.shrimp = shrimp }
+    events = plant.run_test(pieces)
     last_pack = plant.line.packs_out
     if events.last() == :notice(:test_succeeded) {
       good_test = last_pack

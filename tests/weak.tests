@@ -37,6 +37,16 @@ test "a deaf head still misses each test piece, and gives the holds" {
   ]
 }
 
+test "one silent pack among those that set the limits leaves the lower one catching nothing" {
+  var rig = Rig.balanced(Settings { min_samples: 4, learning: Learning { packs_per_group: 2 } })
+  noise = swinging_pack(3, 3)
+  _ = rig.send(swinging_pack(20, 2000), 3)
+  expect rig.send(noise).last() == :notice(:learned)
+  _ = rig.begin_test()
+  expect rig.send(swinging_pack(500, 2000), 3).last() == :notice(:test_succeeded)
+  expect rig.send(noise) == [:verdict(8, :pass)]
+}
+
 type Swing = i16 where 100 <= it <= 4000
 type Percent = Int where 100 <= it <= 400
 
