@@ -86,7 +86,7 @@ stainless steel, the driver goes no further than the bound from the direction on
 successful test was judged. Once a group is over halfway there, the notice `product_turned` asks for
 a test. It comes once at most between two successful tests, gives no hold and moves no deadline.
 
-- **A sudden turn isn't followed,** since no pack passes at it. It takes a test, to vouch for the
+- **A sudden turn, at which no pack passes, isn't followed.** It takes a test, to vouch for the
   packs that passed before it, and then a new driver.
 - **Test pieces have to ride on packs that would pass without them,** since any reject for metal
   counts as a piece found. So after a sudden turn, don't put them on the shrimp that turned.

@@ -84,7 +84,7 @@ pub unique type Driver {
   claim @product.is_learned() or not (@audit.is_trusted or @audit.is_testing())
   claim @audit.last_good_test <= @tracker.packs_finished
 
-  // So is the bound on a turn, and a test that's in force has a direction that it was judged on.
+  // The bound on a turn is the caller's, and a test that's in force has set the tested direction.
   claim @product.learning == @settings.learning
   claim not @audit.is_trusted or @product.tested_direction is not none
 
