@@ -1,7 +1,10 @@
 # Notes
 
 ## Open questions
-None.
+- Should `test_due` still come if the due pack carried a piece of a test that was canceled? The
+  ticket only says that one that's been given isn't given again. A canceled test ends with no
+  notice, so nothing would warn of the hold for an overdue test. For now it comes once, with the
+  next ordinary pack.
 
 ## Rules that must always hold
 1. Every pack gets exactly one verdict.
@@ -20,6 +23,8 @@ None.
     on which the last successful test was judged.
 11. Once learning has ended, only packs that passed move the direction, and nothing moves the
     limits.
+12. A canceled test never counts as a successful one.
+13. Canceling moves no deadline.
 
 ## Other rules
 - A new product needs a new driver.
@@ -36,7 +41,7 @@ None.
   is found as in learning, from that group alone, and is the driver's from the next pack on, test
   packs included.
 - Any hold drops a partly filled group, and leaves the direction where it is. A balance keeps the
-  group, and so does a test that gives no hold.
+  group, and so does a test that gives no hold, even a canceled one.
 - If a group's direction is past the bound, the driver's goes only that far, on that side, and is
   free to come back. Directions 180 degrees apart are the same, and a turn is measured the short way
   round. One of just 90 degrees counts as upward. Angles are right to 0.01 degree.
@@ -63,13 +68,23 @@ None.
 - Tests are scheduled by packs, and not by the clock. A caller may begin one early. Once one
   is overdue, the packs since the last successful one go on hold, as they do for a missed piece.
 - A test piece that's overloaded, incomplete or unbalanced is neither missed nor found. The test has
-  to be repeated, and its deadline stays where it was. So a run that ends on spoiled tests gives no
-  hold, even past the deadline, unless the head restarts.
+  to be repeated, and its deadline stays where it was. So a run that ends on spoiled or canceled
+  tests gives no hold, even past the deadline, unless the head restarts.
 - Each missed piece gives its own hold, so holds can overlap. A later successful test releases none.
 - Test packs count toward the schedule, but only an ordinary pack brings `test_due` or the hold for
   an overdue test. So if a spoiled test runs past the deadline, the hold comes with the next
   ordinary pack, and if it covers the due pack, `test_spoiled` is the only reminder.
-- A test can't be canceled. A pack that takes a test pack's place is judged as that piece.
+- A pack that takes a test pack's place is judged as that piece.
+- A test can be canceled until its third pack has had its verdict. Packs that enter after the
+  cancel are ordinary ones. Those that had entered are still judged as its pieces, even if they're
+  inside or polling is behind, so one that's missed gives its hold. A hand that trips the eyes
+  between `begin_test` and the cancel counts as such a pack.
+- A canceled test gives neither `test_succeeded` nor `test_spoiled`, and its pieces count toward no
+  other test. The next can be begun at once, even before they've had their verdicts.
+- Canceling takes back no hold, and repeats no notice. If the due pack carried a canceled test's
+  piece, `test_due` comes with the next ordinary pack, unless a hold or a successful test comes
+  first, or that pack is overdue.
+- A cancel is refused once the head has restarted, and otherwise if no test is under way.
 - If the head's counters go backward, the driver closes the gate, and every poll fails from then on,
   once each event that was owed has been given. No test can be begun either. A counter that drops
   and recovers goes unseen if no status or burst shows it.
