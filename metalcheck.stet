@@ -48,6 +48,17 @@ Refusal is Shown {
   }
 }
 
+pub type CancelRefusal = no_test | head_restarted
+
+CancelRefusal is Shown {
+  fn text(self) -> Text {
+    match self {
+      :no_test => "there's no test to cancel"
+      :head_restarted => HeadRestarted {}.text()
+    }
+  }
+}
+
 // The head's counters went backward, or its pack count rose impossibly fast. So its pack numbers no
 // longer mean what they did.
 pub data HeadRestarted {}
@@ -129,7 +140,7 @@ pub unique type Driver {
       and Head.open_gate never called
   }
 
-  claim every pub method except [poll, begin_test] { identical(@audit, old @audit) }
+  claim every pub method except [poll, begin_test, cancel_test] { identical(@audit, old @audit) }
 
 // Takes over the head. Its gate is closed until polling has balanced the coils, and then the first
 // packs have to be clean ones, since they're learned from.
@@ -246,15 +257,30 @@ pub fn Driver.begin_test(edit self) -> Int fails Refusal uses Head {
 
   if not @product.is_learned() { fail :still_learning }
   if @audit.is_testing() { fail :test_under_way }
+  first_pack = 1 + (@count_packs_in() else fail :head_restarted)
+  @audit.begin_test(first_pack)
+  first_pack
+}
+
+// Says that no more of the test's pieces will be put through, so the packs that enter from now on
+// are ordinary ones. Those that have entered are still judged as pieces, but the test can't
+// succeed.
+pub fn Driver.cancel_test(edit self) fails CancelRefusal uses Head {
+  packs_in = @count_packs_in() else fail :head_restarted
+  if not @audit.is_testing() { fail :no_test }
+  @audit.cancel_test(@packs_judged(), packs_in)
+}
+
+// Asks the head how many packs have entered. If it has restarted, this closes the gate and returns
+// none.
+fn Driver.count_packs_in(edit self) -> Int? {
   if not @counters.show_restart { _ = @counters.read_status(@packs_judged()) }
   if @counters.show_restart {
     Head.close_gate()
-    fail :head_restarted
+    return none
   }
 
-  first_pack = @counters.packs_in + 1
-  @audit.begin_test(first_pack)
-  first_pack
+  @counters.packs_in
 }
 
 // Asks for a balance, which begins once the aperture is empty. Drift starts one without this, and

@@ -21,6 +21,9 @@ pub type Audit {
   // Whether a test has succeeded, and nothing has cast doubt on it since.
   pub readonly is_trusted: Bool = false,
   running: Test? = none,
+
+  // The packs that had entered when their tests were canceled, until each has had its verdict.
+  canceled_pieces: Map<Int, Piece> = Map(),
 }
 
 pub fn Audit.new(schedule: Schedule, packs_out: Size) -> Audit {
@@ -48,13 +51,28 @@ pub fn Audit.begin_test(edit self, first_pack: Int) {
   @running = Test { first_pack }
 }
 
+// Ends the test under way. Those of its packs that have entered still carry their pieces.
+pub fn Audit.cancel_test(edit self, packs_judged: Size, packs_in: Int) {
+  running = @running.take() else panic("only a test that's under way is canceled")
+  for at, piece in Piece.all {
+    pack = running.first_pack + at
+    if packs_judged < pack <= packs_in { @canceled_pieces[pack] = piece }
+  }
+}
+
 // The test piece that a pack carries, if any.
 pub fn Audit.piece_in(self, pack: Size) -> Piece? {
+  if @canceled_pieces.get(pack) is some(piece) { return piece }
   running = try @running
   try Piece.all.get(pack - running.first_pack)
 }
 
 pub fn Audit.record_piece(edit self, pack: Size, piece: Piece, finding: Finding) -> Event? {
+  // A canceled test vouches for nothing, but a piece that it misses still casts doubt.
+  if @canceled_pieces.swap_remove(pack) is not none {
+    return if finding is :missed { @hold_up_to(pack, :missed(piece)) } else { none }
+  }
+
   var running = @running else panic("a piece is only expected during a test")
   if finding is :found { running.pieces_found += 1 }
   if finding is :missed { running.has_missed = true }

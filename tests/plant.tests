@@ -72,6 +72,10 @@ pub fn Plant.begin_test(edit self) -> Int {
   with Head = edit @line { @driver.begin_test() }
 }
 
+pub fn Plant.cancel_test(edit self) {
+  with Head = edit @line { @driver.cancel_test() }
+}
+
 pub fn Plant.run_test(edit self, packs: [Pack; 3] = test_packs) -> List<Event> {
   _ = @begin_test()
   @send(packs)

@@ -138,6 +138,10 @@ pub fn Rig.begin_test(edit self) -> Int {
   with Head = edit @head { @driver.begin_test() }
 }
 
+pub fn Rig.cancel_test(edit self) {
+  with Head = edit @head { @driver.cancel_test() }
+}
+
 pub fn Rig.poll_once(edit self) -> Event? {
   with Head = edit @head { @driver.poll() }
 }

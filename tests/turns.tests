@@ -189,3 +189,24 @@ test "a spoiled test moves neither the bound nor the right to another notice" {
   expect (rig.send(piece, 2) + rig.send([])).last() == :notice(:test_spoiled)
   expect rig.lean(42) == [:verdict(11, :pass)] and rig.is_at(92.0)
 }
+
+test "a canceled test moves neither the direction nor the bound" {
+  var rig = Rig.following()
+  expect rig.lean(14) == [:verdict(6, :pass)] and rig.is_at(90.80)
+  expect rig.begin_test() == 7
+  expect rig.send(piece, 2).last() == :verdict(8, :test_piece(:non_ferrous, :found))
+  rig.cancel_test()
+  expect rig.is_at(90.80)
+  expect rig.lean(28) == [:verdict(9, :pass), turned] and rig.is_at(91.60)
+  expect rig.lean(42) == [:verdict(10, :pass)] and rig.is_at(92.00)
+}
+
+test "a canceled test keeps a partly filled group" {
+  var rig = Rig.following(packs_per_group: 2)
+  expect rig.lean(14) == [:verdict(8, :pass)]
+  expect rig.begin_test() == 9
+  expect rig.send(piece) == [:verdict(9, :test_piece(:ferrous, :found))]
+  rig.cancel_test()
+  expect rig.is_at(90.0)
+  expect rig.lean(14) == [:verdict(10, :pass)] and rig.is_at(90.80)
+}

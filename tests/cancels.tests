@@ -1,0 +1,171 @@
+// Canceling a test. What that does to following is in turns.tests.
+
+import metalcheck { Event, Finding, HeadRestarted, Hold, Learning, Piece, Schedule, Settings }
+import ./plant { Plant, clean, test_packs, verdicts }
+import ./rig { Rig, Sample, ScriptedHead, clean_pack, swinging_pack }
+
+const piece_pack: List<Sample> = swinging_pack(1000, 1000)
+const succeeded: Event = :notice(:test_succeeded)
+
+fn found(pack: Size, piece: Piece) -> Event { :verdict(pack, :test_piece(piece, :found)) }
+
+fn all_found(first: Size) -> List<Event> {
+  [found(first, :ferrous), found(first + 1, :non_ferrous), found(first + 2, :stainless)]
+}
+
+fn Rig.unlearned() -> Rig {
+  Rig.balanced(Settings { min_samples: 4, learning: Learning { packs_per_group: 1 } })
+}
+
+test "after a test is canceled at once, its packs are ordinary ones" {
+  var rig = Rig.tested()
+  expect rig.send(clean_pack(), 2) == verdicts(6, 7, :pass)
+  expect rig.begin_test() == 8
+  rig.cancel_test()
+  expect rig.poll() == []
+  expect rig.send(clean_pack(), 2) == verdicts(8, 9, :pass)
+  expect rig.send(piece_pack) == [:verdict(10, :metal)]
+  expect rig.driver.last_good_test() == 5
+}
+
+test "the next test needs all three pieces again" {
+  var rig = Rig.tested()
+  expect rig.begin_test() == 6
+  expect rig.send(piece_pack) == [found(6, :ferrous)]
+  rig.cancel_test()
+  expect rig.send(clean_pack()) == [:verdict(7, :pass)]
+  expect rig.begin_test() == 8
+  expect rig.send(piece_pack, 2) == [found(8, :ferrous), found(9, :non_ferrous)]
+  expect rig.driver.last_good_test() == 5
+  expect rig.send(piece_pack) == [found(10, :stainless), succeeded]
+  expect rig.driver.last_good_test() == 10
+}
+
+test "a cancel is refused during learning, after a successful test, and after another cancel" {
+  var rig = Rig.unlearned()
+  expect rig.cancel_test() fails :no_test
+  expect rig.send(clean_pack(), 2).last() == :notice(:learned)
+  expect rig.begin_test() == 3
+  expect rig.send(piece_pack, 3).last() == succeeded
+  expect rig.cancel_test() fails :no_test
+  expect rig.begin_test() == 6
+  rig.cancel_test()
+  expect rig.cancel_test() fails :no_test
+  expect rig.send(clean_pack()) == [:verdict(6, :pass)]
+}
+
+test "if the first test is canceled, packs are held until another succeeds" {
+  var rig = Rig.unlearned()
+  expect rig.send(clean_pack(), 2).last() == :notice(:learned)
+  expect rig.begin_test() == 3
+  expect rig.send(piece_pack, 2) == [found(3, :ferrous), found(4, :non_ferrous)]
+  rig.cancel_test()
+  expect rig.send(clean_pack()) == [:verdict(5, :held)]
+  expect rig.begin_test() == 6
+  expect rig.send(piece_pack, 3) == all_found(6) + [succeeded]
+  expect rig.send(clean_pack()) == [:verdict(9, :pass)]
+}
+
+test "canceling moves no deadline, and test_due isn't given again" {
+  var rig = Rig.tested(Schedule { packs_between_tests: 2, grace_packs: 2 })
+  expect rig.send(clean_pack(), 2) == verdicts(6, 7, :pass) + [:notice(:test_due)]
+  expect rig.begin_test() == 8
+  expect rig.send(piece_pack) == [found(8, :ferrous)]
+  rig.cancel_test()
+  expect rig.send(clean_pack()) == [:verdict(9, :pass)]
+  expect rig.send(clean_pack())
+    == [:verdict(10, :held), :hold(Hold { first_pack: 6, last_pack: 10, reason: :overdue })]
+}
+
+test "a cancel is refused once the head has restarted, even if it's the first call to see that" {
+  var rig = Rig.tested()
+  expect rig.send(clean_pack()) == [:verdict(6, :pass)]
+  expect rig.begin_test() == 7
+  rig.head = ScriptedHead {}
+  if each(false, true) {
+    expect rig.cancel_test() fails :head_restarted
+    expect rig.head.is_gate_closed
+  }
+
+  expect rig.poll_once() == :hold(Hold { first_pack: 6, last_pack: 6, reason: :restarted })
+  expect rig.poll_once() fails HeadRestarted {}
+  expect rig.cancel_test() fails :head_restarted
+}
+
+test "a slip 500 packs after a good test puts none of them on hold" {
+  var plant = Plant.with_defaults()
+  expect plant.send(List.filled(500, clean)) == verdicts(54, 553, :pass)
+  expect plant.begin_test() == 554
+  plant.cancel_test()
+  expect plant.send(List.filled(10, clean)) == verdicts(554, 563, :pass)
+}
+
+test "a pack that's inside at the cancel is still judged as its piece, so a miss gives its hold" {
+  var plant = Plant.tested()
+  expect plant.send([clean]) == [:verdict(14, :pass)]
+  expect plant.begin_test() == 15
+  plant.line.faults.gain = 0.0
+  plant.send_halfway(test_packs[0])
+  plant.cancel_test()
+  expect plant.send([]) == [
+    :verdict(15, :test_piece(:ferrous, :missed)),
+    :hold(Hold { first_pack: 14, last_pack: 15, reason: :missed(:ferrous) }),
+  ]
+
+  plant.line.faults.gain = 1.0
+  expect plant.send([clean]) == [:verdict(16, :held)]
+}
+
+test "a test that's canceled with all its pieces in, but not yet polled, ends with no notice" {
+  var rig = Rig.tested()
+  expect rig.begin_test() == 6
+  last: Finding = each(:found, :unreadable(:incomplete))
+  for _ in 0..2 { rig.head.queue_pack(piece_pack) }
+  rig.head.queue_pack(if last is :found { piece_pack } else { [] })
+  rig.cancel_test()
+  expect rig.send(clean_pack())
+    == all_found(6)[..2] + [:verdict(8, :test_piece(:stainless, last)), :verdict(9, :pass)]
+  expect rig.driver.last_good_test() == 5
+}
+
+test "a test can be begun before the pieces of canceled ones have had their verdicts" {
+  var rig = Rig.tested()
+  for first in [6, 8] {
+    expect rig.begin_test() == first
+    for _ in 0..2 { rig.head.queue_pack(piece_pack) }
+    rig.cancel_test()
+  }
+
+  expect rig.begin_test() == 10
+  expect rig.send(piece_pack, 3)
+    == all_found(6)[..2] + all_found(8)[..2] + all_found(10) + [succeeded]
+}
+
+test "canceling takes back no hold, even one that's yet to be polled" {
+  var rig = Rig.tested()
+  expect rig.begin_test() == 6
+  rig.head.queue_pack(clean_pack())
+  expect rig.poll_once() == :verdict(6, :test_piece(:ferrous, :missed))
+  rig.cancel_test()
+  expect rig.send(clean_pack())
+    == [:hold(Hold { first_pack: 6, last_pack: 6, reason: :missed(:ferrous) }), :verdict(7, :held)]
+}
+
+test "a piece that the eyes have lost sight of at the cancel doesn't pass, polled or not" {
+  var rig = Rig.tested()
+  expect rig.begin_test() == 6
+  rig.head.is_occupied = true
+  rig.head.queue_burst(piece_pack)
+  rig.head.is_occupied = false
+  rig.head.queue_silence()
+  is_polled = each(false, true)
+  if is_polled { expect rig.poll() == [] }
+  rig.cancel_test()
+  verdict: metalcheck.Verdict = if is_polled {
+    :test_piece(:ferrous, :unreadable(:incomplete))
+  } else {
+    :unreadable(:incomplete)
+  }
+
+  expect rig.send(clean_pack(), 2) == [:verdict(6, verdict), :verdict(7, :pass)]
+}
