@@ -77,6 +77,34 @@ test "canceling moves no deadline, and test_due isn't given again" {
     == [:verdict(10, :held), :hold(Hold { first_pack: 6, last_pack: 10, reason: :overdue })]
 }
 
+test "if a canceled test took the due pack, test_due comes once, with the next ordinary pack" {
+  var rig = Rig.tested(Schedule { packs_between_tests: 2, grace_packs: 2 })
+  rig.head.queue_pack(clean_pack())
+  expect rig.begin_test() == 7
+  rig.head.queue_pack(piece_pack)
+  var events = if each(false, true) { rig.poll() } else { [] }
+  rig.cancel_test()
+  events.append(rig.poll())
+  expect events == [:verdict(6, :pass), found(7, :ferrous)]
+  expect rig.send(clean_pack(), 3) == [
+    :verdict(8, :pass),
+    :notice(:test_due),
+    :verdict(9, :pass),
+    :verdict(10, :held),
+    :hold(Hold { first_pack: 6, last_pack: 10, reason: :overdue }),
+  ]
+}
+
+test "that late test_due isn't carried past a successful test" {
+  var rig = Rig.tested(Schedule { packs_between_tests: 1, grace_packs: 2 })
+  expect rig.begin_test() == 6
+  expect rig.send(piece_pack) == [found(6, :ferrous)]
+  rig.cancel_test()
+  expect rig.begin_test() == 7
+  expect rig.send(piece_pack, 3).last() == succeeded
+  expect rig.send(clean_pack(), 2) == [:verdict(10, :pass), :notice(:test_due), :verdict(11, :pass)]
+}
+
 test "a cancel is refused once the head has restarted, even if it's the first call to see that" {
   var rig = Rig.tested()
   expect rig.send(clean_pack()) == [:verdict(6, :pass)]
