@@ -109,7 +109,7 @@ test "a balance doesn't end with a pack out of sight, whichever measurement it g
   expect rig.poll_once() == :verdict(6, :unreadable(:unbalanced))
 }
 
-type Call = poll_once | poll | begin_test
+type Call = poll_once | poll | begin_test | cancel_test
 data Stretch { counts_pack: Bool, is_occupied: Bool, is_lost: Bool, call: Call? }
 
 test "no pack is readable if any status showed it inside at a sample that was lost" (
@@ -130,6 +130,7 @@ test "no pack is readable if any status showed it inside at a sample that was lo
       some(:poll_once) => if rig.poll_once() is some(event) { events.push(event) }
       some(:poll) => events.append(rig.poll())
       some(:begin_test) => _ = rig.begin_test() catch :test_under_way {}
+      some(:cancel_test) => rig.cancel_test() catch :no_test {}
       none => {}
     }
   }

@@ -14,6 +14,7 @@ type Offset = Int where -3000 <= it <= 3000
 // `turn` is from the driver's direction of the moment. The widest of these show as metal.
 data Item { turn: Tenths, length: Length, offset: Offset }
 type FewPacks = Int where 1 <= it <= 6
+type PiecesIn = Int where 0 <= it <= 2
 
 type Step =
   | packs(Item, FewPacks)
@@ -21,6 +22,7 @@ type Step =
   | good_test
   | missed_test
   | spoiled_test
+  | canceled_test(PiecesIn)
   | balance
 
 // A cross, whose long arm lies at this angle.
@@ -129,6 +131,11 @@ test "the direction and the notices match a simple model" (
       :packs(item, count) => for _ in 0..count { model.send_item(item) }
       :overloaded(item) => model.send_item(item, is_overloaded: true)
       :good_test | :missed_test | :spoiled_test => model.run_test(step)
+      :canceled_test(pieces) => {
+        _ = model.rig.begin_test()
+        for _ in 0..pieces { model.send(cross(model.rig.angle() + 30.0, 1000)) }
+        model.rig.cancel_test()
+      }
       :balance => {
         model.rig.driver.rebalance()
         while model.rig.poll() != [:notice(:balanced)] { model.rig.head.queue_silence() }

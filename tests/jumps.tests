@@ -68,7 +68,7 @@ test "the packs that sound reports showed still get their verdicts, and then the
 }
 
 type Rise = Int where 0 <= it <= 6
-type Call = poll_once | begin_test | rebalance
+type Call = poll_once | begin_test | cancel_test | rebalance
 data Leap { clock: Rise, packs_out: Rise, is_occupied: Bool }
 
 test "whichever call reads it, the first false status stops the driver, and adds no pack" (
@@ -90,6 +90,7 @@ test "whichever call reads it, the first false status stops the driver, and adds
     match call {
       :poll_once => _ = rig.poll_once() catch _ {}
       :begin_test => _ = rig.begin_test() catch _ {}
+      :cancel_test => rig.cancel_test() catch _ {}
       :rebalance => rig.driver.rebalance()
     }
   }

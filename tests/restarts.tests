@@ -3,7 +3,16 @@
 import metalcheck { Event, HeadRestarted, Schedule }
 import ./rig { Rig, ScriptedHead, clean_pack, metal_pack }
 
-type Step = clean | metal | unread | begin_test | good_test | pack_enters | poll_once | poll
+type Step =
+  | clean
+  | metal
+  | unread
+  | begin_test
+  | cancel_test
+  | good_test
+  | pack_enters
+  | poll_once
+  | poll
 
 fn Rig.do_step(edit self, step: Step) -> List<Event> {
   if step is :begin_test | :good_test {
@@ -15,6 +24,7 @@ fn Rig.do_step(edit self, step: Step) -> List<Event> {
     :metal => @head.queue_pack(metal_pack())
     :unread => @head.queue_pack([])
     :begin_test => {}
+    :cancel_test => @cancel_test() catch :no_test {}
     :good_test => return @send(metal_pack(), 3)
     :pack_enters => {
       @head.is_occupied = true
