@@ -95,6 +95,9 @@ pub unique type Driver {
   claim @product.is_learned() or not (@audit.is_trusted or @audit.is_testing())
   claim @audit.last_good_test <= @tracker.packs_finished
 
+  // A pack that's yet to enter carries no piece of a canceled test.
+  claim @audit.has_no_canceled_piece_after(@counters.packs_in)
+
   // The bound on a turn is the caller's, and a test that's in force has set the tested direction.
   claim @product.learning == @settings.learning
   claim not @audit.is_trusted or @product.tested_direction is not none
@@ -248,6 +251,18 @@ pub fn Driver.begin_test(edit self) -> Int fails Refusal uses Head {
     identical(@audit, old @audit)
   }
 
+  // The packs ahead of the test keep any pieces that a canceled one left in them.
+  claim if succeeds {
+    every pack: Int {
+      @audit.promised_piece(pack)
+        == if pack < result {
+          (old @audit).promised_piece(pack)
+        } else {
+          @audit.piece_under_way(pack)
+        }
+    }
+  }
+
   claim every Head.status() returned seen {
     if (old @counters).are_ahead_of(seen) { fails and @counters.show_restart }
   }
@@ -266,6 +281,29 @@ pub fn Driver.begin_test(edit self) -> Int fails Refusal uses Head {
 // are ordinary ones. Those that have entered are still judged as pieces, but the test can't
 // succeed.
 pub fn Driver.cancel_test(edit self) fails CancelRefusal uses Head {
+  claim (fails :head_restarted) == not @is_running()
+  claim (fails :no_test) == (@is_running() and (old @audit).first_test_pack() is none)
+  claim if succeeds { @audit.first_test_pack() is none } else { identical(@audit, old @audit) }
+
+  // No piece that has entered is taken for shrimp, and no later pack is taken for a piece.
+  claim if succeeds {
+    last Head.status() returned seen
+      and @counters.packs_in
+        == max(old @counters.packs_in, seen.aperture.packs_out + Int(seen.aperture.is_occupied))
+  }
+
+  claim if succeeds {
+    every pack: Int {
+      if pack > @packs_judged() {
+        @audit.promised_piece(pack)
+          == if pack <= @counters.packs_in { (old @audit).promised_piece(pack) } else { none }
+      }
+    }
+  }
+
+  claim never uses Head.status except [Counters.read_status]
+  claim before Counters.read_status(_, judged) { judged == (old self).packs_judged() }
+
   packs_in = @count_packs_in() else fail :head_restarted
   if not @audit.is_testing() { fail :no_test }
   @audit.cancel_test(@packs_judged(), packs_in)
@@ -455,17 +493,29 @@ pub fn Driver.poll(edit self) -> Event? fails HeadRestarted uses Head {
 
   claim if succeeds and result is some(:notice(:test_succeeded)) { result == old @follow_up }
 
-  // Just the three packs that `begin_test` named are judged as pieces, and the third ends the test.
+  // Just the packs that `begin_test` named are judged as pieces, unless a cancel came before they
+  // entered. The third of the test that's under way ends it.
   claim if succeeds and result is some(:verdict(pack, verdict)) {
     (old @audit).promised_piece(pack) == if verdict is :test_piece(piece, _) { piece } else { none }
   }
 
-  spec ends_test = succeeds and result is some(:verdict(_, :test_piece(:stainless, _)))
+  claim every pack: Int {
+    if pack > @packs_judged() {
+      @audit.promised_piece(pack) == (old @audit).promised_piece(pack)
+    }
+  }
+
+  spec ends_test = succeeds
+    and result is some(:verdict(pack, _))
+    and (old @audit).piece_under_way(pack) == :stainless
 
   claim @audit.first_test_pack() == if ends_test { none } else { (old @audit).first_test_pack() }
 
   // A test only succeeds as its third piece is found, and no other verdict counts as a piece found.
-  spec finds_piece = succeeds and result is some(:verdict(_, :test_piece(_, :found)))
+  // Nor does a canceled test's piece, since that test is no longer under way.
+  spec finds_piece = succeeds
+    and result is some(:verdict(pack, :test_piece(_, :found)))
+    and (old @audit).piece_under_way(pack) is not none
 
   claim @audit.pieces_found() <= (old @audit).pieces_found() + Int(finds_piece)
   claim if @last_good_test() != (old self).last_good_test()

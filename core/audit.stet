@@ -28,6 +28,7 @@ pub type Audit {
   // The due pack was in a test that was canceled, so nothing has yet reminded the caller.
   owes_due_notice: Bool = false,
 }
+  claim if @running is some(running) { @has_no_canceled_piece_after(running.first_pack - 1) }
 
 pub fn Audit.new(schedule: Schedule, packs_out: Size) -> Audit {
   Audit { schedule, last_good_test: packs_out }
@@ -40,8 +41,20 @@ fn Audit.due_pack(self) -> Int { @last_good_test + @schedule.packs_between_tests
 pub spec fn Audit.pieces_found(self) -> Int { @running?.pieces_found else 0 }
 pub spec fn Audit.first_test_pack(self) -> Int? { @running?.first_pack }
 
-// What the caller of `begin_test` was told. Claims use this to check `piece_in`.
+pub spec fn Audit.has_no_canceled_piece_after(self, last_pack: Int) -> Bool {
+  every pack: Int {
+    if @canceled_pieces.has(pack) { pack <= last_pack }
+  }
+}
+
+// What the callers of `begin_test` and `cancel_test` were told. Claims use this to check
+// `piece_in`.
 pub spec fn Audit.promised_piece(self, pack: Int) -> Piece? {
+  @canceled_pieces.get(pack) else @piece_under_way(pack)
+}
+
+// The pack's piece, if it belongs to the test that's under way.
+pub spec fn Audit.piece_under_way(self, pack: Int) -> Piece? {
   match pack - try @first_test_pack() {
     0 => :ferrous
     1 => :non_ferrous
@@ -52,6 +65,7 @@ pub spec fn Audit.promised_piece(self, pack: Int) -> Piece? {
 
 pub fn Audit.begin_test(edit self, first_pack: Int) {
   require not @is_testing()
+  proved require @has_no_canceled_piece_after(first_pack - 1)
 
   @running = Test { first_pack }
 }
