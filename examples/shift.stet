@@ -1,5 +1,5 @@
-// A bad day at the freezing plant: a fragment, drift, a late poll, an overload, a weakening head
-// and shrimp that warm.
+// A bad day at the freezing plant: a fragment, drift, a late poll, an overload, a weakening head,
+// shrimp that warm and a mislaid test piece.
 
 import metalcheck { Driver, Event, Learning, Schedule, Settings }
 import metalcheck/head { Head }
@@ -57,7 +57,14 @@ fn main() {
   plant.feed_clean(180, turn_degrees: 0.9)
   plant.show("They go on warming.")
   plant.show_direction()
-  plant.show_test("The shift ends with a test.")
+
+  _ = with Head = edit plant.line { plant.driver.begin_test() }
+  plant.line.feed(Pack { shrimp: plant.shrimp, metal: ferrous })
+  plant.show("A test is begun, but the non-ferrous piece has been mislaid.")
+  with Head = edit plant.line { plant.driver.cancel_test() }
+  plant.feed_clean(10)
+  plant.show("The test is canceled, and production carries on.")
+  plant.show_test("The piece turns up, and the shift ends with a test.")
 }
 
 // The shrimp turn evenly, by this much in all.
