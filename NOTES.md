@@ -77,8 +77,9 @@
 - A pack that takes a test pack's place is judged as that piece.
 - A test can be canceled until its third pack has had its verdict. Packs that enter after the
   cancel are ordinary ones. Those that had entered are still judged as its pieces, even if they're
-  inside or polling is behind, so one that's missed gives its hold. A hand that trips the eyes
-  between `begin_test` and the cancel counts as such a pack.
+  inside or polling is behind, so one that's missed gives its hold.
+- A pack that's out of the eyes' sight at a cancel has only entered if the driver had already seen
+  it, and the same goes for a hand that tripped them. Either way it's `unreadable`.
 - A canceled test gives neither `test_succeeded` nor `test_spoiled`, and its pieces count toward no
   other test. The next can be begun at once, even before they've had their verdicts.
 - Canceling takes back no hold, and repeats no notice. If the due pack carried a canceled test's

@@ -57,8 +57,8 @@ Its output ends with:
     divert pack 55: metal
     pack 56 passes
 
-The demo is a shift with a fragment, drift, a stalled computer, a missed test piece and shrimp that
-warm. The other examples are built in the same way.
+The demo is a shift with a fragment, drift, a stalled computer, a missed test piece, shrimp that
+warm and a canceled test. The other examples are built in the same way.
 
     stet build examples/shift.stet -o tmp/shift && tmp/shift
 
@@ -67,6 +67,7 @@ warm. The other examples are built in the same way.
 | `Driver.start(settings)` | Takes over the head. Polling balances the coils, and then learns from the first 50 readable packs, which have to be clean. |
 | `poll()` | Returns the next verdict, hold or notice (core/events.stet), or none. It never waits. Call it until it returns none, before the head's queue fills. |
 | `begin_test()` | Says that the next three packs to enter carry the ferrous, non-ferrous and stainless pieces, in that order. Call it after the notices `learned`, `test_due`, `test_spoiled` and `product_turned`, and to recover from a hold. It's refused during learning or another test, and once the head has restarted. |
+| `cancel_test()` | Says that no more of the test's pieces will be put through. It gives no event, and never waits. It fails with `head_restarted` once the head has restarted, and otherwise with `no_test` if none is under way. A refusal leaves any test as it was. |
 | `last_good_test()` | The last pack of the last successful test. **Keep later packs in the plant,** since they may yet be put on hold, and end each run with a test. Until there's one, it's the last pack to leave before this driver started, so don't use it to release an earlier driver's packs. |
 | `direction_degrees()` | The direction on which the next pack will be judged, for the shift log. It's measured as the simulator's angles are, from 0 up to but not including 180. There's none until learning has ended. |
 | `rebalance()` | Asks for a balance, as after `balance_failed`. Drift starts one without it, and so do three overloaded packs in a row. |
@@ -74,6 +75,23 @@ warm. The other examples are built in the same way.
 `Settings` has the fewest samples in a whole pack, how many packs to learn from, how wide the limits
 are, and the schedule. By default a test is due after 6,000 packs, and overdue 600 later. To drive
 another device, provide the `Head` port of head.stet.
+
+### Canceling a test
+
+If a test was begun by mistake, or a piece has been mislaid, call `cancel_test()`. Packs that enter
+after that are ordinary ones, and production carries on under the last successful test, if that's
+still in force. A canceled test vouches for nothing. The next can be begun at once, and needs all
+three pieces again, beginning with the ferrous one. The direction, the tested direction and a partly
+filled group stay as they were.
+
+- **Cancel before a clean pack enters in a piece's place.** A pack that had already entered is still
+  judged as its piece, even if it's inside or hasn't been polled. If it's missed, there's a hold,
+  and canceling takes back none.
+- **Take any pieces off the belt that haven't entered.** They'd be judged as ordinary packs, so a
+  head that missed one would give no hold, and might pass it.
+- **The next test isn't put off.** The packs that carried pieces count toward the schedule, and a
+  `test_due` or `product_turned` that's been given isn't given again. If one of those packs was the
+  due one, `test_due` comes with the next ordinary pack, unless that's already overdue.
 
 ### Following the shrimp
 
@@ -141,9 +159,14 @@ These hold whatever the head returns, and for packs, bursts and schedules of any
   force. So is the last event after a restart, if a test is still in force and a pack has followed
   it. Nothing else gives a hold. By the time `poll` fails, each pack that passed has been followed
   by a successful test, or put on hold.
-- **Tests.** Just the three packs that `begin_test` names are judged as pieces, and they never pass.
-  No pack passes before a test has found all three, between a hold and the next such test, or past
-  the deadline.
+- **Tests.** Just the three packs that `begin_test` names are judged as pieces, less any that a
+  cancel frees, and those that are judged so never pass. No pack passes before a test has found all
+  three, between a hold and the next such test, or past the deadline.
+- **Canceling.** A cancel is refused just when no test is under way or the head has restarted, and
+  then leaves any test as it was. Otherwise it reads a status, and frees just those of the test's
+  packs that neither that nor anything read earlier has shown entering. A canceled test never
+  succeeds, and none of its pieces counts toward another. The call moves no deadline, drops no hold,
+  and leaves the direction, the tested direction and the group as they were.
 - **Following.** No pack passes on a direction more than `max_turn_degrees` from the one on which
   the last successful test was judged. Once learning has ended, the direction moves, and a group
   grows, only with the verdict `pass`, and never with a bound of 0. The hold for a missed piece or
@@ -186,6 +209,7 @@ These hold whatever the head returns, and for packs, bursts and schedules of any
   have restarted, a test can be begun, and one that finds its three pieces succeeds.
 - That a burst from before the queue was last found empty counts as a restart.
 - The reasons `missed` and `overdue` in a hold, and the notices `learned`, `test_due` and
+  `test_spoiled`. That includes `test_due` after a cancel, and that a canceled test gives no
   `test_spoiled`. Generated shifts are compared with a model.
 
 ## Speed
