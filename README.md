@@ -135,49 +135,55 @@ a test. It comes once at most between two successful tests, gives no hold and mo
 
 ## What's proved
 
-These hold whatever the head returns, and for packs, bursts and schedules of any size.
+These hold whatever the head returns, and for packs, bursts and schedules of any size. The head
+reports in statuses, which give its state now, and in bursts, which are runs of queued samples. A
+pack has been *seen* once the driver has read either one showing that it entered. A test is *in
+force* from its success until the next hold.
 
-- **One verdict.** Verdicts come in the order of the packs' numbers, with none skipped or repeated,
-  and, unless the head restarts, none before it has counted the pack out. When `poll` returns none,
-  the verdicts have caught up with a status that it read during that call.
+- **One verdict.** Verdicts come in the order of the packs' numbers, with none skipped or repeated.
+  Unless the head restarts, none comes before it has counted the pack out. When `poll` returns none,
+  each pack that had been counted out when that call asked the head has had its verdict.
 - **The right verdict.** Until the head restarts, each is exactly the one that core/rules.stet gives
   for what the head returned. So a readable test pack is `missed` just when it's within the upper
-  limits, and a readable ordinary pack passes just when it's within those and the lower one, and a
-  test is in force. The vectorized loop gives the same answer as a plain one.
-- **Flawed readings.** A pack doesn't pass if one of its bursts was flagged as overloaded, a sample
-  was at a rail, samples were lost next to one of its bursts, a status showed it inside before they
-  began, it had too few, or a balance had written trims and hadn't yet succeeded. Nor does it if two
-  of its samples are further apart, across the product's direction, than the limit, or if its two
-  swings add up to less than the lower limit. The limits never move once they're learned.
-- **Balancing.** A trim is written only after the head has said that its gate is closed and its
-  aperture is empty, with no opening of the gate since. Each pack that a burst or a status showed
-  inside has had its verdict by then. A balance doesn't end on samples from after a pack got in. The
-  gate opens only with the notice `balanced`, and never on a measurement with a sample that was
-  flagged as overloaded or at a rail.
-- **Holds.** The event after a missed test piece is a hold on every pack since the last successful
-  test. So is the event after the first ordinary pack past the deadline, if a test was still in
-  force. So is the last event after a restart, if a test is still in force and a pack has followed
-  it. Nothing else gives a hold. By the time `poll` fails, each pack that passed has been followed
-  by a successful test, or put on hold.
-- **Tests.** Just the three packs that `begin_test` names are judged as pieces, less any that a
-  cancel frees, and those that are judged so never pass. No pack passes before a test has found all
-  three, between a hold and the next such test, or past the deadline.
+  limits. A readable ordinary pack passes just when it's within those and the lower one, a test is
+  in force, and the next isn't overdue. The limits never move once they're learned. The vectorized
+  loop gives the same answer as a plain one.
+- **Packs that never pass.** A pack doesn't pass if:
+  - one of its samples was flagged as overloaded, or was at an end of the converter's range
+  - it had too few samples, or some were lost during it, or just before or after it
+  - a status showed it inside before the first of its samples that came
+  - a balance had written trims and hadn't yet succeeded
+  - two of its samples are further apart, across the product's direction, than the limit
+  - its swings in the two components add up to less than the lower limit.
+- **Balancing.** A trim is written only when the head has just said that its gate is closed and its
+  aperture is empty, and each pack that's been seen has had its verdict. If a pack gets in anyway,
+  no later sample ends the balance until that pack has had its verdict. The gate opens only with the
+  notice `balanced`, and never on a measurement with an overloaded or clipped sample.
+- **Holds.** A hold covers every pack since the last successful test. One comes straight after each
+  missed test piece. While a test is in force, one also comes straight after the first ordinary pack
+  past the deadline, or as the last event after a restart, if any pack has followed that test.
+  Nothing else gives a hold. By the time `poll` fails, each pack that passed has been followed by a
+  successful test, or put on hold.
+- **Tests.** `begin_test` reads a status, and names the three packs after the last one seen. Just
+  those are judged as pieces, less any that a cancel frees, and a pack that's judged so never
+  passes. No pack passes before a test has found all three, between a hold and the next such test,
+  or past the deadline.
 - **Canceling.** A cancel is refused just when no test is under way or the head has restarted, and
-  then leaves any test as it was. Otherwise it reads a status, and frees just those of the test's
-  packs that neither that nor anything read earlier has shown entering. A canceled test never
-  succeeds, and none of its pieces counts toward another. The call moves no deadline, drops no hold,
-  and leaves the direction, the tested direction and the group as they were.
+  then leaves any test as it was. Otherwise it reads a status, and the test's packs that haven't
+  been seen become ordinary ones. A canceled test never succeeds, and none of its pieces counts
+  toward another. The call moves no deadline, drops no hold, and leaves the direction, the tested
+  direction and the group as they were.
 - **Following.** No pack passes on a direction more than `max_turn_degrees` from the one on which
-  the last successful test was judged. Once learning has ended, the direction moves, and a group
-  grows, only with the verdict `pass`, and never with a bound of 0. The hold for a missed piece or
-  an overdue test empties the group, and no other rejected pack, test or balance changes it.
-  `product_turned` comes once at most between two successful tests, only after a `pass`, and with
-  nothing between them but `test_due`, even if the head restarts.
-- **Restarts.** Each status is compared with those of earlier calls, and with their bursts. Each
-  burst that goes into a reading is compared with each status that the verdicts haven't passed. If a
-  counter is lower, the gate is closed for good, and the packs that were seen but not judged are
-  `unreadable`. `poll` fails just when all of those have had their verdicts, and any hold has been
-  given.
+  the latest test to give `test_succeeded` was judged. Once learning has ended, only a pack that
+  passes moves the direction or adds to a group, and none does with a bound of 0. The hold for a
+  missed piece or an overdue test empties the group, and no other rejected pack, test or balance
+  changes it. `product_turned` comes once at most between two successful tests. It follows a `pass`,
+  with nothing between them but `test_due`, even if the head restarts.
+- **Restarts.** The head is taken to have restarted if a status has a lower clock or pack count than
+  an earlier call had read, or if a burst's pack count is at odds with a status already read for a
+  pack that has no verdict yet. The driver then closes the gate and never opens it, and the packs
+  that were seen but not judged are `unreadable`. `poll` fails just when all of those have had their
+  verdicts, and any hold has been given.
 - **False counts.** A status or a burst that raises the pack count by more than one, and by more
   than the clock, is a restart too, and adds no pack to those that get a verdict.
 
@@ -185,6 +191,10 @@ These hold whatever the head returns, and for packs, bursts and schedules of any
 
 - **At the head.** It's up to the head that its eyes notice each pack, that it flags each overload,
   that its samples are fresh, that a closed gate keeps packs out, and that its calls return.
+- **At a pack that hasn't been seen.** If the eyes lose sight of a pack while the only burst that
+  shows it is still queued, the driver takes the aperture to be empty. A trim can then be written
+  with that pack inside. A test can also begin one pack early, so that a missed stainless piece
+  passes with no hold (REVIEWS.md). Polling until none just before `begin_test` narrows that gap.
 - **At the caller.** It has to keep polling, divert the packs, act on holds, put the right pieces
   through, and leave the head to the driver.
 - **At the learned figures.** The proofs apply the direction and the limits, but don't show that
@@ -201,12 +211,14 @@ These hold whatever the head returns, and for packs, bursts and schedules of any
   more than 0.01 degree short of the bound, on the right side. That `product_turned` comes at half
   of the bound, and that `direction_degrees` is right. Drawn runs are compared with a model.
 - That metal is found and clean shrimp pass, and only on the simulator, whose figures are made up.
-  In a simulated shift of 96,000 packs, it found all 960 fragments and rejected no clean pack. Small
-  metal at just the shrimp's angle can't be told from shrimp.
+  In a simulated shift of 96,000 packs, it found all 960 fragments and rejected no clean pack. Metal
+  near the shrimp's angle can pass: a fragment as strong as the stainless piece usually does at 10
+  degrees from them, and at just their angle, so does one ten times as strong.
 - That the balance converges, follows drift, doesn't take a pack for drift, and says when it's slow.
   That three overloaded packs in a row start one, and that a lasting overload makes it fail.
 - That the driver keeps the line going: a poll reads all that's queued, a sound head isn't taken to
-  have restarted, a test can be begun, and one that finds its three pieces succeeds.
+  have restarted, a test can be begun, and one that finds its three pieces succeeds and gives
+  `test_succeeded`.
 - That a burst from before the queue was last found empty counts as a restart.
 - The reasons `missed` and `overdue` in a hold, and the notices `learned`, `test_due` and
   `test_spoiled`. That includes `test_due` after a cancel, and that a canceled test gives no
