@@ -88,3 +88,91 @@ unless they say otherwise.
 9. **One false status with a wild clock too makes up packs.** On the rig, a jump of 65,000 packs and
    4 billion samples gave 65,000 verdicts, `test_due` and a hold for `overdue`, although the very
    next status showed the true counts.
+
+## 2027-01-08, of 0df2665
+
+The code is as it was for the review above, so its two bugs and nine gaps still stand.
+
+### What was tried
+- A second head, written from head.stet alone, in 40,000 drawn shifts with tests, cancels, stalls,
+  overloads and drift. It had a gate that's slow to close, an uneven bus, bursts down to one sample,
+  and a queue that may drop its oldest samples. In 22,700 shifts it restarted at a drawn call of the
+  port. No flawed pack passed, no hold was missing, and no sound head was stopped.
+- Balancing with noise, trims whose steps differ, and crosstalk of either sign.
+- The simulator on 500 seeds, with and without following. It found all 100,000 stainless pieces, and
+  rejected 44 of a million clean packs.
+- A belt that stops with a pack inside, and the documented gaps that the review above didn't list.
+
+Only the stopped belt showed a bug. The listings use the rig of tests/rig.tests. The simulator's
+belt can't stop, so the figures for it come from a wrapper that holds the signal halfway through a
+pack, and adds noise and an even drift. That drift is under the 256 counts that a balance may leave.
+
+### Bug 3: one pack that stops in the aperture tilts the direction, though no shrimp have turned
+In both cases every pack before the metal is clean and at the same angle, and the head is sound.
+
+**While learning, with the default settings, metal then passes with no warning.**
+
+```stet
+// The belt stands still, while both components drift by 24 counts.
+creep: List<Sample> = List.filled_by(30_000, at => (i16(at / 1200), i16(at / 1200)))
+var rig = Rig.balanced(Settings { min_samples: 4 })
+_ = rig.send(clean_pack() + creep)
+_ = rig.send(clean_pack(), 49)
+_ = rig.begin_test()
+_ = rig.send(swinging_pack(1000, 1000), 3)
+events = rig.send(clean_pack() + [(80, 0)])  // Pack 54 has metal in it.
+```
+
+- **Right answer:** the direction is 90 degrees and pack 54 is `metal`, as they are without `creep`.
+  SPEC.md says that the driver learns the product's direction from clean packs, and rule 6 of
+  NOTES.md that such a pack never passes. README.md asks only that those packs be clean.
+- **What it did:** pack 1 is `reference`, the direction is 88.2, the test succeeds, and **pack 54
+  passes.** It swings 90 counts across the shrimp, where the limit should be 40.
+- **On the simulator,** pack 11 stopped for 12 minutes, with 250 counts of drift at 110 degrees. The
+  test succeeded on 30 of 50 seeds. On those, 2,995 of 3,000 stainless fragments of 450 counts
+  passed, and so did 441 of 3,000 as strong as the test piece. With no stop, none did. After a stop
+  of 20 minutes, the test failed on every seed.
+
+**While following, every clean pack is then rejected as metal, until there's a new driver.**
+
+```stet
+var rig = Rig.balanced(Settings { min_samples: 4, learning: Learning { max_turn_degrees: 2 } })
+_ = rig.send(clean_pack(), 50)
+_ = rig.begin_test()
+_ = rig.send(metal_pack(), 3)
+_ = rig.send(clean_pack() + creep)  // Pack 54 stops, and passes.
+_ = rig.send(clean_pack(), 24)      // These fill its group.
+events = rig.send(clean_pack(), 1000)
+```
+
+- **Right answer:** the direction stays at 90 and all 1,000 pass, as they do with a bound of 0.
+  README.md warns of this outcome only for shrimp that really turn.
+- **What it did:** it gave `product_turned`, the direction is 88.2, and **all 1,000 are `metal`.**
+  The test that the notice asks for succeeds even with no pieces, and clean packs are still `metal`.
+- **On the simulator,** a pack stopped for 30 minutes, with 200 counts of drift at 30 degrees. On 25
+  of 50 seeds none of 1,000 clean packs passed after that group, and on 13 more under 100 did. The
+  same stop with the aperture empty did no such harm.
+
+### More known gaps that could hurt a user, for the owner to decide
+10. **A dip in gain that's over by the next test passes metal.** At half of the gain, 7 of 50 seeds
+    passed 95 of their 140 stainless pieces. The gain came back, and the test succeeded.
+11. **The wrong piece vouches for a weak head.** With the gain still at half, a proper test caught 5
+    of those 7. With the ferrous piece in the stainless one's place, all 7 succeeded.
+12. **A small fragment while learning can get past the first test.** With 300 counts of stainless in
+    pack 41, the test succeeded, and then 59 of 100 stainless pieces passed.
+13. **One false count during a test lets a missed piece pass.** On the rig, the eyes counted a pack
+    that wasn't there, just after `begin_test`. The test was spoiled, and the missed stainless piece
+    passed as an ordinary pack, with no hold. That's bug 1's outcome, with no pack out of sight.
+14. **A pack that leaves between two drivers gets no verdict from either.** One with ferrous metal
+    left in the 20 samples between the old driver's last poll and the new one's start. The new one's
+    `last_good_test()` is that pack. A change of product takes such a handover.
+15. **A restart goes unseen if the counters catch up while samples are lost.** On the rig, the head
+    restarted after pack 7, and seven more went through. They got no verdicts, and the next pack
+    passed as number 8, with no hold and no new test.
+16. **A signal that freezes passes.** On the rig, 4 live samples and 200 repeats gave `pass`.
+
+No document names these two, and neither seems a bug:
+- If a restart opens the gate between a balance's status and its writes, a trim can be written with
+  a pack inside. That happened in 84 of the 22,700 restarts, and no driver could prevent it.
+- At head.stet's very limits, with steps of 128 counts and opposed crosstalk of a half, 127 of
+  200,000 imbalances within reach gave `balance_failed`. Retrying cleared each of them.
