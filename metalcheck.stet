@@ -32,6 +32,9 @@ pub type Schedule = audit.Schedule
 pub data Settings {
   // The fewest samples that a whole pack gives, at the belt's speed.
   min_samples: Size,
+
+  // The most that it gives. A pack with more is taken to have stopped in the aperture.
+  max_samples: Size = 10_000,
   learning: Learning = Learning {},
   schedule: Schedule = Schedule {},
 }
@@ -399,6 +402,16 @@ pub fn Driver.poll(edit self) -> Event? fails HeadRestarted uses Head {
     rules.allow_change(old @product, @product, verdict, @follow_up, @owes_turn_notice)
   } else {
     identical(@product, old @product)
+  }
+
+  // A pack that was inside too long is unreadable, so it neither passes nor teaches anything.
+  claim if succeeds
+      and result is some(:verdict(pack, verdict))
+      and @history().samples_of(pack) > @settings.max_samples {
+    verdict is :unreadable(_) | :test_piece(_, :unreadable(_))
+      and @product.has_limits_of(old @product)
+      and @product.direction == old @product.direction
+      and (@product.has_group_of(old @product) or @follow_up is some(:hold(_)))
   }
 
   // No pack passes on a direction that's past the bound from the tested one.
