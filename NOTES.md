@@ -25,6 +25,7 @@
     limits.
 12. A canceled test never counts as a successful one.
 13. Canceling moves no deadline.
+14. A pack that was inside too long never passes, and changes nothing that's learned.
 
 ## Other rules
 - A new product needs a new driver.
@@ -53,6 +54,8 @@
   degrees as the simulator measures them, from 0 up to but not including 180.
 - A reading is also incomplete if it has fewer than `min_samples`, if one component never moves, if
   samples were lost just before or after it, or if the eyes lost sight of the pack.
+- A pack with more than `max_samples` is only `too_long` if it isn't unbalanced, overloaded or
+  incomplete. It's never `metal` or `weak`.
 - A pack is still inside if the eyes lose sight of it without counting it out. So a balance waits
   for it, and a test begins after it. A hand that trips the eyes counts as such a pack: it stalls a
   balance, and just before `begin_test` it makes the test begin one pack late, which ends in a hold.
@@ -67,9 +70,9 @@
   overload ends in `balance_failed`. Samples from while the trims are settling don't count.
 - Tests are scheduled by packs, and not by the clock. A caller may begin one early. Once one
   is overdue, the packs since the last successful one go on hold, as they do for a missed piece.
-- A test piece that's overloaded, incomplete or unbalanced is neither missed nor found. The test has
-  to be repeated, and its deadline stays where it was. So a run that ends on spoiled or canceled
-  tests gives no hold, even past the deadline, unless the head restarts.
+- A test piece that's overloaded, incomplete, unbalanced or too long is neither missed nor found.
+  The test has to be repeated, and its deadline stays where it was. So a run that ends on spoiled or
+  canceled tests gives no hold, even past the deadline, unless the head restarts.
 - Each missed piece gives its own hold, so holds can overlap. A later successful test releases none.
 - Test packs count toward the schedule, but only an ordinary pack brings `test_due` or the hold for
   an overdue test. So if a spoiled test runs past the deadline, the hold comes with the next

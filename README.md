@@ -72,9 +72,20 @@ warm and a canceled test. The other examples are built in the same way.
 | `direction_degrees()` | The direction on which the next pack will be judged, for the shift log. It's measured as the simulator's angles are, from 0 up to but not including 180. There's none until learning has ended. |
 | `rebalance()` | Asks for a balance, as after `balance_failed`. Drift starts one without it, and so do three overloaded packs in a row. |
 
-`Settings` has the fewest samples in a whole pack, how many packs to learn from, how wide the limits
-are, and the schedule. By default a test is due after 6,000 packs, and overdue 600 later. To drive
-another device, provide the `Head` port of head.stet.
+`Settings` has the fewest and the most samples in a whole pack, how many packs to learn from, how
+wide the limits are, and the schedule. By default a test is due after 6,000 packs, and overdue 600
+later. To drive another device, provide the `Head` port of head.stet.
+
+### A stopped belt
+
+If the belt stops with a pack inside, the coils' drift is read as that pack's signal. So a pack with
+more than `max_samples` is `unreadable(too_long)`. It never passes, isn't learned from and doesn't
+move the direction, and as a test piece it's neither found nor missed.
+
+The default is 10,000. Set it a little above what the longest pack gives at the belt's slowest
+speed, as in `Settings { min_samples: 150, max_samples: 400 }` for the simulator's packs of 200.
+**A shorter stop goes unseen:** a pack that stays within `max_samples` is judged and learned from
+like any other, drift and all. If it's set below `min_samples`, no pack is readable.
 
 ### Canceling a test
 

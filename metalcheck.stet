@@ -220,6 +220,7 @@ spec fn Driver.evidence(self, history: History, sightings: Sightings, clock: Int
     sightings,
     status_shows_loss: history.ends_inside(pack) and history.end() != clock,
     min_samples: @settings.min_samples,
+    max_samples: @settings.max_samples,
     are_coils_usable: @coils.are_usable(),
     product: @product,
     piece: @audit.promised_piece(pack),
@@ -748,5 +749,6 @@ fn Driver.flaw_in(self, reading: Reading) -> Flaw? {
   if not @coils.are_usable() { return :unbalanced }
   if reading.is_overloaded() { return :overloaded }
   if reading.is_incomplete(@settings.min_samples) { return :incomplete }
+  if reading.samples > @settings.max_samples { return :too_long }
   none
 }

@@ -14,6 +14,7 @@ pub type Flaw =
   | incomplete  // Samples were lost or too few, or one component never moved.
   | unbalanced  // The pack got in while the coils weren't balanced.
   | weak        // No metal was seen, but the whole signal is so small that the head may be deaf.
+  | too_long    // It gave more samples than a whole pack does, so the belt may have stopped.
 
 // The test pieces, in the order that they have to be run.
 pub type Piece = ferrous | non_ferrous | stainless

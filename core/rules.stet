@@ -16,6 +16,7 @@ pub spec data Evidence {
   sightings: Sightings,
   status_shows_loss: Bool,  // By the head's clock, it had samples that never came.
   min_samples: Int,
+  max_samples: Int,
   are_coils_usable: Bool,
   product: Product,
   piece: Piece?,
@@ -33,6 +34,7 @@ pub spec fn Evidence.flaw(self) -> Flaw? {
   if @sightings.have_inside(@pack, before: @history.start_of(@pack)) { return :incomplete }
   if @history.samples_of(@pack) < @min_samples { return :incomplete }
   if not @extent().moves_in_both_components() { return :incomplete }
+  if @history.samples_of(@pack) > @max_samples { return :too_long }
   none
 }
 

@@ -27,7 +27,7 @@ test "an overload is kept while its burst waits for the verdict on the pack befo
 }
 
 test "a test pack of any length is missed, unless it shows metal" {
-  var rig = Rig.tested()
+  var rig = Rig.tested(max_samples: 70_000)
   size = each(5, 255, 256, 257, 301, 1025, 70_000)
   expect rig.begin_test() == 6
   expect rig.send(metal_pack(size)) + rig.send(clean_pack(size)) == [

@@ -125,8 +125,13 @@ pub fn Rig.balanced(settings: Settings, packs_out: Size = 0) -> Rig {
 }
 
 // Balances, learns from two packs and runs a test. So the next pack is number `packs_out + 6`.
-pub fn Rig.tested(schedule: Schedule = Schedule {}, packs_out: Size = 0) -> Rig {
-  settings = Settings { min_samples: 4, learning: Learning { packs_per_group: 1 }, schedule }
+pub fn Rig.tested(
+  schedule: Schedule = Schedule {},
+  packs_out: Size = 0,
+  max_samples: Size? = none,
+) -> Rig {
+  var settings = Settings { min_samples: 4, learning: Learning { packs_per_group: 1 }, schedule }
+  if max_samples is some(most) { settings.max_samples = most }
   var rig = Rig.balanced(settings, packs_out)
   expect rig.send(clean_pack(), 2).last() == :notice(:learned)
   expect rig.begin_test() == packs_out + 3

@@ -2,7 +2,7 @@
 
 import metalcheck { Learning, Settings }
 import ./plant { verdicts }
-import ./rig { Rig, Sample, clean_pack, swinging_pack }
+import ./rig { Rig, Sample, clean_pack, metal_pack, swinging_pack }
 
 const piece_pack: List<Sample> = swinging_pack(1000, 1000)
 
@@ -17,7 +17,7 @@ fn Rig.is_at(self, degrees: F64) -> Bool {
 
 test "a stopped pack isn't learned from, so metal is still found" {
   var rig = Rig.balanced(Settings { min_samples: 4 })
-  expect rig.send(stopped_pack()) is [:verdict(1, :unreadable(_))]
+  expect rig.send(stopped_pack()) == [:verdict(1, :unreadable(:too_long))]
   expect rig.send(clean_pack(), 50) == verdicts(2, 51, :reference) + [:notice(:learned)]
   expect rig.is_at(90.0)
   expect rig.begin_test() == 52
@@ -30,7 +30,36 @@ test "a stopped pack isn't followed, so clean packs still pass" {
   expect rig.send(clean_pack(), 50).last() == :notice(:learned)
   expect rig.begin_test() == 51
   expect rig.send(piece_pack, 3).last() == :notice(:test_succeeded)
-  expect rig.send(stopped_pack()) is [:verdict(54, :unreadable(_))]
+  expect rig.send(stopped_pack()) == [:verdict(54, :unreadable(:too_long))]
   expect rig.send(clean_pack(), 1024) == verdicts(55, 1078, :pass)
   expect rig.is_at(90.0)
+}
+
+test "by default a pack may have 10,000 samples, and a test piece with more spoils its test" {
+  var rig = Rig.tested()
+  expect rig.send(clean_pack(10_000)) == [:verdict(6, :pass)]
+  expect rig.send(clean_pack(10_001)) == [:verdict(7, :unreadable(:too_long))]
+  expect rig.send(clean_pack(10_000) + [(32_767, 0)]) == [:verdict(8, :unreadable(:overloaded))]
+  expect rig.begin_test() == 9
+  expect rig.send(each(clean_pack(10_001), metal_pack(10_001))) + rig.send(piece_pack, 2) == [
+    :verdict(9, :test_piece(:ferrous, :unreadable(:too_long))),
+    :verdict(10, :test_piece(:non_ferrous, :found)),
+    :verdict(11, :test_piece(:stainless, :found)),
+    :notice(:test_spoiled),
+  ]
+}
+
+test "the caller can allow more samples" {
+  var rig = Rig.tested(max_samples: 20_000)
+  expect rig.send(clean_pack(10_001)) + rig.send(clean_pack(20_000)) == verdicts(6, 7, :pass)
+  expect rig.send(clean_pack(20_001)) == [:verdict(8, :unreadable(:too_long))]
+}
+
+test "a long pack that's also incomplete or unbalanced is reported as that" {
+  var rig = Rig.tested()
+  rig.head.clock += 1
+  expect rig.send(stopped_pack()) == [:verdict(6, :unreadable(:incomplete))]
+  rig.driver.rebalance()
+  expect rig.poll() == []
+  expect rig.send(stopped_pack()) == [:verdict(7, :unreadable(:unbalanced)), :notice(:balance_slow)]
 }
