@@ -1,0 +1,53 @@
+// The eyes count a pack that isn't there, so a test's pieces come late.
+
+import metalcheck { Event, Piece }
+import ./plant { verdicts }
+import ./rig { Rig, Sample, clean_pack, swinging_pack }
+
+const piece_pack: List<Sample> = swinging_pack(1000, 1000)
+const spoiled: Event = :notice(:test_spoiled)
+
+fn found(pack: Size, piece: Piece) -> Event { :verdict(pack, :test_piece(piece, :found)) }
+
+fn unread(pack: Size, piece: Piece) -> Event {
+  :verdict(pack, :test_piece(piece, :unreadable(:incomplete)))
+}
+
+// A test has been begun for packs 8 to 10.
+fn Rig.testing() -> Rig {
+  var rig = Rig.tested()
+  expect rig.send(clean_pack(), 2) == verdicts(6, 7, :pass)
+  expect rig.begin_test() == 8
+  rig
+}
+
+test "a missed piece that a false count has made late is held, and the last test stays in force" {
+  var rig = Rig.testing()
+  expect rig.send([]) + rig.send(piece_pack, 2)
+    == [unread(8, :ferrous), found(9, :non_ferrous), found(10, :stainless), spoiled]
+  expect rig.send(clean_pack(), 2) == [:verdict(11, :held), :verdict(12, :pass)]
+  expect rig.driver.is_trusted() and rig.driver.last_good_test() == 5
+}
+
+test "of the three packs after an unreadable piece, only those that would have passed are held" {
+  var rig = Rig.testing()
+  expect rig.send(piece_pack, 2) + rig.send([])
+    == [found(8, :ferrous), found(9, :non_ferrous), unread(10, :stainless), spoiled]
+  (samples, verdict): (List<Sample>, metalcheck.Verdict) = each(
+    (piece_pack, :metal),
+    (swinging_pack(20, 500), :unreadable(:weak)),
+    ([], :unreadable(:incomplete)),
+  )
+
+  expect rig.send(clean_pack()) + rig.send(samples) + rig.send(clean_pack(), 2)
+    == [:verdict(11, :held), :verdict(12, verdict), :verdict(13, :held), :verdict(14, :pass)]
+}
+
+test "they're held even if the test is canceled, before that piece's verdict or after it" {
+  var rig = Rig.testing()
+  rig.head.queue_pack([])
+  events = if each(true, false) { rig.poll() } else { [] }
+  rig.cancel_test()
+  expect events + rig.send(clean_pack(), 4)
+    == [unread(8, :ferrous)] + verdicts(9, 11, :held) + [:verdict(12, :pass)]
+}
