@@ -41,11 +41,15 @@ fn Model.hold(edit self, reason: metalcheck.HoldReason) {
 fn Model.send_pack(edit self, item: Item) {
   @next_pack()
   is_overdue = @since_good_test.size > 12
+  may_be_late_piece = @events.any(
+    event => event is :verdict(earlier, :test_piece(_, :unreadable(_))) and @pack - earlier <= 3
+  )
+
   verdict: Verdict = match item.flaw() {
     some(flaw) => :unreadable(flaw)
     none if item.shows_metal() => :metal
     none if item.trouble == :deaf => :unreadable(:weak)
-    none => if @is_holding or is_overdue { :held } else { :pass }
+    none => if @is_holding or is_overdue or may_be_late_piece { :held } else { :pass }
   }
 
   @events.push(:verdict(@pack, verdict))

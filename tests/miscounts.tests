@@ -51,3 +51,28 @@ test "they're held even if the test is canceled, before that piece's verdict or 
   expect events + rig.send(clean_pack(), 4)
     == [unread(8, :ferrous)] + verdicts(9, 11, :held) + [:verdict(12, :pass)]
 }
+
+type FewPacks = Int where 0 <= it <= 4
+data Trial { is_false_count: [Bool; 3], is_missed: [Bool; 3], is_canceled: Bool, gap: FewPacks }
+
+test "whichever of a test's packs are false counts, no pack with a piece in it passes" (
+  trials: [Trial; 3],
+) {
+  var rig = Rig.tested()
+  for trial in trials {
+    _ = rig.begin_test()
+    var carriers = List<Int>()
+    for at in 0..6 {
+      if trial.is_false_count.get(at) == true {
+        rig.head.queue_pack([])
+      } else if trial.is_missed.get(carriers.size) is some(is_missed) {
+        rig.head.queue_pack(if is_missed { clean_pack() } else { piece_pack })
+        carriers.push(rig.head.packs_out)
+      }
+    }
+
+    if trial.is_canceled { rig.cancel_test() }
+    events = rig.poll() + rig.send(clean_pack(), trial.gap)
+    for pack in carriers { expect not events.has(:verdict(pack, :pass)) }
+  }
+}

@@ -82,8 +82,12 @@ fn Model.packs_past_due(self, pack: Int) -> Int {
 
 fn Model.judge_pack(edit self, pack: Size, kind: Kind) {
   is_overdue = @packs_past_due(pack) > @schedule.grace_packs
+  may_be_late_piece = @events.any(
+    event => event is :verdict(earlier, :test_piece(_, :unreadable(_))) and pack - earlier <= 3
+  )
+
   verdict: Verdict = match kind {
-    :clean => if @is_holding or is_overdue { :held } else { :pass }
+    :clean => if @is_holding or is_overdue or may_be_late_piece { :held } else { :pass }
     :metal => :metal
     :unread => :unreadable(:incomplete)
   }
