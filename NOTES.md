@@ -26,6 +26,7 @@
 12. A canceled test never counts as a successful one.
 13. Canceling moves no deadline.
 14. A pack that was inside too long never passes, and changes nothing that's learned.
+15. No pack passes within three packs after an unreadable test pack.
 
 ## Other rules
 - A new product needs a new driver.

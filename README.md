@@ -87,6 +87,19 @@ speed, as in `Settings { min_samples: 150, max_samples: 400 }` for the simulator
 **A shorter stop goes unseen:** a pack that stays within `max_samples` is judged and learned from
 like any other, drift and all. If it's set below `min_samples`, no pack is readable.
 
+### An unreadable test pack
+
+The driver can't tell a test pack that it couldn't read from one that the eyes counted but that
+wasn't there. After such a false count each piece comes one pack late, and the last is judged as
+shrimp. So the three packs after any unreadable test pack can't pass, even if that test is canceled.
+One that would have passed is `held`, and every other verdict stays as it is. This gives no hold,
+and the last successful test stays in force.
+
+- **It takes the repeated test to show that the head is weak.** A late piece that the head misses is
+  only `held`, like a clean pack. Later packs pass again, and no hold comes until a test misses one.
+- **Only a false count on one of the test's own three packs is allowed for.** A further one, among
+  the late pieces, can push a piece past the packs that are held.
+
 ### Canceling a test
 
 If a test was begun by mistake, or a piece has been mislaid, call `cancel_test()`. Packs that enter

@@ -225,6 +225,7 @@ spec fn Driver.evidence(self, history: History, sightings: Sightings, clock: Int
     product: @product,
     piece: @audit.promised_piece(pack),
     is_test_in_force: @is_trusted() and not @is_overdue(pack),
+    last_unreadable_piece: @audit.last_unreadable_piece,
   }
 }
 
@@ -740,7 +741,7 @@ fn Driver.judge_pack(edit self, pack: Size, reading: Reading) -> Verdict {
 
   if @product.sees_metal(reading.extent) { return :metal }
   if @product.finds_weak(reading.extent) { return :unreadable(:weak) }
-  if not @is_trusted() { return :held }
+  if not @is_trusted() or @audit.may_have_late_piece_in(pack) { return :held }
   @owes_turn_notice = @product.follow(reading)
   :pass
 }

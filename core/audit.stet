@@ -20,6 +20,9 @@ pub type Audit {
 
   // Whether a test has succeeded, and nothing has cast doubt on it since.
   pub readonly is_trusted: Bool = false,
+
+  // The latest test pack that couldn't be read, whether or not its test was canceled.
+  pub readonly last_unreadable_piece: Size? = none,
   running: Test? = none,
 
   // The packs that had entered when their tests were canceled, until each has had its verdict.
@@ -88,7 +91,14 @@ pub fn Audit.piece_in(self, pack: Size) -> Piece? {
   try Piece.all.get(pack - running.first_pack)
 }
 
+// An unreadable test pack may have been a false count, which makes each piece after it come late.
+pub fn Audit.may_have_late_piece_in(self, pack: Size) -> Bool {
+  @last_unreadable_piece is some(unreadable) and pack <= unreadable + Piece.all.size
+}
+
 pub fn Audit.record_piece(edit self, pack: Size, piece: Piece, finding: Finding) -> Event? {
+  if finding is :unreadable(_) { @last_unreadable_piece = pack }
+
   // A canceled test vouches for nothing, but a piece that it misses still casts doubt.
   if @canceled_pieces.swap_remove(pack) is not none {
     return if finding is :missed { @hold_up_to(pack, :missed(piece)) } else { none }

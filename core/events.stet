@@ -6,7 +6,7 @@ pub type Verdict =
   | metal
   | unreadable(Flaw)
   | reference  // It was taken to be clean and learned from, so it hasn't been checked.
-  | held       // No metal was seen, but no test vouches for the detector.
+  | held       // No metal was seen, but no test vouches for the detector, or it may have a piece.
   | test_piece(Piece, Finding)
 
 pub type Flaw =

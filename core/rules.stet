@@ -21,6 +21,7 @@ pub spec data Evidence {
   product: Product,
   piece: Piece?,
   is_test_in_force: Bool,
+  last_unreadable_piece: Size?,
 }
 
 pub spec fn Evidence.extent(self) -> Extent {
@@ -51,6 +52,7 @@ pub spec fn Evidence.verdict(self) -> Verdict {
   if not @product.is_learned() { return :reference }
   if not looks_clean { return :metal }
   if @extent().total_width() < @product.lower_limit() { return :unreadable(:weak) }
+  if @last_unreadable_piece is some(earlier) and @pack - earlier <= 3 { return :held }
   if @is_test_in_force { :pass } else { :held }
 }
 

@@ -151,8 +151,9 @@ test "a test that's canceled with all its pieces in, but not yet polled, ends wi
   for _ in 0..2 { rig.head.queue_pack(piece_pack) }
   rig.head.queue_pack(if last is :found { piece_pack } else { [] })
   rig.cancel_test()
+  next: metalcheck.Verdict = if last is :found { :pass } else { :held }
   expect rig.send(clean_pack())
-    == all_found(6)[..2] + [:verdict(8, :test_piece(:stainless, last)), :verdict(9, :pass)]
+    == all_found(6)[..2] + [:verdict(8, :test_piece(:stainless, last)), :verdict(9, next)]
   expect rig.driver.last_good_test() == 5
 }
 
@@ -189,11 +190,10 @@ test "a piece that the eyes have lost sight of at the cancel doesn't pass, polle
   is_polled = each(false, true)
   if is_polled { expect rig.poll() == [] }
   rig.cancel_test()
-  verdict: metalcheck.Verdict = if is_polled {
-    :test_piece(:ferrous, :unreadable(:incomplete))
-  } else {
-    :unreadable(:incomplete)
-  }
-
-  expect rig.send(clean_pack(), 2) == [:verdict(6, verdict), :verdict(7, :pass)]
+  expect rig.send(clean_pack(), 2)
+    == if is_polled {
+      [:verdict(6, :test_piece(:ferrous, :unreadable(:incomplete))), :verdict(7, :held)]
+    } else {
+      [:verdict(6, :unreadable(:incomplete)), :verdict(7, :pass)]
+    }
 }

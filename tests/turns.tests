@@ -187,7 +187,8 @@ test "a spoiled test moves neither the bound nor the right to another notice" {
   expect (rig.lean(14) + rig.lean(28)).last() == turned
   _ = rig.begin_test()
   expect (rig.send(piece, 2) + rig.send([])).last() == :notice(:test_spoiled)
-  expect rig.lean(42) == [:verdict(11, :pass)] and rig.is_at(92.0)
+  expect rig.send(leaning_pack(42), 3) == verdicts(11, 13, :held) and rig.is_at(91.60)
+  expect rig.lean(42) == [:verdict(14, :pass)] and rig.is_at(92.0)
 }
 
 test "a canceled test moves neither the direction nor the bound" {
