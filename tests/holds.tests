@@ -74,6 +74,16 @@ test "an unreadable piece spoils the test, and leaves its deadline alone" {
     == [:verdict(25, :pass), :verdict(26, :held), hold(14, 26, :overdue)]
 }
 
+test "if a spoiled test took the due pack, test_due comes once, with the next ordinary pack" {
+  var rig = Rig.tested(Schedule { packs_between_tests: 3, grace_packs: 6 })
+  expect rig.send(clean_pack()) == [:verdict(6, :pass)]
+  expect rig.begin_test() == 7
+  expect without_verdicts(rig.send([]) + rig.send(metal_pack(), 2)) == [:notice(:test_spoiled)]
+  expect rig.send(clean_pack()) == [:verdict(10, :held), :notice(:test_due)]
+  expect rig.send(clean_pack(), 4) == verdicts(11, 14, :pass)
+  expect rig.send(clean_pack()) == [:verdict(15, :held), hold(6, 15, :overdue)]
+}
+
 test "a test begins with the next pack to enter, even if polling is behind" {
   var plant = Plant.tested()
   plant.line.feed()
