@@ -54,8 +54,12 @@ fn Model.send_pack(edit self, item: Item) {
 
   @events.push(:verdict(@pack, verdict))
   if @is_holding { return }
-  if @since_good_test.size == 8 { @events.push(:notice(:test_due)) }
-  if is_overdue { @hold(:overdue) }
+  latest = @events.last_where(event => event is :notice(:test_due | :test_succeeded))
+  if is_overdue {
+    @hold(:overdue)
+  } else if @since_good_test.size >= 8 and latest != :notice(:test_due) {
+    @events.push(:notice(:test_due))
+  }
 }
 
 fn Model.send_test(edit self, items: [Item]) {

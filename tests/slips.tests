@@ -68,7 +68,7 @@ type Model {
   events: List<Event> = [],
   good_test: Int = 5,
   is_holding: Bool = false,
-  owes_reminder: Bool = false,
+  reminded_after: Set<Int> = Set(),  // The successful tests that a test_due has followed.
 }
 
 fn Model.hold(edit self, last_pack: Int, reason: HoldReason) {
@@ -96,8 +96,8 @@ fn Model.judge_pack(edit self, pack: Size, kind: Kind) {
   if @is_holding { return }
   if is_overdue {
     @hold(pack, :overdue)
-  } else if @packs_past_due(pack) == 0 or @owes_reminder {
-    @owes_reminder = false
+  } else if @packs_past_due(pack) >= 0 and not @reminded_after.has(@good_test) {
+    @reminded_after.add(@good_test)
     @events.push(:notice(:test_due))
   }
 }
@@ -113,12 +113,11 @@ fn Model.judge_piece(edit self, pack: Size, kinds: [Kind], is_canceled: Bool) {
 
   @events.push(:verdict(pack, :test_piece(piece, finding)))
   if finding is :missed { @hold(pack, :missed(piece)) }
-  if is_canceled and @packs_past_due(pack) == 0 { @owes_reminder = true }
   if is_canceled or kinds.size < 3 or kinds.has(:clean) { return }
   if kinds.has(:unread) {
     @events.push(:notice(:test_spoiled))
   } else {
-    (@good_test, @is_holding, @owes_reminder) = (pack, false, false)
+    (@good_test, @is_holding) = (pack, false)
     @events.push(:notice(:test_succeeded))
   }
 }
