@@ -1,10 +1,7 @@
 # Notes
 
 ## Open questions
-- Should `test_due` still come if the due pack carried a piece of a test that was canceled? The
-  ticket only says that one that's been given isn't given again. A canceled test ends with no
-  notice, so nothing would warn of the hold for an overdue test. For now it comes once, with the
-  next ordinary pack.
+None.
 
 ## Rules that must always hold
 1. Every pack gets exactly one verdict.
@@ -77,7 +74,9 @@
 - Each missed piece gives its own hold, so holds can overlap. A later successful test releases none.
 - Test packs count toward the schedule, but only an ordinary pack brings `test_due` or the hold for
   an overdue test. So if a spoiled test runs past the deadline, the hold comes with the next
-  ordinary pack, and if it covers the due pack, `test_spoiled` is the only reminder.
+  ordinary pack.
+- If a spoiled or canceled test took the due pack, `test_due` comes once, with the next ordinary
+  pack, unless a hold or a successful test comes first, or that pack is overdue.
 - A pack that takes a test pack's place is judged as that piece.
 - A test can be canceled until its third pack has had its verdict. Packs that enter after the
   cancel are ordinary ones. Those that had entered are still judged as its pieces, even if they're
@@ -86,9 +85,7 @@
   it, and the same goes for a hand that tripped them. Either way it's `unreadable`.
 - A canceled test gives neither `test_succeeded` nor `test_spoiled`, and its pieces count toward no
   other test. The next can be begun at once, even before they've had their verdicts.
-- Canceling takes back no hold, and repeats no notice. If the due pack carried a canceled test's
-  piece, `test_due` comes with the next ordinary pack, unless a hold or a successful test comes
-  first, or that pack is overdue.
+- Canceling takes back no hold, and repeats no notice.
 - A cancel is refused once the head has restarted, and otherwise if no test is under way.
 - If the head's counters go backward, the driver closes the gate, and every poll fails from then on,
   once each event that was owed has been given. No test can be begun either. A counter that drops

@@ -74,7 +74,9 @@ warm and a canceled test. The other examples are built in the same way.
 
 `Settings` has the fewest and the most samples in a whole pack, how many packs to learn from, how
 wide the limits are, and the schedule. By default a test is due after 6,000 packs, and overdue 600
-later. To drive another device, provide the `Head` port of head.stet.
+later. If a spoiled or canceled test takes the due pack, `test_due` comes with the next ordinary
+one, unless a hold or a successful test comes first, or that pack is overdue. To drive another
+device, provide the `Head` port of head.stet.
 
 ### A stopped belt
 
@@ -114,8 +116,7 @@ filled group stay as they were.
 - **Take any pieces off the belt that haven't entered.** They'd be judged as ordinary packs, so a
   head that missed one would give no hold, and might pass it.
 - **The next test isn't put off.** The packs that carried pieces count toward the schedule, and a
-  `test_due` or `product_turned` that's been given isn't given again. If one of those packs was the
-  due one, `test_due` comes with the next ordinary pack, unless that's already overdue.
+  `test_due` or `product_turned` that's been given isn't given again.
 
 ### Following the shrimp
 
@@ -245,8 +246,8 @@ force* from its success until the next hold.
   `test_succeeded`.
 - That a burst from before the queue was last found empty counts as a restart.
 - The reasons `missed` and `overdue` in a hold, and the notices `learned`, `test_due` and
-  `test_spoiled`. That includes `test_due` after a cancel, and that a canceled test gives no
-  `test_spoiled`. Generated shifts are compared with a model.
+  `test_spoiled`. That includes `test_due` after a spoiled or canceled test, and that a canceled
+  test gives no `test_spoiled`. Generated shifts are compared with a model.
 
 ## Speed
 

@@ -28,8 +28,8 @@ pub type Audit {
   // The packs that had entered when their tests were canceled, until each has had its verdict.
   canceled_pieces: Map<Int, Piece> = Map(),
 
-  // The due pack was in a test that was canceled, so nothing has yet reminded the caller.
-  owes_due_notice: Bool = false,
+  // Whether `test_due` has been given since the last successful test.
+  has_reminded: Bool = false,
 }
   claim if @running is some(running) { @has_no_canceled_piece_after(running.first_pack - 1) }
 
@@ -38,8 +38,6 @@ pub fn Audit.new(schedule: Schedule, packs_out: Size) -> Audit {
 }
 
 pub fn Audit.is_testing(self) -> Bool { @running is not none }
-
-fn Audit.due_pack(self) -> Int { @last_good_test + @schedule.packs_between_tests }
 
 pub spec fn Audit.pieces_found(self) -> Int { @running?.pieces_found else 0 }
 pub spec fn Audit.first_test_pack(self) -> Int? { @running?.first_pack }
@@ -80,7 +78,6 @@ pub fn Audit.cancel_test(edit self, packs_judged: Size, packs_in: Int) {
     pack = running.first_pack + at
     if pack > packs_in { break }
     if pack > packs_judged { @canceled_pieces[pack] = piece }
-    if pack == @due_pack() { @owes_due_notice = true }
   }
 }
 
@@ -116,17 +113,18 @@ pub fn Audit.record_piece(edit self, pack: Size, piece: Piece, finding: Finding)
   if not has_found_all { return :notice(:test_spoiled) }
   @last_good_test = pack
   @is_trusted = true
-  @owes_due_notice = false
+  @has_reminded = false
   :notice(:test_succeeded)
 }
 
 // Counts a pack that carries no test piece against the schedule.
 pub fn Audit.record_pack(edit self, pack: Size) -> Event? {
   if not @is_trusted { return none }
-  due_at = @due_pack()
+  due_at = @last_good_test + @schedule.packs_between_tests
   if pack > due_at + @schedule.grace_packs { return @hold_up_to(pack, :overdue) }
-  if pack > due_at and replace(edit @owes_due_notice, false) { return :notice(:test_due) }
-  if pack == due_at { :notice(:test_due) } else { none }
+  if pack < due_at or @has_reminded { return none }
+  @has_reminded = true
+  :notice(:test_due)
 }
 
 // The head has restarted, so no test can ever vouch for the packs since the last one.
