@@ -1,7 +1,7 @@
 // The photo eyes lose sight of a pack that they haven't counted out, so it's still inside.
 
-import metalcheck { Event }
-import ./rig { Change, Rig, clean_pack }
+import metalcheck { Event, Hold }
+import ./rig { Change, Rig, clean_pack, swinging_pack }
 
 // The driver learns of the pack from a burst, or from a status while samples are being lost.
 fn hide_pack(edit rig: Rig, is_seen_in_burst: Bool) {
@@ -51,6 +51,24 @@ test "a test begins after the pack, so that its last piece isn't taken for shrim
   expect rig.begin_test() == 7
   rig.head.end_pack()
   expect rig.send(clean_pack(), 3).has(:verdict(9, :test_piece(:stainless, :missed)))
+}
+
+test "a test begins after the pack, even if only queued samples show it" {
+  var rig = Rig.tested()
+  expect rig.send(clean_pack(), 2) == [:verdict(6, :pass), :verdict(7, :pass)]
+  rig.head.is_occupied = true
+  rig.head.queue_burst(clean_pack())
+  rig.head.is_occupied = false
+  rig.head.queue_silence()
+  expect rig.begin_test() == 8  // It's one too low, as README.md warns.
+  rig.head.end_pack()
+  expect rig.poll() + rig.send(swinging_pack(1000, 1000), 2) + rig.send(clean_pack()) == [
+    :verdict(8, :unreadable(:incomplete)),
+    :verdict(9, :test_piece(:ferrous, :found)),
+    :verdict(10, :test_piece(:non_ferrous, :found)),
+    :verdict(11, :test_piece(:stainless, :missed)),
+    :hold(Hold { first_pack: 6, last_pack: 11, reason: :missed(:stainless) }),
+  ]
 }
 
 test "the pack doesn't pass on the samples that come once it's seen again" {
