@@ -1,12 +1,26 @@
-// Drawn runs in which tests are begun and canceled while packs are inside and polling is behind.
+// Drawn runs in which tests are begun and canceled while packs are inside, in sight or not, and
+// polling is behind.
+//
 // What's expected here comes from the rules, and calls none of the driver's code.
 
 import metalcheck { Event, Finding, Hold, HoldReason, Piece, Schedule, Verdict }
+import metalcheck/head { Aperture }
 import ./rig { Rig, clean_pack, metal_pack }
 
 type Kind = clean | metal | unread
 type FewPacks = Int where 1 <= it <= 3
-type Step = enter(Kind) | pieces(FewPacks) | leave | begin_test | cancel_test | poll_once | poll
+
+type Step =
+  | enter(Kind)
+  | pieces(FewPacks)
+  | enter_and_hide
+  | blink  // The eyes lose sight of the pack that's inside, or see it again.
+  | leave
+  | begin_test
+  | cancel_test
+  | poll_once
+  | poll
+
 type Interval = Int where 1 <= it <= 6
 type Grace = Int where 0 <= it <= 4
 
@@ -26,14 +40,29 @@ fn Run.is_testing(self) -> Bool {
     and not @events.any(event => event is :verdict(pack, _) and pack == latest.first_pack + 2)
 }
 
+fn Run.has_pack_inside(self) -> Bool { @rig.head.packs_out + 1 < @next_pack() }
+
+// Whether a pack is inside that nothing the driver has read shows.
+fn Run.has_unseen_pack(self) -> Bool {
+  inside = Aperture { packs_out: @rig.head.packs_out, is_occupied: true }
+  @has_pack_inside() and not @rig.head.reports.any(seen => seen.aperture == inside)
+}
+
 fn Run.leave(edit self) {
-  if @rig.head.is_occupied { @rig.head.end_pack() }
+  if @has_pack_inside() { @rig.head.end_pack() }
+}
+
+fn Run.blink(edit self) {
+  if not @has_pack_inside() { return }
+  @entries[@entries.size - 1].kind = :unread
+  @rig.head.is_occupied = not @rig.head.is_occupied
+  @rig.head.queue_silence()
 }
 
 fn Run.enter(edit self, kind: Kind) {
+  @leave()
   is_piece = @is_testing() and @next_pack() < @tests[@tests.size - 1].first_pack + 3
   @entries.push(Entry { kind, test: if is_piece { @tests.size - 1 } else { none } })
-  @leave()
   @rig.head.is_occupied = true
   @rig.head.queue_burst(match kind {
     :clean => clean_pack()
@@ -46,15 +75,22 @@ fn Run.do_step(edit self, step: Step) {
   match step {
     :enter(kind) => @enter(kind)
     :pieces(count) => for _ in 0..count { @enter(:metal) }
+    :enter_and_hide => {
+      @enter(:clean)
+      @blink()
+    }
+    :blink => @blink()
     :leave => @leave()
     :begin_test if @is_testing() => expect @rig.begin_test() fails :test_under_way
     :begin_test => {
-      expect @rig.begin_test() == @next_pack()
+      first_pack = @rig.begin_test()
+      expect first_pack == @next_pack() - Int(@has_unseen_pack())
       @tests.push(Test { first_pack: @next_pack() })
     }
     :cancel_test if @is_testing() => {
       @rig.cancel_test()
       @tests[@tests.size - 1].is_canceled = true
+      if @has_unseen_pack() { @entries[@entries.size - 1].test = none }
     }
     :cancel_test => expect @rig.cancel_test() fails :no_test
     :poll_once => if @rig.poll_once() is some(event) { @events.push(event) }
@@ -125,7 +161,7 @@ fn Model.judge_piece(edit self, pack: Size, kinds: [Kind], is_canceled: Bool) {
 test "whenever tests are begun and canceled, the events match a simple model" (
   packs_between_tests: Interval,
   grace_packs: Grace,
-  steps: [Step; 32],
+  steps: [Step; 40],
 ) {
   schedule = Schedule { packs_between_tests, grace_packs }
   var run = Run { rig: Rig.tested(schedule) }, model = Model { schedule }
