@@ -55,8 +55,9 @@ None.
 - A pack with more than `max_samples` is only `too_long` if it isn't unbalanced, overloaded or
   incomplete. It's never `metal` or `weak`.
 - A pack is still inside if the eyes lose sight of it without counting it out. So a balance waits
-  for it, and a test begins after it. A hand that trips the eyes counts as such a pack: it stalls a
-  balance, and just before `begin_test` it makes the test begin one pack late, which ends in a hold.
+  for it, and a test begins after it, even if only queued samples show it. A hand that trips the
+  eyes counts as such a pack: it stalls a balance, and just before `begin_test` it makes the test
+  begin one pack late, which ends in a hold.
 - The gate is closed during a balance, and stays closed after a failed one. A pack that gets in
   anyway is `unreadable(unbalanced)`.
 - A balance starts when the empty aperture reads over 2,048 counts, and ends within 256. One that

@@ -89,6 +89,14 @@ speed, as in `Settings { min_samples: 150, max_samples: 400 }` for the simulator
 **A shorter stop goes unseen:** a pack that stays within `max_samples` is judged and learned from
 like any other, drift and all. If it's set below `min_samples`, no pack is readable.
 
+### Beginning a test
+
+`begin_test()` doesn't wait for polling to catch up, and returns the number of the test's first
+pack. **That number is one too low** if a pack has entered since the last poll, and the eyes have
+lost sight of it without counting it out. The test still begins after that pack, as it would have
+if you had polled first. So go by the verdicts, which name each piece, or poll until none before
+you call it.
+
 ### An unreadable test pack
 
 The driver can't tell a test pack that it couldn't read from one that the eyes counted but that

@@ -6,7 +6,7 @@
 pub module
 
 import ./head { Aperture, Buffer, Burst, Head }
-import ./core/audit { Audit }
+import ./core/audit { Audit, Entry, Start }
 import ./core/coils { Coils }
 import ./core/counters { Counters }
 import ./core/events
@@ -211,6 +211,16 @@ spec fn Driver.history(self) -> History {
   }
 }
 
+spec fn entry_of(pack: Int, history: History) -> Entry? {
+  if history.samples_of(pack) > 0 { Entry { pack, clock: history.start_of(pack) } } else { none }
+}
+
+// The entry of the pack that's been judged since then, if there is one.
+spec fn Driver.entry_since(self, earlier: Driver) -> Entry? {
+  if @packs_judged() == earlier.packs_judged() { return none }
+  entry_of(@packs_judged(), @tracker.history)
+}
+
 // What's known of the next pack, if this is all that the head had delivered by the time `clock`.
 spec fn Driver.evidence(self, history: History, sightings: Sightings, clock: Int) -> Evidence {
   pack = @packs_judged() + 1
@@ -223,7 +233,7 @@ spec fn Driver.evidence(self, history: History, sightings: Sightings, clock: Int
     max_samples: @settings.max_samples,
     are_coils_usable: @coils.are_usable(),
     product: @product,
-    piece: @audit.promised_piece(pack),
+    piece: @audit.promised_piece(pack, entry_of(pack, history)),
     is_test_in_force: @is_trusted() and not @is_overdue(pack),
     last_unreadable_piece: @audit.last_unreadable_piece,
   }
@@ -242,14 +252,15 @@ spec fn bursts_read() -> [Burst] {
 }
 
 // Says that the next three packs to enter the aperture carry the ferrous, non-ferrous and stainless
-// pieces, in that order. Returns the number of the first.
+// pieces, in that order. Returns the number of the first. That's one too low if a pack is inside
+// that only queued samples show, but the test still begins after that pack.
 pub fn Driver.begin_test(edit self) -> Int fails Refusal uses Head {
   claim if succeeds {
-    (old @audit).first_test_pack() is none
-      and @audit.first_test_pack() == result
+    (old @audit).start_under_way() is none
       and @audit.pieces_found() == 0
       and result > @packs_judged()
       and last Head.status() returned seen
+      and @audit.start_under_way() == Start { named_pack: result, clock: seen.clock }
       and result - 1
         == max(old @counters.packs_in, seen.aperture.packs_out + Int(seen.aperture.is_occupied))
   } else {
@@ -258,12 +269,12 @@ pub fn Driver.begin_test(edit self) -> Int fails Refusal uses Head {
 
   // The packs ahead of the test keep any pieces that a canceled one left in them.
   claim if succeeds {
-    every pack: Int {
-      @audit.promised_piece(pack)
+    every pack: Int, entry: Entry? {
+      @audit.promised_piece(pack, entry)
         == if pack < result {
-          (old @audit).promised_piece(pack)
+          (old @audit).promised_piece(pack, entry)
         } else {
-          @audit.piece_under_way(pack)
+          @audit.piece_under_way(pack, entry)
         }
     }
   }
@@ -278,7 +289,7 @@ pub fn Driver.begin_test(edit self) -> Int fails Refusal uses Head {
   if not @product.is_learned() { fail :still_learning }
   if @audit.is_testing() { fail :test_under_way }
   first_pack = 1 + (@count_packs_in() else fail :head_restarted)
-  @audit.begin_test(first_pack)
+  @audit.begin_test(first_pack, @counters.clock)
   first_pack
 }
 
@@ -287,8 +298,8 @@ pub fn Driver.begin_test(edit self) -> Int fails Refusal uses Head {
 // succeed.
 pub fn Driver.cancel_test(edit self) fails CancelRefusal uses Head {
   claim (fails :head_restarted) == not @is_running()
-  claim (fails :no_test) == (@is_running() and (old @audit).first_test_pack() is none)
-  claim if succeeds { @audit.first_test_pack() is none } else { identical(@audit, old @audit) }
+  claim (fails :no_test) == (@is_running() and (old @audit).start_under_way() is none)
+  claim if succeeds { @audit.start_under_way() is none } else { identical(@audit, old @audit) }
 
   // No piece that has entered is taken for shrimp, and no later pack is taken for a piece.
   claim if succeeds {
@@ -298,10 +309,14 @@ pub fn Driver.cancel_test(edit self) fails CancelRefusal uses Head {
   }
 
   claim if succeeds {
-    every pack: Int {
+    every pack: Int, entry: Entry? {
       if pack > @packs_judged() {
-        @audit.promised_piece(pack)
-          == if pack <= @counters.packs_in { (old @audit).promised_piece(pack) } else { none }
+        @audit.promised_piece(pack, entry)
+          == if pack <= @counters.packs_in {
+            (old @audit).promised_piece(pack, entry)
+          } else {
+            none
+          }
       }
     }
   }
@@ -508,29 +523,35 @@ pub fn Driver.poll(edit self) -> Event? fails HeadRestarted uses Head {
 
   claim if succeeds and result is some(:notice(:test_succeeded)) { result == old @follow_up }
 
-  // Just the packs that `begin_test` named are judged as pieces, unless a cancel came before they
-  // entered. The third of the test that's under way ends it.
+  // Just the three packs to enter after `begin_test` are judged as pieces, unless a cancel came
+  // before they entered. The third of the test that's under way ends it.
   claim if succeeds and result is some(:verdict(pack, verdict)) {
-    (old @audit).promised_piece(pack) == if verdict is :test_piece(piece, _) { piece } else { none }
+    (old @audit).promised_piece(pack, @entry_since(old self))
+      == if verdict is :test_piece(piece, _) { piece } else { none }
   }
 
   claim every pack: Int {
     if pack > @packs_judged() {
-      @audit.promised_piece(pack) == (old @audit).promised_piece(pack)
+      @audit.promised_piece(pack, none) == (old @audit).promised_piece(pack, @entry_since(old self))
     }
   }
 
   spec ends_test = succeeds
     and result is some(:verdict(pack, _))
-    and (old @audit).piece_under_way(pack) == :stainless
+    and (old @audit).piece_under_way(pack, none) == :stainless
 
-  claim @audit.first_test_pack() == if ends_test { none } else { (old @audit).first_test_pack() }
+  claim @audit.start_under_way()
+    == if ends_test {
+      none
+    } else {
+      (old @audit).start_under_way()?.after(@entry_since(old self))
+    }
 
   // A test only succeeds as its third piece is found, and no other verdict counts as a piece found.
   // Nor does a canceled test's piece, since that test is no longer under way.
   spec finds_piece = succeeds
     and result is some(:verdict(pack, :test_piece(_, :found)))
-    and (old @audit).piece_under_way(pack) is not none
+    and (old @audit).piece_under_way(pack, none) is not none
 
   claim @audit.pieces_found() <= (old @audit).pieces_found() + Int(finds_piece)
   claim if @last_good_test() != (old self).last_good_test()
@@ -547,7 +568,9 @@ pub fn Driver.poll(edit self) -> Event? fails HeadRestarted uses Head {
 
   // A pack passes only under a test that's still in force, and never if it carries a piece.
   claim if succeeds and result is some(:verdict(pack, :pass)) {
-    (old self).is_trusted() and (old @audit).promised_piece(pack) is none and not @is_overdue(pack)
+    (old self).is_trusted()
+      and (old @audit).promised_piece(pack, @entry_since(old self)) is none
+      and not @is_overdue(pack)
   }
 
   // A pack that passes is in doubt until a later test succeeds or it's put on hold, and none is in
@@ -636,6 +659,7 @@ fn Driver.wind_down(edit self) -> Event {
     return @audit.record_restart(@packs_judged()) else fail HeadRestarted {}
   }
 
+  @note_entry()
   @tracker.abandon()
   @judge(Reading {})
 }
@@ -681,6 +705,7 @@ fn Driver.finish_pack(edit self, left_by: Size) -> Event {
   prove gathered.is_amplifier_overloaded == evidence.history.has_flagged_overload(evidence.pack)
   prove gathered.extent.is_clipped() == evidence.history.has_clipping(evidence.pack)
   prove gathered.extent == evidence.extent()
+  @note_entry()
   var reading = @tracker.finish(left_by)
   prove reading.samples == 0
     or reading.has_lost_samples
@@ -692,6 +717,12 @@ fn Driver.finish_pack(edit self, left_by: Size) -> Event {
   }
 
   @judge(reading)
+}
+
+// Tells the audit when the next pack entered, which may have been before a test was begun.
+fn Driver.note_entry(edit self) {
+  if @tracker.reading.samples == 0 { return }
+  @audit.note_entry(Entry { pack: @packs_judged() + 1, clock: @tracker.reading.start })
 }
 
 // Judges the pack that the tracker has just ended.

@@ -9,8 +9,38 @@ pub data Schedule {
   grace_packs: Size = 600,
 } where packs_between_tests >= 1
 
-// A test is one pack for each piece, in the order of `Piece.all`.
-type Test { first_pack: Int, pieces_found: Size = 0, has_missed: Bool = false }
+// The first of a pack's samples to come.
+pub data Entry { pack: Int, clock: Int }
+
+// Where a test's packs begin. It has one for each piece, in the order of `Piece.all`.
+pub data Start {
+  named_pack: Int,  // The one after the last that had been seen when the test was begun.
+  clock: Int,       // The head's, at that time.
+
+  // Samples that were still queued then have shown that the named pack had already entered.
+  skips_named_pack: Bool = false,
+}
+
+// What's known of a start once this entry is.
+pub spec fn Start.after(self, entry: Entry?) -> Start {
+  had_entered = entry is some(first) and first.pack == @named_pack and first.clock < @clock
+  Start { ..self, skips_named_pack: @skips_named_pack or had_entered }
+}
+
+spec fn Start.promised_piece(self, pack: Int) -> Piece? {
+  match pack - @named_pack - Int(@skips_named_pack) {
+    0 => :ferrous
+    1 => :non_ferrous
+    2 => :stainless
+    else => none
+  }
+}
+
+fn Start.note_entry(edit self, entry: Entry) {
+  if entry.pack == @named_pack and entry.clock < @clock { @skips_named_pack = true }
+}
+
+type Test { start: Start, pieces_found: Size = 0, has_missed: Bool = false }
 
 pub type Audit {
   pub readonly schedule: Schedule,
@@ -25,13 +55,13 @@ pub type Audit {
   pub readonly last_unreadable_piece: Size? = none,
   running: Test? = none,
 
-  // The packs that had entered when their tests were canceled, until each has had its verdict.
-  canceled_pieces: Map<Int, Piece> = Map(),
+  // The packs that may have brought in a canceled test's pieces, until each has had its verdict.
+  canceled: Map<Int, Start> = Map(),
 
   // Whether `test_due` has been given since the last successful test.
   has_reminded: Bool = false,
 }
-  claim if @running is some(running) { @has_no_canceled_piece_after(running.first_pack - 1) }
+  claim if @running is some(running) { @has_no_canceled_piece_after(running.start.named_pack - 1) }
 
 pub fn Audit.new(schedule: Schedule, packs_out: Size) -> Audit {
   Audit { schedule, last_good_test: packs_out }
@@ -40,52 +70,56 @@ pub fn Audit.new(schedule: Schedule, packs_out: Size) -> Audit {
 pub fn Audit.is_testing(self) -> Bool { @running is not none }
 
 pub spec fn Audit.pieces_found(self) -> Int { @running?.pieces_found else 0 }
-pub spec fn Audit.first_test_pack(self) -> Int? { @running?.first_pack }
+pub spec fn Audit.start_under_way(self) -> Start? { @running?.start }
 
 pub spec fn Audit.has_no_canceled_piece_after(self, last_pack: Int) -> Bool {
   every pack: Int {
-    if @canceled_pieces.has(pack) { pack <= last_pack }
+    if @canceled.has(pack) { pack <= last_pack }
   }
 }
 
-// What the callers of `begin_test` and `cancel_test` were told. Claims use this to check
-// `piece_in`.
-pub spec fn Audit.promised_piece(self, pack: Int) -> Piece? {
-  @canceled_pieces.get(pack) else @piece_under_way(pack)
+// What the callers of `begin_test` and `cancel_test` were told, once this entry is known. Claims
+// use this to check `piece_in`.
+pub spec fn Audit.promised_piece(self, pack: Int, entry: Entry?) -> Piece? {
+  start = @canceled.get(pack) else return @piece_under_way(pack, entry)
+  start.after(entry).promised_piece(pack)
 }
 
 // The pack's piece, if it belongs to the test that's under way.
-pub spec fn Audit.piece_under_way(self, pack: Int) -> Piece? {
-  match pack - try @first_test_pack() {
-    0 => :ferrous
-    1 => :non_ferrous
-    2 => :stainless
-    else => none
-  }
+pub spec fn Audit.piece_under_way(self, pack: Int, entry: Entry?) -> Piece? {
+  start = try @start_under_way()
+  start.after(entry).promised_piece(pack)
 }
 
-pub fn Audit.begin_test(edit self, first_pack: Int) {
+pub fn Audit.begin_test(edit self, named_pack: Int, clock: Int) {
   require not @is_testing()
-  proved require @has_no_canceled_piece_after(first_pack - 1)
+  proved require @has_no_canceled_piece_after(named_pack - 1)
 
-  @running = Test { first_pack }
+  @running = Test { start: Start { named_pack, clock } }
 }
 
 // Ends the test under way. Those of its packs that have entered still carry their pieces.
 pub fn Audit.cancel_test(edit self, packs_judged: Size, packs_in: Int) {
   running = @running.take() else panic("only a test that's under way is canceled")
-  for at, piece in Piece.all {
-    pack = running.first_pack + at
-    if pack > packs_in { break }
-    if pack > packs_judged { @canceled_pieces[pack] = piece }
+
+  // There's one pack more than there are pieces, since the named one may yet be skipped.
+  for at in 0..Piece.all.size + 1 {
+    pack = running.start.named_pack + at
+    if packs_judged < pack <= packs_in { @canceled[pack] = running.start }
   }
+}
+
+// A test's pieces come after any pack that had entered when it was begun. Each pack's entry has to
+// be noted before its verdict.
+pub fn Audit.note_entry(edit self, entry: Entry) {
+  if edit @running is some(running) { running.start.note_entry(entry) }
+  for _, edit start in @canceled { start.note_entry(entry) }
 }
 
 // The test piece that a pack carries, if any.
 pub fn Audit.piece_in(self, pack: Size) -> Piece? {
-  if @canceled_pieces.get(pack) is some(piece) { return piece }
-  running = try @running
-  try Piece.all.get(pack - running.first_pack)
+  start = try (@canceled.get(pack) else @running?.start)
+  try Piece.all.get(pack - start.named_pack - Int(start.skips_named_pack))
 }
 
 // An unreadable test pack may have been a false count, which makes each piece after it come late.
@@ -97,7 +131,7 @@ pub fn Audit.record_piece(edit self, pack: Size, piece: Piece, finding: Finding)
   if finding is :unreadable(_) { @last_unreadable_piece = pack }
 
   // A canceled test vouches for nothing, but a piece that it misses still casts doubt.
-  if @canceled_pieces.swap_remove(pack) is not none {
+  if @canceled.swap_remove(pack) is not none {
     return if finding is :missed { @hold_up_to(pack, :missed(piece)) } else { none }
   }
 
@@ -119,6 +153,7 @@ pub fn Audit.record_piece(edit self, pack: Size, piece: Piece, finding: Finding)
 
 // Counts a pack that carries no test piece against the schedule.
 pub fn Audit.record_pack(edit self, pack: Size) -> Event? {
+  _ = @canceled.swap_remove(pack)
   if not @is_trusted { return none }
   due_at = @last_good_test + @schedule.packs_between_tests
   if pack > due_at + @schedule.grace_packs { return @hold_up_to(pack, :overdue) }

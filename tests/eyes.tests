@@ -1,7 +1,7 @@
 // The photo eyes lose sight of a pack that they haven't counted out, so it's still inside.
 
 import metalcheck { Event, Hold }
-import ./rig { Change, Rig, clean_pack, swinging_pack }
+import ./rig { Change, Rig, ScriptedHead, clean_pack, metal_pack, swinging_pack }
 
 // The driver learns of the pack from a burst, or from a status while samples are being lost.
 fn hide_pack(edit rig: Rig, is_seen_in_burst: Bool) {
@@ -53,13 +53,17 @@ test "a test begins after the pack, so that its last piece isn't taken for shrim
   expect rig.send(clean_pack(), 3).has(:verdict(9, :test_piece(:stainless, :missed)))
 }
 
-test "a test begins after the pack, even if only queued samples show it" {
-  var rig = Rig.tested()
-  expect rig.send(clean_pack(), 2) == [:verdict(6, :pass), :verdict(7, :pass)]
+fn hide_pack_unpolled(edit rig: Rig) {
   rig.head.is_occupied = true
   rig.head.queue_burst(clean_pack())
   rig.head.is_occupied = false
   rig.head.queue_silence()
+}
+
+test "a test begins after the pack, even if only queued samples show it" {
+  var rig = Rig.tested()
+  expect rig.send(clean_pack(), 2) == [:verdict(6, :pass), :verdict(7, :pass)]
+  hide_pack_unpolled(edit rig)
   expect rig.begin_test() == 8  // It's one too low, as README.md warns.
   rig.head.end_pack()
   expect rig.poll() + rig.send(swinging_pack(1000, 1000), 2) + rig.send(clean_pack()) == [
@@ -69,6 +73,31 @@ test "a test begins after the pack, even if only queued samples show it" {
     :verdict(11, :test_piece(:stainless, :missed)),
     :hold(Hold { first_pack: 6, last_pack: 11, reason: :missed(:stainless) }),
   ]
+}
+
+test "so does one that's canceled before the next poll, with all of its pieces in" {
+  var rig = Rig.tested()
+  hide_pack_unpolled(edit rig)
+  _ = rig.begin_test()
+  rig.head.end_pack()
+  for samples in [metal_pack(), metal_pack(), clean_pack()] { rig.head.queue_pack(samples) }
+  rig.cancel_test()
+  expect rig.poll() == [
+    :verdict(6, :unreadable(:incomplete)),
+    :verdict(7, :test_piece(:ferrous, :found)),
+    :verdict(8, :test_piece(:non_ferrous, :found)),
+    :verdict(9, :test_piece(:stainless, :missed)),
+    :hold(Hold { first_pack: 6, last_pack: 9, reason: :missed(:stainless) }),
+  ]
+}
+
+test "once those samples have been read, the pack isn't a piece even if the head restarts" {
+  var rig = Rig.tested()
+  hide_pack_unpolled(edit rig)
+  _ = rig.begin_test()
+  expect rig.poll() == []
+  rig.head = ScriptedHead {}
+  expect rig.poll_once() == :verdict(6, :unreadable(:incomplete))
 }
 
 test "the pack doesn't pass on the samples that come once it's seen again" {
