@@ -1,6 +1,7 @@
 // The photo eyes lose sight of a pack that they haven't counted out, so it's still inside.
 
-import metalcheck { Event, Hold }
+import metalcheck { Driver, Event, Hold, Settings }
+import metalcheck/head { Head }
 import ./rig { Change, Rig, ScriptedHead, clean_pack, metal_pack, swinging_pack }
 
 // The driver learns of the pack from a burst, or from a status while samples are being lost.
@@ -115,6 +116,41 @@ test "a balance waits for a pack that was only seen slipping in as the gate clos
   rig.head.queue_silence()
   expect rig.poll() == []
   expect rig.head.trims_written == trims_written
+}
+
+// Nothing is written until pack 6 has been counted out, and then the balance goes on.
+fn expect_balance_to_wait(edit rig: Rig, flaw: metalcheck.Flaw) {
+  trims_written = rig.head.trims_written
+  for _ in 0..3 {
+    expect rig.poll() == []
+    expect rig.head.trims_written == trims_written
+    rig.head.queue_silence()
+  }
+
+  rig.head.end_pack()
+  expect rig.poll() == [:verdict(6, :unreadable(flaw))]
+  while rig.poll() != [:notice(:balanced)] { rig.head.queue_silence() }
+}
+
+test "a balance waits for a pack that slipped in and out of sight during one poll" {
+  var rig = Rig.tested()
+  rig.driver.rebalance()
+  rig.head.is_occupied = true
+  rig.head.queue_burst(clean_pack())
+  rig.head.is_occupied = false
+  rig.head.queue_burst([(0, 0)])
+
+  // Those five samples are taken just after the poll's first status.
+  rig.head.clock -= 5
+  rig.head.change_after(1, Change { clock: 5 })
+  expect_balance_to_wait(edit rig, :incomplete)
+}
+
+test "a new driver's balance waits for a pack that only the samples from before its start show" {
+  var rig = Rig.tested()
+  hide_pack_unpolled(edit rig)
+  rig.driver = with Head = edit rig.head { Driver.start(Settings { min_samples: 4 }) }
+  expect_balance_to_wait(edit rig, :unbalanced)
 }
 
 test "a pack with lost samples doesn't pass if it was only seen as the one before was judged" {

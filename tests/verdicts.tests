@@ -1,6 +1,6 @@
 import metalcheck { HeadRestarted }
 import metalcheck/simulator { Echo, Faults, Line, Pack }
-import ./plant { Plant, clean }
+import ./plant { Plant, clean, verdicts }
 
 test "clean packs pass, even if they touch" {
   var plant = Plant.tested()
@@ -136,6 +136,15 @@ test "on a slow bus, no pack slips in between the check of the aperture and a tr
   events = plant.poll() + plant.run(5000)
   expect events.size == 3 and events.has(:notice(:balanced))
   expect events.has(:verdict(14, :pass)) and events.has(:verdict(15, :pass))
+}
+
+test "a balance ends on a slow bus, where the queue is never empty" {
+  var plant = Plant.with_defaults()
+  plant.line.faults.bus_delay = 3
+  plant.send_halfway()
+  plant.driver.rebalance()
+  expect plant.send(List.filled(19, clean))
+    == [:verdict(54, :pass), :notice(:balanced)] + verdicts(55, 73, :pass)
 }
 
 test "each balance that can't go on is reported once, and finishes when it can" {
