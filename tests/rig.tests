@@ -80,6 +80,19 @@ pub fn ScriptedHead.queue_burst(edit self, samples: [Sample], is_overloaded: Boo
   @clock += samples.size
 }
 
+// Adds a sample to the newest burst, if it can be part of that.
+pub fn ScriptedHead.queue_sample(edit self, sample: Sample) {
+  if @queue.last() is some((burst, samples))
+      and burst.start + burst.size == @clock
+      and burst.aperture == @aperture()
+      and burst.size < head.max_burst {
+    @queue[@queue.size - 1] = (Burst { ..burst, size: burst.size + 1 }, samples + [sample])
+    @clock += 1
+  } else {
+    @queue_burst([sample])
+  }
+}
+
 pub fn ScriptedHead.queue_silence(edit self) { @queue_burst(List.filled(32, (i16(0), i16(0)))) }
 
 // Counts out the pack that's inside.
