@@ -6,7 +6,7 @@ None.
 ## Rules that must always hold
 1. Every pack gets exactly one verdict.
 2. A pack whose reading was overloaded or incomplete never passes.
-3. The coils are never rebalanced with a pack inside.
+3. The coils are never rebalanced with a pack inside, even one that only queued samples show.
 4. A missed test piece puts every pack since the last successful test on hold.
 5. No pack passes unless a test has succeeded, none has been missed since, and the next isn't
    overdue.
@@ -101,4 +101,5 @@ None.
   successful test to the last with a verdict. There's none if there's no such pack, if no test has
   succeeded, or if a hold has been given since.
 - The driver saves nothing. A new one balances, learns and tests afresh, and its holds begin with
-  its own first pack.
+  its own first pack. It only looks at the samples from before its start for a pack that's still
+  inside, which its first balance waits for.

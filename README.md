@@ -158,6 +158,11 @@ a test. It comes once at most between two successful tests, gives no hold and mo
   closed gate, and gives `balance_slow`. To clear that, put a pack through the aperture from past
   the gate, so that the eyes count it out. It's rejected, and the balance goes on. Or start a new
   driver, and hold the old one's packs as below.
+- **A pack that leaves no trace.** One that no status showed, and whose samples were all lost, can't
+  be known of until it's counted out. A trim can be written with it inside, and a test that's begun
+  meanwhile takes it for the ferrous piece, and is spoiled. Samples are also lost to the driver if
+  they're still queued at a restart, if an earlier driver read them, or if they're taken between
+  the last read of `Driver.start` and its clearing of the queue.
 - **A restart.** If the head restarts, `poll` closes the gate, rejects the packs that it still owes
   a verdict, holds those since the last successful test, and then fails. Poll until it does, and
   then start a new driver. **A new driver's holds and tests never cover an earlier driver's packs.**
@@ -224,10 +229,8 @@ force* from its success until the next hold.
 
 - **At the head.** It's up to the head that its eyes notice each pack, that it flags each overload,
   that its samples are fresh, that a closed gate keeps packs out, and that its calls return.
-- **At a pack that hasn't been seen.** If the eyes lose sight of a pack while the only burst that
-  shows it is still queued, the driver takes the aperture to be empty. A trim can then be written
-  with that pack inside. A test can also begin one pack early, so that a missed stainless piece
-  passes with no hold (REVIEWS.md). Polling until none just before `begin_test` narrows that gap.
+- **At a pack that leaves no trace.** The proofs cover the packs that the head reports. See "What to
+  watch for".
 - **At the caller.** It has to keep polling, divert the packs, act on holds, put the right pieces
   through, and leave the head to the driver.
 - **At the learned figures.** The proofs apply the direction and the limits, but don't show that

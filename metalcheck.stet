@@ -5,10 +5,10 @@
 
 pub module
 
-import ./head { Aperture, Buffer, Burst, Head }
+import ./head { Aperture, Buffer, Burst, Head, Status }
 import ./core/audit { Audit, Entry, Start }
 import ./core/coils { Coils }
-import ./core/counters { Counters }
+import ./core/counters { Counters, read_newest_pack }
 import ./core/events
 import ./core/history { History }
 import ./core/product { Product }
@@ -163,13 +163,18 @@ pub fn Driver.start(settings: Settings) -> Driver uses Head {
   claim Head.close_gate called and not result.coils.are_usable()
 
   Head.close_gate()
+  newest_pack = read_newest_pack()
   status = Head.clear_queue()
+
+  // A pack that has entered is inside until it's counted out, even if the eyes don't see it now.
+  is_occupied = status.aperture.is_occupied or newest_pack == status.aperture.packs_out + 1
+  aperture = Aperture { ..status.aperture, is_occupied }
   Driver {
     settings,
     tracker: Tracker.new(status),
     product: Product.new(settings.learning),
     audit: Audit.new(settings.schedule, status.aperture.packs_out),
-    counters: Counters.new(status),
+    counters: Counters.new(Status { ..status, aperture }),
   }
 }
 
@@ -629,7 +634,7 @@ pub fn Driver.poll(edit self) -> Event? fails HeadRestarted uses Head {
     if answer is some(burst) { @counters.have_counted(burst.aperture) }
   }
 
-  @coils.adjust(edit @counters, @packs_judged())
+  @coils.adjust(edit @counters, @packs_judged(), drained: status)
   prove if Head.write_trim called { not @coils.are_usable() }  // Only `adjust` writes trims.
   prove @counters.have_reached(status)
   prove every Head.status() returned seen { @counters.have_heeded(seen) }

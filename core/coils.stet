@@ -1,6 +1,6 @@
 // Balances the coils, and watches them for drift. Only this module writes the trims.
 
-import ../head { Buffer, Burst, Component, Head, Trim }
+import ../head { Buffer, Burst, Component, Head, Status, Trim }
 import ./counters { Counters }
 import ./history { Delivery }
 
@@ -132,7 +132,9 @@ pub fn Coils.has_become_slow(edit self, clock: Size) -> Bool {
 
 // Writes the trims that a balance is waiting to try, if it's safe to. It waits for the verdict on
 // each pack that has been seen, since one may still have samples queued, or be inside unseen.
-pub fn Coils.adjust(edit self, edit counters: Counters, packs_judged: Size) uses Head {
+// `drained` is a status whose samples have all been read or lost.
+pub fn Coils.adjust(edit self, edit counters: Counters, packs_judged: Size, drained: Status)
+    uses Head {
   claim before Head.write_trim(_, _) {
     last Head.status() returned seen and seen.is_gate_closed and not seen.aperture.is_occupied
   }
@@ -150,6 +152,10 @@ pub fn Coils.adjust(edit self, edit counters: Counters, packs_judged: Size) uses
   status = counters.read_status(packs_judged)
   if not status.is_gate_closed or status.aperture.is_occupied { return }
   if counters.show_restart or counters.packs_in != packs_judged { return }
+
+  // Samples from before the gate closed may show a pack that's now out of sight, so they have to be
+  // read first. Later ones needn't be, and on a slow bus there are always some.
+  if not drained.is_gate_closed and status.clock > drained.clock { return }
 
   Head.write_trim(:in_phase, @search.trims[0])
   Head.write_trim(:quadrature, @search.trims[1])

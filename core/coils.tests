@@ -11,8 +11,9 @@ fn Coils.run(edit self, edit line: Line, samples: Int = 6000) -> Outcome? {
         if @listen(burst, buffer) is some(outcome) { return outcome }
       }
 
-      var counters = Counters.new(Head.status())
-      @adjust(edit counters, packs_judged: counters.packs_out)
+      drained = Head.status()
+      var counters = Counters.new(drained)
+      @adjust(edit counters, counters.packs_out, drained)
     }
   }
 
@@ -87,6 +88,9 @@ test "no trim is written while a pack that has left still needs its verdict" {
   var counters = with Head = edit line { Counters.new(Head.status()) }
   line.feed()
   line.run(400)
-  with Head = edit line { coils.adjust(edit counters, packs_judged: 0) }
+  with Head = edit line {
+    coils.adjust(edit counters, packs_judged: 0, drained: Head.status())
+  }
+
   expect line.trims_written == 0
 }

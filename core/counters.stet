@@ -4,7 +4,7 @@
 // Comparing them with the driver's own progress isn't enough, since that's far behind when samples
 // are lost or polling is late. A pack could then take the number of one that had left unread.
 
-import ../head { Aperture, Burst, Head, Status }
+import ../head { Aperture, Buffer, Burst, Head, Status }
 import ./sightings { Sightings, are_in_order }
 
 pub type Counters {
@@ -34,6 +34,22 @@ pub fn Counters.new(status: Status) -> Counters {
 }
 
 fn packs_in(aperture: Aperture) -> Int { aperture.packs_out + Int(aperture.is_occupied) }
+
+// Takes the samples that are queued so far, and returns the number of the last pack to enter. It's
+// for a driver that's starting, and has no counters yet.
+pub fn read_newest_pack() -> Int uses Head {
+  status = Head.status()
+  var newest = packs_in(status.aperture), next_sample = 0, buffer = Buffer {}
+  while next_sample < status.clock and Head.read_burst(edit buffer) is some(burst) {
+    decreases status.clock - next_sample
+
+    newest = max(newest, packs_in(burst.aperture))
+    if burst.start < next_sample { break }
+    next_sample = burst.start + burst.size
+  }
+
+  newest
+}
 
 pub spec fn Counters.have_counted(self, aperture: Aperture) -> Bool {
   @packs_out >= aperture.packs_out and (not aperture.is_occupied or @packs_in > aperture.packs_out)
@@ -65,7 +81,7 @@ pub spec fn Counters.follow(self, earlier: Counters) -> Bool {
     and @show_restart >= earlier.show_restart
 }
 
-// Every status is read through this, so that none is overlooked.
+// Once a driver has started, every status is read through this, so that none is overlooked.
 pub fn Counters.read_status(edit self, packs_judged: Size) -> Status uses Head {
   claim @sightings.cover(result) and @sightings.keep(old @sightings, packs_judged)
   claim if (old self).rule_out(result.clock, result.aperture) {
