@@ -603,6 +603,7 @@ pub fn Driver.poll(edit self) -> Event? fails HeadRestarted uses Head {
   // On a slow bus the queue is never empty, so newer samples are left for the next call.
   while @tracker.next_sample < status.clock and @next_burst() is some(burst) {
     decreases status.clock - @tracker.next_sample
+    invariant @packs_judged() == (old self).packs_judged()
     invariant @coils.are_usable() == (old @coils).are_usable()
     invariant @unread is none or @tracker.next_sample < status.clock
     invariant @is_running() and @counters.have_reached(status)
@@ -650,13 +651,77 @@ fn Driver.has_pack_inside(self) -> Bool {
     or @counters.sightings.show_inside(@packs_judged() + 1, before: @tracker.next_sample)
 }
 
+// What the two ways of giving a verdict have in common. `poll`'s proof uses this, and so needn't
+// look inside them.
+spec fn Driver.has_given(self, event: Event, earlier: Driver) -> Bool {
+  :verdict(pack, verdict) = event else return false
+  pack == earlier.packs_judged() + 1
+    and @packs_judged() == pack
+    and @has_kept_promises(pack, verdict, earlier)
+    and @has_kept_trust(pack, verdict, earlier)
+    and rules.allow_change(earlier.product, @product, verdict, @follow_up, @owes_turn_notice)
+}
+
+spec fn Driver.has_kept_promises(self, pack: Int, verdict: Verdict, earlier: Driver) -> Bool {
+  entry = entry_of(pack, @tracker.history)
+  ends_test = earlier.audit.piece_under_way(pack, none) == :stainless
+  earlier.audit.promised_piece(pack, entry)
+      == (if verdict is :test_piece(piece, _) { piece } else { none })
+    and @audit.start_under_way()
+      == (if ends_test { none } else { earlier.audit.start_under_way()?.after(entry) })
+    and every later: Int {
+      if later > pack {
+        @audit.promised_piece(later, none) == earlier.audit.promised_piece(later, entry)
+      }
+    }
+}
+
+spec fn Driver.has_kept_trust(self, pack: Int, verdict: Verdict, earlier: Driver) -> Bool {
+  finds_piece =
+    verdict is :test_piece(_, :found) and earlier.audit.piece_under_way(pack, none) is not none
+  is_late = verdict is not :test_piece(_, _) and earlier.is_trusted() and earlier.is_overdue(pack)
+  holds = is_late or verdict is :test_piece(_, :missed)
+  (@follow_up is some(:hold(_))) == holds
+    and @audit.pieces_found() <= earlier.audit.pieces_found() + Int(finds_piece)
+    and (verdict is not :pass or @is_trusted())
+    and if @follow_up == :notice(:test_succeeded) {
+      finds_piece
+        and earlier.audit.pieces_found() == 2
+        and @is_trusted()
+        and @last_good_test() == pack
+    } else {
+      @is_trusted() == (earlier.is_trusted() and not holds)
+        and @last_good_test() == earlier.last_good_test()
+    }
+}
+
 // The head has restarted, so the packs that still need verdicts are taken to have no readings.
 // The hold comes last, so that it covers them too.
 fn Driver.wind_down(edit self) -> Event {
   proved require @counters.show_restart, not @owes_event()
   claim identical(@counters, old @counters) and @coils.are_usable() == (old @coils).are_usable()
-  claim if succeeds and result is :verdict(_, verdict) {
-    rules.allow_change(old @product, @product, verdict, @follow_up, @owes_turn_notice)
+  claim (succeeds and result is :verdict(_, _))
+    == ((old self).packs_judged() != old @counters.packs_in)
+  claim if succeeds and result is :verdict(pack, verdict) {
+    pack == (old self).packs_judged() + 1
+      and @packs_judged() == pack
+      and @has_given(result, old self)
+      and verdict is :unreadable(_) | :test_piece(_, :unreadable(_))
+  } else {
+    identical(@tracker, old @tracker)
+      and identical(@product, old @product)
+      and not @owes_event()
+      and @last_good_test() == (old self).last_good_test()
+      and @audit.has_tests_of(old @audit)
+      and succeeds == ((old self).is_trusted() and @packs_judged() > @last_good_test())
+      and @is_trusted() == ((old self).is_trusted() and fails)
+  }
+
+  claim if succeeds and result is not :verdict(_, _) {
+    result is :hold(hold)
+      and hold.first_pack == @last_good_test() + 1
+      and hold.last_pack == @packs_judged()
+      and hold.reason is :restarted
   }
 
   Head.close_gate()
@@ -680,16 +745,10 @@ fn Driver.finish_pack(edit self, left_by: Size) -> Event {
   claim result is :verdict(_, verdict) and verdict == evidence.verdict()
   claim @history() == (old self).history()
   claim identical(@counters, old @counters) and @coils.are_usable() == (old @coils).are_usable()
-  claim if result is :verdict(_, verdict) {
-    rules.allow_change(old @product, @product, verdict, @follow_up, @owes_turn_notice)
-  }
-
-  // This is claimed here too, since it shortens `poll`'s proof.
-  claim if result is :verdict(pack, :test_piece(_, :missed)) {
-    @follow_up is some(:hold(_))
-      and pack == @packs_judged()
-      and @last_good_test() == (old self).last_good_test()
-  }
+  claim @has_given(result, old self)
+  claim result is :verdict(pack, _)
+    and pack == (old self).packs_judged() + 1
+    and @packs_judged() == pack
 
   // A pack passes only if its reading is whole, isn't overloaded, and shows no metal.
   spec gathered = old @tracker.reading
@@ -710,6 +769,7 @@ fn Driver.finish_pack(edit self, left_by: Size) -> Event {
   prove gathered.is_amplifier_overloaded == evidence.history.has_flagged_overload(evidence.pack)
   prove gathered.extent.is_clipped() == evidence.history.has_clipping(evidence.pack)
   prove gathered.extent == evidence.extent()
+  prove entry_of(evidence.pack, evidence.history) == entry_of(evidence.pack, @tracker.history)
   @note_entry()
   var reading = @tracker.finish(left_by)
   prove reading.samples == 0

@@ -91,6 +91,10 @@ pub spec fn Audit.piece_under_way(self, pack: Int, entry: Entry?) -> Piece? {
   start.after(entry).promised_piece(pack)
 }
 
+pub spec fn Audit.has_tests_of(self, earlier: Audit) -> Bool {
+  identical(@running, earlier.running) and identical(@canceled, earlier.canceled)
+}
+
 pub fn Audit.begin_test(edit self, named_pack: Int, clock: Int) {
   require not @is_testing()
   proved require @has_no_canceled_piece_after(named_pack - 1)
@@ -112,6 +116,13 @@ pub fn Audit.cancel_test(edit self, packs_judged: Size, packs_in: Int) {
 // A test's pieces come after any pack that had entered when it was begun. Each pack's entry has to
 // be noted before its verdict.
 pub fn Audit.note_entry(edit self, entry: Entry) {
+  claim every pack: Int {
+    @canceled.get(pack) == (old @canceled).get(pack)?.after(entry)
+  }
+
+  claim @start_under_way() == (old self).start_under_way()?.after(entry)
+  claim @pieces_found() == (old self).pieces_found()
+
   if edit @running is some(running) { running.start.note_entry(entry) }
   for _, edit start in @canceled { start.note_entry(entry) }
 }

@@ -140,6 +140,7 @@ pub fn Coils.adjust(edit self, edit counters: Counters, packs_judged: Size, drai
   }
 
   claim if Head.write_trim called { not @are_usable() }
+  claim @are_usable() <= (old self).are_usable()
   claim counters.follow(old counters)
   claim every Head.status() returned seen {
     counters.have_heeded(seen) and (counters.show_restart or not (old counters).are_ahead_of(seen))
