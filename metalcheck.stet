@@ -252,6 +252,14 @@ spec fn has_passed_check(burst: Burst) -> Bool {
   last Counters.check_burst(checked, burst, _, _) returned _ and not checked.show_restart
 }
 
+// Whether the bursts of the earlier calls or of this one reach this far.
+spec fn has_read_up_to(clock: Int, earlier: History) -> Bool {
+  earlier.end() >= clock
+    or any Head.read_burst(_) returned answer {
+      answer is some(burst) and burst.start + burst.size >= clock
+    }
+}
+
 spec fn bursts_read() -> [Burst] {
   Head.read_burst.calls.filter_map(call => call.result else none)
 }
@@ -478,6 +486,16 @@ pub fn Driver.poll(edit self) -> Event? fails HeadRestarted uses Head {
       }
   }
 
+  // Nor until each sample that could show a pack entering has been read. Those are the ones up to
+  // the call's first status, if that had the gate closed, and otherwise up to the latest.
+  claim before Head.read_burst(_) { Head.status called }
+  claim before Head.write_trim(_, _) {
+    Head.status.calls.first()?.result is some(first)
+      and (has_read_up_to(first.clock, (old self).history()) or Head.read_burst returned none)
+      and last Head.status() returned latest
+      and (first.is_gate_closed or latest.clock <= first.clock)
+  }
+
   // Nor once the head has restarted.
   claim before Head.write_trim(_, _) {
     not old @counters.show_restart
@@ -608,6 +626,7 @@ pub fn Driver.poll(edit self) -> Event? fails HeadRestarted uses Head {
     invariant @unread is none or @tracker.next_sample < status.clock
     invariant @is_running() and @counters.have_reached(status)
     invariant @history().extends((old self).history(), bursts_read())
+    invariant has_read_up_to(@history().end(), (old self).history())
 
     @counters.check_burst(burst, @tracker.next_sample, @packs_judged())
     if @counters.show_restart { return @wind_down() }
