@@ -1,7 +1,9 @@
 # Notes
 
 ## Open questions
-None.
+- Should a cancel go by queued samples, as `begin_test` now does? A piece that has entered, and that
+  only unread samples show at the cancel, is still taken for an ordinary pack, since the ticket
+  didn't name that case. It's `unreadable`, but the three packs after it can pass.
 
 ## Rules that must always hold
 1. Every pack gets exactly one verdict.

@@ -159,10 +159,10 @@ a test. It comes once at most between two successful tests, gives no hold and mo
   the gate, so that the eyes count it out. It's rejected, and the balance goes on. Or start a new
   driver, and hold the old one's packs as below.
 - **A pack that leaves no trace.** One that no status showed, and whose samples were all lost, can't
-  be known of until it's counted out. A trim can be written with it inside, and a test that's begun
-  meanwhile takes it for the ferrous piece, and is spoiled. Samples are also lost to the driver if
-  they're still queued at a restart, if an earlier driver read them, or if they're taken between
-  the last read of `Driver.start` and its clearing of the queue.
+  be known of. A trim can be written with it inside, and a test that's begun meanwhile takes it for
+  the ferrous piece, and is spoiled. Samples are also lost to the driver if they're still queued at
+  a restart, if an earlier driver read them, or if they're taken between the last read of
+  `Driver.start` and its clearing of the queue.
 - **A restart.** If the head restarts, `poll` closes the gate, rejects the packs that it still owes
   a verdict, holds those since the last successful test, and then fails. Poll until it does, and
   then start a new driver. **A new driver's holds and tests never cover an earlier driver's packs.**
@@ -184,28 +184,35 @@ force* from its success until the next hold.
 - **The right verdict.** Until the head restarts, each is exactly the one that core/rules.stet gives
   for what the head returned. So a readable test pack is `missed` just when it's within the upper
   limits. A readable ordinary pack passes just when it's within those and the lower one, a test is
-  in force, and the next isn't overdue. The limits never move once they're learned. The vectorized
-  loop gives the same answer as a plain one.
+  in force, the next isn't overdue, and none of the three packs before it was an unreadable test
+  pack. The limits never move once they're learned. The vectorized loop gives the same answer as a
+  plain one.
 - **Packs that never pass.** A pack doesn't pass if:
   - one of its samples was flagged as overloaded, or was at an end of the converter's range
   - it had too few samples, or some were lost during it, or just before or after it
+  - it had more than `max_samples`. Such a pack is always unreadable, so it isn't learned from, and
+    moves neither the direction nor the limits
+  - it's one of the three after an unreadable test pack, even a canceled test's
   - a status showed it inside before the first of its samples that came
   - a balance had written trims and hadn't yet succeeded
   - two of its samples are further apart, across the product's direction, than the limit
   - its swings in the two components add up to less than the lower limit.
 - **Balancing.** A trim is written only when the head has just said that its gate is closed and its
-  aperture is empty, and each pack that's been seen has had its verdict. If a pack gets in anyway,
-  no later sample ends the balance until that pack has had its verdict. The gate opens only with the
-  notice `balanced`, and never on a measurement with an overloaded or clipped sample.
+  aperture is empty, and each pack that's been seen has had its verdict. By then, each sample that
+  was queued between the driver's start and a status that showed the gate closed has been read. If a
+  pack gets in anyway, no later sample ends the balance until that pack has had its
+  verdict. The gate opens only with the notice `balanced`, and never on a measurement with an
+  overloaded or clipped sample.
 - **Holds.** A hold covers every pack since the last successful test. One comes straight after each
   missed test piece. While a test is in force, one also comes straight after the first ordinary pack
   past the deadline, or as the last event after a restart, if any pack has followed that test.
   Nothing else gives a hold. By the time `poll` fails, each pack that passed has been followed by a
   successful test, or put on hold.
-- **Tests.** `begin_test` reads a status, and names the three packs after the last one seen. Just
-  those are judged as pieces, less any that a cancel frees, and a pack that's judged so never
-  passes. No pack passes before a test has found all three, between a hold and the next such test,
-  or past the deadline.
+- **Tests.** `begin_test` reads a status, and names the pack after the last one seen. The test is on
+  that pack and the next two, or on the next three if that pack's first sample to come is from
+  before the status. Just those are judged as pieces, less any that a cancel frees, and a pack
+  that's judged so never passes. No pack passes before a test has found all three, between a hold
+  and the next such test, or past the deadline.
 - **Canceling.** A cancel is refused just when no test is under way or the head has restarted, and
   then leaves any test as it was. Otherwise it reads a status, and the test's packs that haven't
   been seen become ordinary ones. A canceled test never succeeds, and none of its pieces counts
@@ -229,8 +236,7 @@ force* from its success until the next hold.
 
 - **At the head.** It's up to the head that its eyes notice each pack, that it flags each overload,
   that its samples are fresh, that a closed gate keeps packs out, and that its calls return.
-- **At a pack that leaves no trace.** The proofs cover the packs that the head reports. See "What to
-  watch for".
+- **At a pack that leaves no trace.** The proofs only cover a pack that a status or a burst shows.
 - **At the caller.** It has to keep polling, divert the packs, act on holds, put the right pieces
   through, and leave the head to the driver.
 - **At the learned figures.** The proofs apply the direction and the limits, but don't show that
@@ -251,7 +257,8 @@ force* from its success until the next hold.
   near the shrimp's angle can pass: a fragment as strong as the stainless piece usually does at 10
   degrees from them, and at just their angle, so does one ten times as strong.
 - That the balance converges, follows drift, doesn't take a pack for drift, and says when it's slow.
-  That three overloaded packs in a row start one, and that a lasting overload makes it fail.
+  That three overloaded packs in a row start one, and that a lasting overload makes it fail. That
+  it ends on a slow bus, and that a new driver finds a pack that only older samples show.
 - That the driver keeps the line going: a poll reads all that's queued, a sound head isn't taken to
   have restarted, a test can be begun, and one that finds its three pieces succeeds and gives
   `test_succeeded`.

@@ -141,6 +141,7 @@ pub unique type Driver {
       and @history() == (old self).history()
       and @audit.last_good_test == old @audit.last_good_test
       and @audit.is_trusted == old @audit.is_trusted
+      and @audit.last_unreadable_piece == old @audit.last_unreadable_piece
       and @coils.are_usable() == (old @coils).are_usable()
       and Head.write_trim never called
       and Head.open_gate never called
@@ -556,6 +557,8 @@ pub fn Driver.poll(edit self) -> Event? fails HeadRestarted uses Head {
   claim every pack: Int {
     if pack > @packs_judged() {
       @audit.promised_piece(pack, none) == (old @audit).promised_piece(pack, @entry_since(old self))
+        and @audit.canceled_start(pack)
+          == (old @audit).canceled_start(pack)?.after(@entry_since(old self))
     }
   }
 
@@ -594,6 +597,17 @@ pub fn Driver.poll(edit self) -> Event? fails HeadRestarted uses Head {
     (old self).is_trusted()
       and (old @audit).promised_piece(pack, @entry_since(old self)) is none
       and not @is_overdue(pack)
+  }
+
+  // Nor does one pass within three packs after an unreadable test pack.
+  claim if succeeds and result is some(:verdict(pack, :test_piece(_, :unreadable(_)))) {
+    @audit.last_unreadable_piece == pack
+  } else {
+    @audit.last_unreadable_piece == old @audit.last_unreadable_piece
+  }
+
+  claim if succeeds and result is some(:verdict(pack, :pass)) {
+    if old @audit.last_unreadable_piece is some(unreadable) { pack > unreadable + 3 }
   }
 
   // A pack that passes is in doubt until a later test succeeds or it's put on hold, and none is in
@@ -678,6 +692,13 @@ spec fn Driver.has_given(self, event: Event, earlier: Driver) -> Bool {
     and @packs_judged() == pack
     and @has_kept_promises(pack, verdict, earlier)
     and @has_kept_trust(pack, verdict, earlier)
+    and @audit.last_unreadable_piece
+      == (if verdict is :test_piece(_, :unreadable(_)) {
+        pack
+      } else {
+        earlier.audit.last_unreadable_piece
+      })
+    and not (verdict is :pass and earlier.audit.may_have_late_piece_in(pack))
     and rules.allow_change(earlier.product, @product, verdict, @follow_up, @owes_turn_notice)
 }
 
@@ -691,6 +712,7 @@ spec fn Driver.has_kept_promises(self, pack: Int, verdict: Verdict, earlier: Dri
     and every later: Int {
       if later > pack {
         @audit.promised_piece(later, none) == earlier.audit.promised_piece(later, entry)
+          and @audit.canceled_start(later) == earlier.audit.canceled_start(later)?.after(entry)
       }
     }
 }

@@ -54,6 +54,15 @@ pub proof fn no_unread_pack_passes(evidence: Evidence) {
   each_sample_counts(evidence.history, evidence.pack)
 }
 
+pub proof fn no_stopped_pack_is_readable(evidence: Evidence) {
+  require evidence.verdict() is not (:unreadable(_) | :test_piece(_, :unreadable(_)))
+
+  claim evidence.history.deliveries.sum(part => size_in(part, evidence.pack))
+    <= evidence.max_samples
+
+  each_sample_counts(evidence.history, evidence.pack)
+}
+
 // No two of its samples are further apart, across the product's direction, than the limit.
 pub proof fn no_pack_that_strays_passes(evidence: Evidence, one: Sample, other: Sample) {
   require evidence.verdict() is :pass

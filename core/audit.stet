@@ -72,6 +72,8 @@ pub fn Audit.is_testing(self) -> Bool { @running is not none }
 pub spec fn Audit.pieces_found(self) -> Int { @running?.pieces_found else 0 }
 pub spec fn Audit.start_under_way(self) -> Start? { @running?.start }
 
+pub spec fn Audit.canceled_start(self, pack: Int) -> Start? { @canceled.get(pack) }
+
 pub spec fn Audit.has_no_canceled_piece_after(self, last_pack: Int) -> Bool {
   every pack: Int {
     if @canceled.has(pack) { pack <= last_pack }
@@ -92,7 +94,9 @@ pub spec fn Audit.piece_under_way(self, pack: Int, entry: Entry?) -> Piece? {
 }
 
 pub spec fn Audit.has_tests_of(self, earlier: Audit) -> Bool {
-  identical(@running, earlier.running) and identical(@canceled, earlier.canceled)
+  identical(@running, earlier.running)
+    and identical(@canceled, earlier.canceled)
+    and @last_unreadable_piece == earlier.last_unreadable_piece
 }
 
 pub fn Audit.begin_test(edit self, named_pack: Int, clock: Int) {
