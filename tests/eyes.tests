@@ -47,6 +47,13 @@ test "a balance that a hand has stalled goes on once a pack is put through, as R
   expect rig.send(clean_pack()) == [:verdict(7, :pass)]
 }
 
+test "so does a new driver's, since the old one has read the samples that show the hand" {
+  var rig = rig_with_hidden_pack(each(true, false))
+  rig.driver = with Head = edit rig.head { Driver.start(Settings { min_samples: 4 }) }
+  while rig.poll() != [:notice(:balanced)] { rig.head.queue_silence() }
+  expect rig.send(clean_pack()) == [:verdict(6, :reference)]
+}
+
 test "a test begins after the pack, so that its last piece isn't taken for shrimp" {
   var rig = rig_with_hidden_pack(each(true, false))
   expect rig.begin_test() == 7

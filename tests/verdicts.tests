@@ -115,6 +115,15 @@ test "a driver that starts on a running line begins with the pack that's inside"
     == [:verdict(2, :unreadable(:unbalanced)), :notice(:balanced), :verdict(3, :reference)]
 }
 
+test "a driver starts on a slow bus, and doesn't wait for the packs that had already left" {
+  var line = Line.new(1)
+  for _ in 0..3 { line.feed() }
+  line.run(each(630, 5000))
+  line.faults.bus_delay = 3
+  var plant = Plant.on(line)
+  expect plant.run(4000).first() == :notice(:balanced)
+}
+
 test "a head that restarts stops the driver for good, so that no number gets a second verdict" {
   var plant = Plant.balanced()
   plant.line = Line.new(2)
