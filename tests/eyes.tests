@@ -47,7 +47,7 @@ test "a balance that a hand has stalled goes on once a pack is put through, as R
   expect rig.send(clean_pack()) == [:verdict(7, :pass)]
 }
 
-test "so does a new driver's, since the old one has read the samples that show the hand" {
+test "a new driver isn't stalled by a hand whose samples the old one has read" {
   var rig = rig_with_hidden_pack(each(true, false))
   rig.driver = with Head = edit rig.head { Driver.start(Settings { min_samples: 4 }) }
   while rig.poll() != [:notice(:balanced)] { rig.head.queue_silence() }
@@ -83,7 +83,7 @@ test "a test begins after the pack, even if only queued samples show it" {
   ]
 }
 
-test "so does one that's canceled before the next poll, with all of its pieces in" {
+test "a test that's canceled before the next poll still has its pieces after that pack" {
   var rig = Rig.tested()
   hide_pack_unpolled(edit rig)
   _ = rig.begin_test()
