@@ -641,6 +641,11 @@ pub fn Driver.poll(edit self) -> Event? fails HeadRestarted uses Head {
     invariant @is_running() and @counters.have_reached(status)
     invariant @history().extends((old self).history(), bursts_read())
     invariant has_read_up_to(@history().end(), (old self).history())
+    invariant every Head.read_burst(buffer) returned answer {
+      if answer is some(earlier) {
+        @history().has(earlier, buffer) and @counters.have_counted(earlier.aperture)
+      }
+    }
 
     @counters.check_burst(burst, @tracker.next_sample, @packs_judged())
     if @counters.show_restart { return @wind_down() }
