@@ -1,10 +1,5 @@
 # Notes
 
-## Open questions
-- Should a cancel go by queued samples, as `begin_test` now does? A piece that has entered, and that
-  only unread samples show at the cancel, is still taken for an ordinary pack, since the ticket
-  didn't name that case. It's `unreadable`, but the three packs after it can pass.
-
 ## Rules that must always hold
 1. Every pack gets exactly one verdict.
 2. A pack whose reading was overloaded or incomplete never passes.
@@ -85,7 +80,8 @@
   cancel are ordinary ones. Those that had entered are still judged as its pieces, even if they're
   inside or polling is behind, so one that's missed gives its hold.
 - A pack that's out of the eyes' sight at a cancel has only entered if the driver had already seen
-  it, and the same goes for a hand that tripped them. Either way it's `unreadable`.
+  it, and the same goes for a hand that tripped them. Either way it's `unreadable`. If only unread
+  samples show it, it's an ordinary pack, so the packs after it can pass.
 - A canceled test gives neither `test_succeeded` nor `test_spoiled`, and its pieces count toward no
   other test. The next can be begun at once, even before they've had their verdicts.
 - Canceling takes back no hold, and repeats no notice.

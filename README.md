@@ -120,7 +120,9 @@ filled group stay as they were.
 
 - **Cancel before a clean pack enters in a piece's place.** A pack that had already entered is still
   judged as its piece, even if it's inside or hasn't been polled. If it's missed, there's a hold,
-  and canceling takes back none.
+  and canceling takes back none. The exception is a piece that's out of the eyes' sight at the
+  cancel, and that only unread samples show. It's an ordinary `unreadable` pack, and the packs after
+  it can pass.
 - **Take any pieces off the belt that haven't entered.** They'd be judged as ordinary packs, so a
   head that missed one would give no hold, and might pass it.
 - **The next test isn't put off.** The packs that carried pieces count toward the schedule, and a
