@@ -1,7 +1,7 @@
 // The exact figures that NOTES.md gives for a balance. The scripted head ignores its trims.
 
 import metalcheck { Event }
-import ./rig { Rig, Sample }
+import ./helpers/rig { Rig, Sample }
 
 fn each_way(counts: i16) -> Sample { each((counts, 0), (-counts, 0), (0, counts), (0, -counts)) }
 

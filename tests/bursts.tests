@@ -1,8 +1,9 @@
 // Packs of any length, delivered in bursts of any size.
 
-import metalcheck { Event, Flaw, Hold }
+import metalcheck { Event, Finding, Flaw, Settings, Verdict }
 import metalcheck/head { BurstSize }
-import ./rig { Rig, Sample, clean_pack, metal_pack }
+import ./helpers/events { found, hold }
+import ./helpers/rig { Rig, Sample, clean_pack, metal_pack, quick }
 
 test "an overload in any full burst keeps a pack from passing" {
   var rig = Rig.tested()
@@ -27,13 +28,13 @@ test "an overload is kept while its burst waits for the verdict on the pack befo
 }
 
 test "a test pack of any length is missed, unless it shows metal" {
-  var rig = Rig.tested(max_samples: 70_000)
+  var rig = Rig.tested(Settings { ..quick, max_samples: 70_000 })
   size = each(5, 255, 256, 257, 301, 1025, 70_000)
   expect rig.begin_test() == 6
   expect rig.send(metal_pack(size)) + rig.send(clean_pack(size)) == [
-    :verdict(6, :test_piece(:ferrous, :found)),
+    found(6, :ferrous),
     :verdict(7, :test_piece(:non_ferrous, :missed)),
-    :hold(Hold { first_pack: 6, last_pack: 7, reason: :missed(:non_ferrous) }),
+    hold(6, 7, :missed(:non_ferrous)),
   ]
 }
 
@@ -80,7 +81,7 @@ test "a verdict depends on what went wrong, and not on the bursts or the polls" 
     none
   }
 
-  (verdict, finding): (metalcheck.Verdict, metalcheck.Finding) = match flaw {
+  (verdict, finding): (Verdict, Finding) = match flaw {
     some(why) => (:unreadable(why), :unreadable(why))
     none => if troubles.is_empty() { (:pass, :missed) } else { (:metal, :found) }
   }

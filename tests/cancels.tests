@@ -1,21 +1,9 @@
 // Canceling a test. What that does to following is in turns.tests.
 
-import metalcheck { Event, Finding, HeadRestarted, Hold, Learning, Piece, Schedule, Settings }
-import ./plant { Plant, clean, test_packs, verdicts }
-import ./rig { Rig, Sample, ScriptedHead, clean_pack, swinging_pack }
-
-const piece_pack: List<Sample> = swinging_pack(1000, 1000)
-const succeeded: Event = :notice(:test_succeeded)
-
-fn found(pack: Size, piece: Piece) -> Event { :verdict(pack, :test_piece(piece, :found)) }
-
-fn all_found(first: Size) -> List<Event> {
-  [found(first, :ferrous), found(first + 1, :non_ferrous), found(first + 2, :stainless)]
-}
-
-fn Rig.unlearned() -> Rig {
-  Rig.balanced(Settings { min_samples: 4, learning: Learning { packs_per_group: 1 } })
-}
+import metalcheck { Finding, HeadRestarted, Verdict }
+import ./helpers/events { all_found, found, hold, unread, verdicts }
+import ./helpers/plant { Plant, clean, test_packs }
+import ./helpers/rig { Rig, ScriptedHead, clean_pack, due_after, piece_pack }
 
 test "after a test is canceled at once, its packs are ordinary ones" {
   var rig = Rig.tested()
@@ -37,16 +25,15 @@ test "the next test needs all three pieces again" {
   expect rig.begin_test() == 8
   expect rig.send(piece_pack, 2) == [found(8, :ferrous), found(9, :non_ferrous)]
   expect rig.driver.last_good_test() == 5
-  expect rig.send(piece_pack) == [found(10, :stainless), succeeded]
+  expect rig.send(piece_pack) == [found(10, :stainless), :notice(:test_succeeded)]
   expect rig.driver.last_good_test() == 10
 }
 
 test "a cancel is refused during learning, after a successful test, and after another cancel" {
-  var rig = Rig.unlearned()
+  var rig = Rig.balanced()
   expect rig.cancel_test() fails :no_test
   expect rig.send(clean_pack(), 2).last() == :notice(:learned)
-  expect rig.begin_test() == 3
-  expect rig.send(piece_pack, 3).last() == succeeded
+  rig.pass_test()
   expect rig.cancel_test() fails :no_test
   expect rig.begin_test() == 6
   rig.cancel_test()
@@ -55,30 +42,28 @@ test "a cancel is refused during learning, after a successful test, and after an
 }
 
 test "if the first test is canceled, packs are held until another succeeds" {
-  var rig = Rig.unlearned()
-  expect rig.send(clean_pack(), 2).last() == :notice(:learned)
+  var rig = Rig.learned()
   expect rig.begin_test() == 3
   expect rig.send(piece_pack, 2) == [found(3, :ferrous), found(4, :non_ferrous)]
   rig.cancel_test()
   expect rig.send(clean_pack()) == [:verdict(5, :held)]
   expect rig.begin_test() == 6
-  expect rig.send(piece_pack, 3) == all_found(6) + [succeeded]
+  expect rig.send(piece_pack, 3) == all_found(6) + [:notice(:test_succeeded)]
   expect rig.send(clean_pack()) == [:verdict(9, :pass)]
 }
 
 test "canceling moves no deadline, and test_due isn't given again" {
-  var rig = Rig.tested(Schedule { packs_between_tests: 2, grace_packs: 2 })
+  var rig = Rig.tested(due_after(2, grace_packs: 2))
   expect rig.send(clean_pack(), 2) == verdicts(6, 7, :pass) + [:notice(:test_due)]
   expect rig.begin_test() == 8
   expect rig.send(piece_pack) == [found(8, :ferrous)]
   rig.cancel_test()
   expect rig.send(clean_pack()) == [:verdict(9, :pass)]
-  expect rig.send(clean_pack())
-    == [:verdict(10, :held), :hold(Hold { first_pack: 6, last_pack: 10, reason: :overdue })]
+  expect rig.send(clean_pack()) == [:verdict(10, :held), hold(6, 10, :overdue)]
 }
 
 test "if a canceled test took the due pack, test_due comes once, with the next ordinary pack" {
-  var rig = Rig.tested(Schedule { packs_between_tests: 2, grace_packs: 2 })
+  var rig = Rig.tested(due_after(2, grace_packs: 2))
   rig.head.queue_pack(clean_pack())
   expect rig.begin_test() == 7
   rig.head.queue_pack(piece_pack)
@@ -91,17 +76,16 @@ test "if a canceled test took the due pack, test_due comes once, with the next o
     :notice(:test_due),
     :verdict(9, :pass),
     :verdict(10, :held),
-    :hold(Hold { first_pack: 6, last_pack: 10, reason: :overdue }),
+    hold(6, 10, :overdue),
   ]
 }
 
 test "that late test_due isn't carried past a successful test" {
-  var rig = Rig.tested(Schedule { packs_between_tests: 1, grace_packs: 2 })
+  var rig = Rig.tested(due_after(1, grace_packs: 2))
   expect rig.begin_test() == 6
   expect rig.send(piece_pack) == [found(6, :ferrous)]
   rig.cancel_test()
-  expect rig.begin_test() == 7
-  expect rig.send(piece_pack, 3).last() == succeeded
+  rig.pass_test()
   expect rig.send(clean_pack(), 2) == [:verdict(10, :pass), :notice(:test_due), :verdict(11, :pass)]
 }
 
@@ -115,7 +99,7 @@ test "a cancel is refused once the head has restarted, even if it's the first ca
     expect rig.head.is_gate_closed
   }
 
-  expect rig.poll_once() == :hold(Hold { first_pack: 6, last_pack: 6, reason: :restarted })
+  expect rig.poll_once() == hold(6, 6, :restarted)
   expect rig.poll_once() fails HeadRestarted {}
   expect rig.cancel_test() fails :head_restarted
 }
@@ -135,10 +119,8 @@ test "a pack that's inside at the cancel is still judged as its piece, so a miss
   plant.line.faults.gain = 0.0
   plant.send_halfway(test_packs[0])
   plant.cancel_test()
-  expect plant.send([]) == [
-    :verdict(15, :test_piece(:ferrous, :missed)),
-    :hold(Hold { first_pack: 14, last_pack: 15, reason: :missed(:ferrous) }),
-  ]
+  expect plant.send([])
+    == [:verdict(15, :test_piece(:ferrous, :missed)), hold(14, 15, :missed(:ferrous))]
 
   plant.line.faults.gain = 1.0
   expect plant.send([clean]) == [:verdict(16, :held)]
@@ -151,7 +133,7 @@ test "a test that's canceled with all its pieces in, but not yet polled, ends wi
   for _ in 0..2 { rig.head.queue_pack(piece_pack) }
   rig.head.queue_pack(if last is :found { piece_pack } else { [] })
   rig.cancel_test()
-  next: metalcheck.Verdict = if last is :found { :pass } else { :held }
+  next: Verdict = if last is :found { :pass } else { :held }
   expect rig.send(clean_pack())
     == all_found(6)[..2] + [:verdict(8, :test_piece(:stainless, last)), :verdict(9, next)]
   expect rig.driver.last_good_test() == 5
@@ -167,7 +149,7 @@ test "a test can be begun before the pieces of canceled ones have had their verd
 
   expect rig.begin_test() == 10
   expect rig.send(piece_pack, 3)
-    == all_found(6)[..2] + all_found(8)[..2] + all_found(10) + [succeeded]
+    == all_found(6)[..2] + all_found(8)[..2] + all_found(10) + [:notice(:test_succeeded)]
 }
 
 test "canceling takes back no hold, even one that's yet to be polled" {
@@ -176,23 +158,19 @@ test "canceling takes back no hold, even one that's yet to be polled" {
   rig.head.queue_pack(clean_pack())
   expect rig.poll_once() == :verdict(6, :test_piece(:ferrous, :missed))
   rig.cancel_test()
-  expect rig.send(clean_pack())
-    == [:hold(Hold { first_pack: 6, last_pack: 6, reason: :missed(:ferrous) }), :verdict(7, :held)]
+  expect rig.send(clean_pack()) == [hold(6, 6, :missed(:ferrous)), :verdict(7, :held)]
 }
 
 test "a piece that the eyes have lost sight of at the cancel doesn't pass, polled or not" {
   var rig = Rig.tested()
   expect rig.begin_test() == 6
-  rig.head.is_occupied = true
-  rig.head.queue_burst(piece_pack)
-  rig.head.is_occupied = false
-  rig.head.queue_silence()
+  rig.head.queue_hidden_pack(piece_pack)
   is_polled = each(false, true)
   if is_polled { expect rig.poll() == [] }
   rig.cancel_test()
   expect rig.send(clean_pack(), 2)
     == if is_polled {
-      [:verdict(6, :test_piece(:ferrous, :unreadable(:incomplete))), :verdict(7, :held)]
+      [unread(6, :ferrous), :verdict(7, :held)]
     } else {
       [:verdict(6, :unreadable(:incomplete)), :verdict(7, :pass)]
     }

@@ -1,5 +1,6 @@
-import metalcheck { HeadRestarted, Hold }
-import ./rig { Change, Rig, ScriptedHead, clean_pack, metal_pack }
+import metalcheck { HeadRestarted }
+import ./helpers/events { found, hold, unread }
+import ./helpers/rig { Change, Rig, ScriptedHead, clean_pack, metal_pack }
 
 type Counter = clock | packs
 
@@ -18,9 +19,7 @@ fn expect_stopped(edit rig: Rig, last_pack: Size = 5, is_on_hold: Bool = false) 
     expect rig.head.is_gate_closed
   }
 
-  if last_pack > 5 and not is_on_hold {
-    expect rig.poll_once() == :hold(Hold { first_pack: 6, last_pack, reason: :restarted })
-  }
+  if last_pack > 5 and not is_on_hold { expect rig.poll_once() == hold(6, last_pack, :restarted) }
 
   for _ in 0..5 {
     expect rig.poll_once() fails HeadRestarted {}
@@ -143,7 +142,7 @@ test "a hold that's owed when the head restarts is still given" {
   rig.head.queue_pack(clean_pack())
   expect rig.poll_once() == :verdict(6, :test_piece(:ferrous, :missed))
   rig.head = ScriptedHead {}
-  expect rig.poll_once() == :hold(Hold { first_pack: 6, last_pack: 6, reason: :missed(:ferrous) })
+  expect rig.poll_once() == hold(6, 6, :missed(:ferrous))
   expect_stopped(edit rig, last_pack: 6, is_on_hold: true)
 }
 
@@ -171,12 +170,12 @@ test "a pack that's inside when the head restarts still gets its verdict" {
 test "a test that a restart cuts short is spoiled, and doesn't succeed" {
   var rig = Rig.tested()
   expect rig.begin_test() == 6
-  expect rig.send(metal_pack(), 2).last() == :verdict(7, :test_piece(:non_ferrous, :found))
+  expect rig.send(metal_pack(), 2).last() == found(7, :non_ferrous)
   rig.head.is_occupied = true
   rig.head.queue_burst(metal_pack())
   expect rig.poll() == []
   rig.head = ScriptedHead {}
-  expect rig.poll_once() == :verdict(8, :test_piece(:stainless, :unreadable(:incomplete)))
+  expect rig.poll_once() == unread(8, :stainless)
   expect rig.poll_once() == :notice(:test_spoiled)
   expect_stopped(edit rig, last_pack: 8)
   expect rig.driver.last_good_test() == 5

@@ -1,8 +1,8 @@
 // The photo eyes lose sight of a pack that they haven't counted out, so it's still inside.
 
-import metalcheck { Driver, Event, Hold, Settings }
-import metalcheck/head { Head }
-import ./rig { Change, Rig, ScriptedHead, clean_pack, metal_pack, swinging_pack }
+import metalcheck { Event, Flaw }
+import ./helpers/events { found, hold }
+import ./helpers/rig { Change, Rig, ScriptedHead, clean_pack, metal_pack, piece_pack }
 
 // The driver learns of the pack from a burst, or from a status while samples are being lost.
 fn hide_pack(edit rig: Rig, is_seen_in_burst: Bool) {
@@ -43,14 +43,14 @@ test "a balance that a hand has stalled goes on once a pack is put through, as R
   rig.head.clock += 10_000
   expect rig.poll() == [:notice(:balance_slow)]
   expect rig.send(clean_pack()) == [:verdict(6, :unreadable(:incomplete))]
-  while rig.poll() != [:notice(:balanced)] { rig.head.queue_silence() }
+  rig.finish_balance()
   expect rig.send(clean_pack()) == [:verdict(7, :pass)]
 }
 
 test "a new driver isn't stalled by a hand whose samples the old one has read" {
   var rig = rig_with_hidden_pack(each(true, false))
-  rig.driver = with Head = edit rig.head { Driver.start(Settings { min_samples: 4 }) }
-  while rig.poll() != [:notice(:balanced)] { rig.head.queue_silence() }
+  rig.start_new_driver()
+  rig.finish_balance()
   expect rig.send(clean_pack()) == [:verdict(6, :reference)]
 }
 
@@ -61,47 +61,40 @@ test "a test begins after the pack, so that its last piece isn't taken for shrim
   expect rig.send(clean_pack(), 3).has(:verdict(9, :test_piece(:stainless, :missed)))
 }
 
-fn hide_pack_unpolled(edit rig: Rig) {
-  rig.head.is_occupied = true
-  rig.head.queue_burst(clean_pack())
-  rig.head.is_occupied = false
-  rig.head.queue_silence()
-}
-
 test "a test begins after the pack, even if only queued samples show it" {
   var rig = Rig.tested()
   expect rig.send(clean_pack(), 2) == [:verdict(6, :pass), :verdict(7, :pass)]
-  hide_pack_unpolled(edit rig)
+  rig.head.queue_hidden_pack(clean_pack())
   expect rig.begin_test() == 8  // It's one too low, as README.md warns.
   rig.head.end_pack()
-  expect rig.poll() + rig.send(swinging_pack(1000, 1000), 2) + rig.send(clean_pack()) == [
+  expect rig.poll() + rig.send(piece_pack, 2) + rig.send(clean_pack()) == [
     :verdict(8, :unreadable(:incomplete)),
-    :verdict(9, :test_piece(:ferrous, :found)),
-    :verdict(10, :test_piece(:non_ferrous, :found)),
+    found(9, :ferrous),
+    found(10, :non_ferrous),
     :verdict(11, :test_piece(:stainless, :missed)),
-    :hold(Hold { first_pack: 6, last_pack: 11, reason: :missed(:stainless) }),
+    hold(6, 11, :missed(:stainless)),
   ]
 }
 
 test "a test that's canceled before the next poll still has its pieces after that pack" {
   var rig = Rig.tested()
-  hide_pack_unpolled(edit rig)
+  rig.head.queue_hidden_pack(clean_pack())
   _ = rig.begin_test()
   rig.head.end_pack()
   for samples in [metal_pack(), metal_pack(), clean_pack()] { rig.head.queue_pack(samples) }
   rig.cancel_test()
   expect rig.poll() == [
     :verdict(6, :unreadable(:incomplete)),
-    :verdict(7, :test_piece(:ferrous, :found)),
-    :verdict(8, :test_piece(:non_ferrous, :found)),
+    found(7, :ferrous),
+    found(8, :non_ferrous),
     :verdict(9, :test_piece(:stainless, :missed)),
-    :hold(Hold { first_pack: 6, last_pack: 9, reason: :missed(:stainless) }),
+    hold(6, 9, :missed(:stainless)),
   ]
 }
 
 test "once those samples have been read, the pack isn't a piece even if the head restarts" {
   var rig = Rig.tested()
-  hide_pack_unpolled(edit rig)
+  rig.head.queue_hidden_pack(clean_pack())
   _ = rig.begin_test()
   expect rig.poll() == []
   rig.head = ScriptedHead {}
@@ -126,7 +119,7 @@ test "a balance waits for a pack that was only seen slipping in as the gate clos
 }
 
 // Nothing is written until pack 6 has been counted out, and then the balance goes on.
-fn expect_balance_to_wait(edit rig: Rig, flaw: metalcheck.Flaw) {
+fn expect_balance_to_wait(edit rig: Rig, flaw: Flaw) {
   trims_written = rig.head.trims_written
   for _ in 0..3 {
     expect rig.poll() == []
@@ -136,7 +129,7 @@ fn expect_balance_to_wait(edit rig: Rig, flaw: metalcheck.Flaw) {
 
   rig.head.end_pack()
   expect rig.poll() == [:verdict(6, :unreadable(flaw))]
-  while rig.poll() != [:notice(:balanced)] { rig.head.queue_silence() }
+  rig.finish_balance()
 }
 
 test "a balance waits for a pack that slipped in and out of sight during one poll" {
@@ -155,8 +148,8 @@ test "a balance waits for a pack that slipped in and out of sight during one pol
 
 test "a new driver's balance waits for a pack that only the samples from before its start show" {
   var rig = Rig.tested()
-  hide_pack_unpolled(edit rig)
-  rig.driver = with Head = edit rig.head { Driver.start(Settings { min_samples: 4 }) }
+  rig.head.queue_hidden_pack(clean_pack())
+  rig.start_new_driver()
   expect_balance_to_wait(edit rig, :unbalanced)
 }
 

@@ -2,7 +2,7 @@
 // and works out the direction and the notices from the rules, with none of the driver's code.
 
 import metalcheck { Learning, Schedule, Settings }
-import ./rig { Rig, Sample }
+import ./helpers/rig { Rig, Sample, quick }
 
 type Degrees = Int where 0 <= it < 180
 type Bound = Int where 0 <= it <= 10
@@ -120,8 +120,7 @@ test "the direction and the notices match a simple model" (
 ) {
   learning = Learning { packs_per_group, max_turn_degrees }
   schedule = Schedule { packs_between_tests: 6, grace_packs: 10 }
-  var rig = Rig.balanced(Settings { min_samples: 4, learning, schedule })
-  expect rig.send(cross(F64(start), 1000), 2 * packs_per_group).last() == :notice(:learned)
+  rig = Rig.learned(Settings { ..quick, learning, schedule }, cross(F64(start), 1000))
   var model = Model { tested: rig.angle(), rig, learning }
   model.run_test(:good_test)
   expect model.rig.driver.is_trusted()
@@ -138,7 +137,7 @@ test "the direction and the notices match a simple model" (
       }
       :balance => {
         model.rig.driver.rebalance()
-        while model.rig.poll() != [:notice(:balanced)] { model.rig.head.queue_silence() }
+        model.rig.finish_balance()
       }
     }
   }

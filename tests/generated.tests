@@ -1,9 +1,9 @@
 // Generated shifts. What's expected here comes from the rules, and calls none of the driver's code.
 
-import metalcheck { Event, Flaw, Hold, Piece, Verdict }
+import metalcheck { Event, Finding, Flaw, Hold, HoldReason, Piece, Verdict }
 import metalcheck/head { Head }
 import metalcheck/simulator { Echo, Pack }
-import ./plant { Plant }
+import ./helpers/plant { Plant }
 
 type Trouble = clipped | overload | lost_sample | rebalance | drift | deaf
 data Item { has_metal: Bool, trouble: Trouble? }
@@ -33,7 +33,7 @@ fn Model.next_pack(edit self) {
   @since_good_test.push(@pack)
 }
 
-fn Model.hold(edit self, reason: metalcheck.HoldReason) {
+fn Model.hold(edit self, reason: HoldReason) {
   @is_holding = true
   @events.push(:hold(Hold { first_pack: @since_good_test[0], last_pack: @pack, reason }))
 }
@@ -65,7 +65,7 @@ fn Model.send_pack(edit self, item: Item) {
 fn Model.send_test(edit self, items: [Item]) {
   for at, piece in Piece.all {
     @next_pack()
-    finding: metalcheck.Finding = match items[at].flaw() {
+    finding: Finding = match items[at].flaw() {
       some(flaw) => :unreadable(flaw)
       none => if items[at].shows_metal() { :found } else { :missed }
     }

@@ -1,23 +1,16 @@
-import metalcheck { Event, HeadRestarted, Hold, HoldReason, Piece, Schedule }
+import metalcheck { HeadRestarted, Piece }
 import metalcheck/simulator { Echo, Line, Pack }
-import ./plant { Plant, clean, test_packs, verdicts }
-import ./rig { Rig, ScriptedHead, clean_pack, metal_pack }
-
-fn hold(first_pack: Int, last_pack: Int, reason: HoldReason) -> Event {
-  :hold(Hold { first_pack, last_pack, reason })
-}
-
-fn without_verdicts(events: [Event]) -> List<Event> {
-  events.filter(event => event is not :verdict(_, _))
-}
+import ./helpers/events { found, hold, verdicts, without_verdicts }
+import ./helpers/plant { Plant, clean, test_packs }
+import ./helpers/rig { Rig, ScriptedHead, clean_pack, due_after, metal_pack }
 
 test "nothing passes until the first test has succeeded" {
   var plant = Plant.learned()
   expect plant.send([clean, test_packs[0]]) == [:verdict(11, :held), :verdict(12, :metal)]
   expect plant.run_test() == [
-    :verdict(13, :test_piece(:ferrous, :found)),
-    :verdict(14, :test_piece(:non_ferrous, :found)),
-    :verdict(15, :test_piece(:stainless, :found)),
+    found(13, :ferrous),
+    found(14, :non_ferrous),
+    found(15, :stainless),
     :notice(:test_succeeded),
   ]
 
@@ -75,7 +68,7 @@ test "an unreadable piece spoils the test, and leaves its deadline alone" {
 }
 
 test "if a spoiled test took the due pack, test_due comes once, with the next ordinary pack" {
-  var rig = Rig.tested(Schedule { packs_between_tests: 3, grace_packs: 6 })
+  var rig = Rig.tested(due_after(3, grace_packs: 6))
   expect rig.send(clean_pack()) == [:verdict(6, :pass)]
   expect rig.begin_test() == 7
   expect without_verdicts(rig.send([]) + rig.send(metal_pack(), 2)) == [:notice(:test_spoiled)]
@@ -91,7 +84,7 @@ test "a test begins with the next pack to enter, even if polling is behind" {
   plant.line.run(500)
   expect plant.begin_test() == 16
   expect plant.send(test_packs)[..3]
-    == [:verdict(14, :pass), :verdict(15, :pass), :verdict(16, :test_piece(:ferrous, :found))]
+    == [:verdict(14, :pass), :verdict(15, :pass), found(16, :ferrous)]
 }
 
 test "a test is refused while the product is being learned, and during another test" {
@@ -132,13 +125,13 @@ test "a missed piece holds every pack of a long run" {
 }
 
 test "a pack that's rejected anyway still brings the hold for an overdue test" {
-  var rig = Rig.tested(Schedule { packs_between_tests: 1, grace_packs: 0 })
+  var rig = Rig.tested(due_after(1, grace_packs: 0))
   expect rig.send(clean_pack()) == [:verdict(6, :pass), :notice(:test_due)]
   expect rig.send(each(metal_pack(), [])).last() == hold(6, 7, :overdue)
 }
 
 test "beginning a test doesn't put off the deadline for the packs ahead of it" {
-  var rig = Rig.tested(Schedule { packs_between_tests: 1, grace_packs: 0 })
+  var rig = Rig.tested(due_after(1, grace_packs: 0))
   for _ in 0..2 { rig.head.queue_pack(clean_pack()) }
   expect rig.begin_test() == 8
   expect without_verdicts(rig.send(metal_pack(), 3))
@@ -149,7 +142,7 @@ test "beginning a test doesn't put off the deadline for the packs ahead of it" {
 test "neither a refused test nor a balance disturbs the test that's under way" {
   var plant = Plant.tested()
   expect plant.begin_test() == 14
-  expect plant.send(test_packs[..1]) == [:verdict(14, :test_piece(:ferrous, :found))]
+  expect plant.send(test_packs[..1]) == [found(14, :ferrous)]
   expect plant.begin_test() fails :test_under_way
   plant.driver.rebalance()
   expect without_verdicts(plant.send([test_packs[1], clean]))
@@ -190,7 +183,7 @@ test "nor is there one if a verdict that's owed has brought the hold for an over
 }
 
 test "a restart gives its hold though a spoiled test has run past the deadline" {
-  var rig = Rig.tested(Schedule { packs_between_tests: 1, grace_packs: 0 })
+  var rig = Rig.tested(due_after(1, grace_packs: 0))
   expect rig.send(clean_pack()) == [:verdict(6, :pass), :notice(:test_due)]
   expect rig.begin_test() == 7
   expect without_verdicts(rig.send([], 3)) == [:notice(:test_spoiled)]

@@ -1,9 +1,10 @@
 // A pack count that rises further than it could have.
 
-import metalcheck { HeadRestarted, Hold }
+import metalcheck { HeadRestarted }
 import metalcheck/head { Head }
-import ./plant { Plant, clean, verdicts }
-import ./rig { Change, Rig, clean_pack }
+import ./helpers/events { hold, verdicts }
+import ./helpers/plant { Plant, clean }
+import ./helpers/rig { Change, Rig, clean_pack }
 
 test "one wild pack count is a restart, and gives no verdict" {
   var plant = Plant.with_defaults()
@@ -15,7 +16,7 @@ test "one wild pack count is a restart, and gives no verdict" {
     plant.driver.poll()
   }
 
-  expect event == :hold(Hold { first_pack: 54, last_pack: 63, reason: :restarted })
+  expect event == hold(54, 63, :restarted)
   expect plant.line.is_gate_closed()
   plant.expect_stop([])
   expect plant.driver.packs_judged() == 63
@@ -63,7 +64,7 @@ test "the packs that sound reports showed still get their verdicts, and then the
     expect rig.poll_once() == :verdict(pack, :unreadable(:incomplete))
   }
 
-  expect rig.poll_once() == :hold(Hold { first_pack: 6, last_pack: 8, reason: :restarted })
+  expect rig.poll_once() == hold(6, 8, :restarted)
   expect rig.poll_once() fails HeadRestarted {}
 }
 

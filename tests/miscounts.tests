@@ -1,17 +1,8 @@
 // The eyes count a pack that isn't there, so a test's pieces come late.
 
-import metalcheck { Event, Piece }
-import ./plant { verdicts }
-import ./rig { Rig, Sample, clean_pack, swinging_pack }
-
-const piece_pack: List<Sample> = swinging_pack(1000, 1000)
-const spoiled: Event = :notice(:test_spoiled)
-
-fn found(pack: Size, piece: Piece) -> Event { :verdict(pack, :test_piece(piece, :found)) }
-
-fn unread(pack: Size, piece: Piece) -> Event {
-  :verdict(pack, :test_piece(piece, :unreadable(:incomplete)))
-}
+import metalcheck { Verdict }
+import ./helpers/events { found, unread, verdicts }
+import ./helpers/rig { Rig, Sample, clean_pack, piece_pack, swinging_pack }
 
 // A test has been begun for packs 8 to 10.
 fn Rig.testing() -> Rig {
@@ -24,7 +15,7 @@ fn Rig.testing() -> Rig {
 test "a missed piece that a false count has made late is held, and the last test stays in force" {
   var rig = Rig.testing()
   expect rig.send([]) + rig.send(piece_pack, 2)
-    == [unread(8, :ferrous), found(9, :non_ferrous), found(10, :stainless), spoiled]
+    == [unread(8, :ferrous), found(9, :non_ferrous), found(10, :stainless), :notice(:test_spoiled)]
   expect rig.send(clean_pack(), 2) == [:verdict(11, :held), :verdict(12, :pass)]
   expect rig.driver.is_trusted() and rig.driver.last_good_test() == 5
 }
@@ -32,8 +23,8 @@ test "a missed piece that a false count has made late is held, and the last test
 test "of the three packs after an unreadable piece, only those that would have passed are held" {
   var rig = Rig.testing()
   expect rig.send(piece_pack, 2) + rig.send([])
-    == [found(8, :ferrous), found(9, :non_ferrous), unread(10, :stainless), spoiled]
-  (samples, verdict): (List<Sample>, metalcheck.Verdict) = each(
+    == [found(8, :ferrous), found(9, :non_ferrous), unread(10, :stainless), :notice(:test_spoiled)]
+  (samples, verdict): (List<Sample>, Verdict) = each(
     (piece_pack, :metal),
     (swinging_pack(20, 500), :unreadable(:weak)),
     ([], :unreadable(:incomplete)),

@@ -2,8 +2,9 @@
 
 import metalcheck { Event }
 import metalcheck/simulator { Echo, Pack }
-import ./plant { Plant, bolted, clean, verdicts }
-import ./rig { Rig, Sample, clean_pack, metal_pack, swinging_pack }
+import ./helpers/events { verdicts }
+import ./helpers/plant { Plant, bolted, clean }
+import ./helpers/rig { Rig, Sample, clean_pack, metal_pack, swinging_pack }
 
 test "a balance fails while the amplifier is overloaded, and keeps the gate closed" {
   var plant = Plant.tested()
@@ -90,10 +91,6 @@ test "a lasting overload stops the line after three packs, until it's cleared" {
 type Other = clean | metal | weak | unread
 type Step = flagged | clipped | other(Other) | begin_test | rebalance
 
-fn finish_balance(edit rig: Rig) {
-  while rig.poll() != [:notice(:balanced)] { rig.head.queue_silence() }
-}
-
 test "a balance starts just at the third overloaded pack since any other verdict or balance" (
   steps: [Step; 24],
 ) {
@@ -124,7 +121,7 @@ test "a balance starts just at the third overloaded pack since any other verdict
     _ = rig.poll()
     expect rig.head.is_gate_closed == (in_a_row == 3 or step is :rebalance)
     if rig.head.is_gate_closed {
-      finish_balance(edit rig)
+      rig.finish_balance()
       in_a_row = 0
     }
   }

@@ -2,7 +2,7 @@
 
 import metalcheck { Event }
 import metalcheck/head { Buffer, Burst, Component, Head, Status, Trim }
-import ./rig { Rig, ScriptedHead }
+import ./helpers/rig { Rig, ScriptedHead }
 
 // Each of these is in samples.
 type Delay = Int where 0 <= it <= 12

@@ -1,7 +1,7 @@
 // Drawn runs that end in a restart. They're judged by their events alone, as a caller would.
 
-import metalcheck { Event, HeadRestarted, Schedule }
-import ./rig { Rig, ScriptedHead, clean_pack, metal_pack }
+import metalcheck { Event, HeadRestarted }
+import ./helpers/rig { Rig, ScriptedHead, clean_pack, due_after, metal_pack }
 
 type Step =
   | clean
@@ -40,7 +40,7 @@ fn Rig.do_step(edit self, step: Step) -> List<Event> {
 test "by the time polling fails, each pack since the last successful test is on hold" (
   steps: [Step; 12],
 ) {
-  var rig = Rig.tested(Schedule { packs_between_tests: 3, grace_packs: 2 }), events = List<Event>()
+  var rig = Rig.tested(due_after(3, grace_packs: 2)), events = List<Event>()
   for step in steps { events.append(rig.do_step(step)) }
   rig.head = ScriptedHead {}
   loop {

@@ -3,9 +3,9 @@
 //
 // What's expected here comes from the rules, and calls none of the driver's code.
 
-import metalcheck { Event, Finding, Hold, HoldReason, Piece, Schedule, Verdict }
+import metalcheck { Event, Finding, Hold, HoldReason, Piece, Schedule, Settings, Verdict }
 import metalcheck/head { Aperture }
-import ./rig { Rig, clean_pack, metal_pack }
+import ./helpers/rig { Rig, clean_pack, metal_pack, quick }
 
 type Kind = clean | metal | unread
 type FewPacks = Int where 1 <= it <= 3
@@ -164,7 +164,7 @@ test "whenever tests are begun and canceled, the events match a simple model" (
   steps: [Step; 40],
 ) {
   schedule = Schedule { packs_between_tests, grace_packs }
-  var run = Run { rig: Rig.tested(schedule) }, model = Model { schedule }
+  var run = Run { rig: Rig.tested(Settings { ..quick, schedule }) }, model = Model { schedule }
   for step in steps { run.do_step(step) }
   run.do_step(:leave)
   run.do_step(:poll)

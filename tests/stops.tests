@@ -1,18 +1,12 @@
 // The belt stops with a pack inside.
 
 import metalcheck { Learning, Settings }
-import ./plant { verdicts }
-import ./rig { Rig, Sample, clean_pack, metal_pack, swinging_pack }
-
-const piece_pack: List<Sample> = swinging_pack(1000, 1000)
+import ./helpers/events { found, verdicts }
+import ./helpers/rig { Rig, Sample, clean_pack, metal_pack, piece_pack, quick }
 
 // While it stands still, both components drift by 24 counts.
 fn stopped_pack() -> List<Sample> {
   clean_pack() + List.filled_by(30_000, at => (i16(at / 1200), i16(at / 1200)))
-}
-
-fn Rig.is_at(self, degrees: F64) -> Bool {
-  @driver.direction_degrees() is some(angle) and (angle - degrees).abs() < 0.005
 }
 
 test "a stopped pack isn't learned from, so metal is still found" {
@@ -20,16 +14,12 @@ test "a stopped pack isn't learned from, so metal is still found" {
   expect rig.send(stopped_pack()) == [:verdict(1, :unreadable(:too_long))]
   expect rig.send(clean_pack(), 50) == verdicts(2, 51, :reference) + [:notice(:learned)]
   expect rig.is_at(90.0)
-  expect rig.begin_test() == 52
-  expect rig.send(piece_pack, 3).last() == :notice(:test_succeeded)
+  rig.pass_test()
   expect rig.send(clean_pack() + [(80, 0)]) == [:verdict(55, :metal)]
 }
 
 test "a stopped pack isn't followed, so clean packs still pass" {
-  var rig = Rig.balanced(Settings { min_samples: 4, learning: Learning { max_turn_degrees: 2 } })
-  expect rig.send(clean_pack(), 50).last() == :notice(:learned)
-  expect rig.begin_test() == 51
-  expect rig.send(piece_pack, 3).last() == :notice(:test_succeeded)
+  var rig = Rig.tested(Settings { ..quick, learning: Learning { max_turn_degrees: 2 } })
   expect rig.send(stopped_pack()) == [:verdict(54, :unreadable(:too_long))]
   expect rig.send(clean_pack(), 1024) == verdicts(55, 1078, :pass)
   expect rig.is_at(90.0)
@@ -43,14 +33,14 @@ test "by default a pack may have 10,000 samples, and a test piece with more spoi
   expect rig.begin_test() == 9
   expect rig.send(each(clean_pack(10_001), metal_pack(10_001))) + rig.send(piece_pack, 2) == [
     :verdict(9, :test_piece(:ferrous, :unreadable(:too_long))),
-    :verdict(10, :test_piece(:non_ferrous, :found)),
-    :verdict(11, :test_piece(:stainless, :found)),
+    found(10, :non_ferrous),
+    found(11, :stainless),
     :notice(:test_spoiled),
   ]
 }
 
 test "the caller can allow more samples" {
-  var rig = Rig.tested(max_samples: 20_000)
+  var rig = Rig.tested(Settings { ..quick, max_samples: 20_000 })
   expect rig.send(clean_pack(10_001)) + rig.send(clean_pack(20_000)) == verdicts(6, 7, :pass)
   expect rig.send(clean_pack(20_001)) == [:verdict(8, :unreadable(:too_long))]
 }

@@ -1,8 +1,9 @@
 // The product's direction, and how the driver follows it.
 
-import metalcheck { Event, HeadRestarted, Hold, Learning, Schedule, Settings }
-import ./plant { Plant, verdicts }
-import ./rig { Rig, Sample, ScriptedHead, leaning_pack }
+import metalcheck { Event, HeadRestarted, Learning, Schedule, Settings }
+import ./helpers/events { found, hold, verdicts }
+import ./helpers/plant { Plant }
+import ./helpers/rig { Rig, Sample, ScriptedHead, clean_pack, leaning_pack, piece_pack, quick }
 
 // It has learned an angle of 90 degrees and a limit across of 40, and has passed a test. With
 // groups of 1, the next pack is number 6, and with groups of 2 it's number 8.
@@ -12,31 +13,16 @@ fn Rig.following(
   schedule: Schedule = Schedule {},
 ) -> Rig {
   learning = Learning { packs_per_group, max_turn_degrees }
-  var rig = Rig.balanced(Settings { min_samples: 4, learning, schedule })
-  expect rig.send(leaning_pack(0), 2 * packs_per_group).last() == :notice(:learned)
-  rig.pass_test()
-  rig
+  Rig.tested(Settings { ..quick, learning, schedule })
 }
 
 const turned: Event = :notice(:product_turned)
 
-// These show metal on any direction near either axis.
-const piece: List<Sample> = [(0, 0), (1000, 0), (0, 1000), (0, 0)]
-
-fn Rig.pass_test(edit self) {
-  _ = @begin_test()
-  expect @send(piece, 3).last() == :notice(:test_succeeded)
-}
-
 fn Rig.lean(edit self, lean: i16) -> List<Event> { @send(leaning_pack(lean)) }
-
-fn Rig.is_at(self, degrees: F64) -> Bool {
-  @driver.direction_degrees() is some(angle) and (angle - degrees).abs() <= 0.01
-}
 
 test "there's no angle until learning has ended, even once the first group has been read" {
   learning = Learning { packs_per_group: 1, max_turn_degrees: each(0, 2) }
-  var rig = Rig.balanced(Settings { min_samples: 4, learning })
+  var rig = Rig.balanced(Settings { ..quick, learning })
   for _ in 0..2 {
     expect rig.driver.direction_degrees() is none
     _ = rig.send(leaning_pack(0))
@@ -51,13 +37,13 @@ test "the angle is measured as the simulator's are" {
 
 test "the direction follows up to the bound, and goes further only after a test" {
   var rig = Rig.following()
-  expect rig.lean(14) == [:verdict(6, :pass)] and rig.is_at(90.80)
-  expect rig.lean(28) == [:verdict(7, :pass), turned] and rig.is_at(91.60)
-  expect rig.lean(42) == [:verdict(8, :pass)] and rig.is_at(92.00)
+  expect rig.lean(14) == [:verdict(6, :pass)] and rig.is_at(90.802)
+  expect rig.lean(28) == [:verdict(7, :pass), turned] and rig.is_at(91.604)
+  expect rig.lean(42) == [:verdict(8, :pass)] and rig.is_at(92.0)
   expect rig.lean(56) == [:verdict(9, :metal)]
   rig.pass_test()
-  expect rig.lean(42) == [:verdict(13, :pass)] and rig.is_at(92.40)
-  expect rig.lean(56) == [:verdict(14, :pass), turned] and rig.is_at(93.21)
+  expect rig.lean(42) == [:verdict(13, :pass)] and rig.is_at(92.405)
+  expect rig.lean(56) == [:verdict(14, :pass), turned] and rig.is_at(93.205)
 }
 
 test "with a bound of 0, the direction stays as it was learned" {
@@ -69,15 +55,14 @@ test "with a bound of 0, the direction stays as it was learned" {
 test "the direction comes back from one bound and stops at the other, even across 0 degrees" {
   is_swapped = each(false, true)
   learning = Learning { packs_per_group: 1, max_turn_degrees: 2 }
-  var rig = Rig.balanced(Settings { min_samples: 4, learning })
-  _ = rig.send(swapped_if(is_swapped, leaning_pack(0)), 2)
+  var rig = Rig.learned(Settings { ..quick, learning }, swapped_if(is_swapped, clean_pack()))
   rig.pass_test()
   expect rig.is_at(if is_swapped { 0.0 } else { 90.0 })
 
   angles = if is_swapped {
-    [0.80, 1.60, 2.00, 1.60, 0.80, 0.00, 179.20, 178.40, 178.00]
+    [0.802, 1.604, 2.0, 1.604, 0.802, 0.0, 179.198, 178.396, 178.0]
   } else {
-    [89.20, 88.40, 88.00, 88.40, 89.20, 90.00, 90.80, 91.60, 92.00]
+    [89.198, 88.396, 88.0, 88.396, 89.198, 90.0, 90.802, 91.604, 92.0]
   }
 
   for at, lean in [i16(-14), -28, -42, -28, -14, 0, 14, 28, 42] {
@@ -110,25 +95,23 @@ test "a balance and a successful test keep a partly filled group" {
   var rig = Rig.following(packs_per_group: 2)
   expect rig.lean(14) == [:verdict(8, :pass)] and rig.is_at(90.0)
   rig.driver.rebalance()
-  while rig.poll() != [:notice(:balanced)] { rig.head.queue_silence() }
+  rig.finish_balance()
   rig.pass_test()
-  expect rig.lean(14) == [:verdict(12, :pass)] and rig.is_at(90.80)
+  expect rig.lean(14) == [:verdict(12, :pass)] and rig.is_at(90.802)
 }
 
 test "a hold drops a partly filled group, and held packs don't count toward the next" {
   var rig = Rig.following(packs_per_group: 2)
   expect rig.lean(14) == [:verdict(8, :pass)]
   expect rig.begin_test() == 9
-  expect rig.lean(14) == [
-    :verdict(9, :test_piece(:ferrous, :missed)),
-    :hold(Hold { first_pack: 8, last_pack: 9, reason: :missed(:ferrous) }),
-  ]
+  expect rig.lean(14)
+    == [:verdict(9, :test_piece(:ferrous, :missed)), hold(8, 9, :missed(:ferrous))]
 
-  _ = rig.send(piece, 2)
+  _ = rig.send(piece_pack, 2)
   expect rig.send(leaning_pack(14), 2) == verdicts(12, 13, :held) and rig.is_at(90.0)
   rig.pass_test()
   expect rig.lean(14) == [:verdict(17, :pass)] and rig.is_at(90.0)
-  expect rig.lean(14) == [:verdict(18, :pass)] and rig.is_at(90.80)
+  expect rig.lean(14) == [:verdict(18, :pass)] and rig.is_at(90.802)
 }
 
 test "the next pack is judged on the new direction, even if it was already queued" {
@@ -162,11 +145,8 @@ test "the notice needs a turn of over half the bound, on either side" {
 test "the notice comes after test_due, and moves no deadline" {
   var rig = Rig.following(schedule: Schedule { packs_between_tests: 2, grace_packs: 1 })
   expect rig.lean(14) + rig.lean(28) == verdicts(6, 7, :pass) + [:notice(:test_due), turned]
-  expect rig.send(leaning_pack(28), 2) == [
-    :verdict(8, :pass),
-    :verdict(9, :held),
-    :hold(Hold { first_pack: 6, last_pack: 9, reason: :overdue }),
-  ]
+  expect rig.send(leaning_pack(28), 2)
+    == [:verdict(8, :pass), :verdict(9, :held), hold(6, 9, :overdue)]
 }
 
 test "both notices come before a restart's hold, even if a refused test has seen the restart" {
@@ -178,7 +158,7 @@ test "both notices come before a restart's hold, even if a refused test has seen
   if each(false, true) { expect rig.begin_test() fails :head_restarted }
   expect rig.poll_once() == :notice(:test_due)
   expect rig.poll_once() == turned
-  expect rig.poll_once() == :hold(Hold { first_pack: 6, last_pack: 7, reason: :restarted })
+  expect rig.poll_once() == hold(6, 7, :restarted)
   expect rig.poll_once() fails HeadRestarted {}
 }
 
@@ -186,28 +166,28 @@ test "a spoiled test moves neither the bound nor the right to another notice" {
   var rig = Rig.following()
   expect (rig.lean(14) + rig.lean(28)).last() == turned
   _ = rig.begin_test()
-  expect (rig.send(piece, 2) + rig.send([])).last() == :notice(:test_spoiled)
-  expect rig.send(leaning_pack(42), 3) == verdicts(11, 13, :held) and rig.is_at(91.60)
+  expect (rig.send(piece_pack, 2) + rig.send([])).last() == :notice(:test_spoiled)
+  expect rig.send(leaning_pack(42), 3) == verdicts(11, 13, :held) and rig.is_at(91.604)
   expect rig.lean(42) == [:verdict(14, :pass)] and rig.is_at(92.0)
 }
 
 test "a canceled test moves neither the direction nor the bound" {
   var rig = Rig.following()
-  expect rig.lean(14) == [:verdict(6, :pass)] and rig.is_at(90.80)
+  expect rig.lean(14) == [:verdict(6, :pass)] and rig.is_at(90.802)
   expect rig.begin_test() == 7
-  expect rig.send(piece, 2).last() == :verdict(8, :test_piece(:non_ferrous, :found))
+  expect rig.send(piece_pack, 2).last() == found(8, :non_ferrous)
   rig.cancel_test()
-  expect rig.is_at(90.80)
-  expect rig.lean(28) == [:verdict(9, :pass), turned] and rig.is_at(91.60)
-  expect rig.lean(42) == [:verdict(10, :pass)] and rig.is_at(92.00)
+  expect rig.is_at(90.802)
+  expect rig.lean(28) == [:verdict(9, :pass), turned] and rig.is_at(91.604)
+  expect rig.lean(42) == [:verdict(10, :pass)] and rig.is_at(92.0)
 }
 
 test "a canceled test keeps a partly filled group" {
   var rig = Rig.following(packs_per_group: 2)
   expect rig.lean(14) == [:verdict(8, :pass)]
   expect rig.begin_test() == 9
-  expect rig.send(piece) == [:verdict(9, :test_piece(:ferrous, :found))]
+  expect rig.send(piece_pack) == [found(9, :ferrous)]
   rig.cancel_test()
   expect rig.is_at(90.0)
-  expect rig.lean(14) == [:verdict(10, :pass)] and rig.is_at(90.80)
+  expect rig.lean(14) == [:verdict(10, :pass)] and rig.is_at(90.802)
 }

@@ -1,6 +1,7 @@
 import metalcheck { HeadRestarted }
 import metalcheck/simulator { Echo, Faults, Line, Pack }
-import ./plant { Plant, clean, verdicts }
+import ./helpers/events { verdicts }
+import ./helpers/plant { Plant, clean }
 
 test "clean packs pass, even if they touch" {
   var plant = Plant.tested()

@@ -1,8 +1,8 @@
 // Shrimp that turn slowly as they warm, on the simulator.
 
-import metalcheck { Hold }
 import metalcheck/simulator { Echo, Pack }
-import ./plant { Plant, test_packs }
+import ./helpers/events { hold }
+import ./helpers/plant { Plant, test_packs }
 
 fn shrimp_at(degrees: F64) -> Echo { Echo { ..Pack {}.shrimp, degrees } }
 
@@ -39,7 +39,7 @@ test "a long turn toward stainless steel ends in a missed piece, and its hold" {
 
     expect events[2..] == [
       :verdict(last_pack, :test_piece(:stainless, :missed)),
-      :hold(Hold { first_pack: good_test + 1, last_pack, reason: :missed(:stainless) }),
+      hold(good_test + 1, last_pack, :missed(:stainless)),
     ]
 
     expect plant.driver.direction_degrees() is some(angle) and 42.0 < angle < 58.0

@@ -1,9 +1,10 @@
 // The lower limit on a pack's whole signal.
 
-import metalcheck { Hold, Learning, Settings, Verdict }
+import metalcheck { Learning, Settings, Verdict }
 import metalcheck/simulator { Pack }
-import ./plant { Plant, bolted, clean, verdicts }
-import ./rig { Rig, swinging_pack }
+import ./helpers/events { hold, verdicts }
+import ./helpers/plant { Plant, bolted, clean }
+import ./helpers/rig { Rig, quick, swinging_pack }
 
 test "a deaf head passes no pack, and a clean one passes once it hears again" {
   var plant = Plant.with_defaults()
@@ -29,21 +30,20 @@ test "a deaf head still misses each test piece, and gives the holds" {
   expect plant.send(List.filled(10, clean)) == verdicts(54, 63, :unreadable(:weak))
   expect plant.run_test() == [
     :verdict(64, :test_piece(:ferrous, :missed)),
-    :hold(Hold { first_pack: 54, last_pack: 64, reason: :missed(:ferrous) }),
+    hold(54, 64, :missed(:ferrous)),
     :verdict(65, :test_piece(:non_ferrous, :missed)),
-    :hold(Hold { first_pack: 54, last_pack: 65, reason: :missed(:non_ferrous) }),
+    hold(54, 65, :missed(:non_ferrous)),
     :verdict(66, :test_piece(:stainless, :missed)),
-    :hold(Hold { first_pack: 54, last_pack: 66, reason: :missed(:stainless) }),
+    hold(54, 66, :missed(:stainless)),
   ]
 }
 
 test "one silent pack among those that set the limits leaves the lower one catching nothing" {
-  var rig = Rig.balanced(Settings { min_samples: 4, learning: Learning { packs_per_group: 2 } })
+  var rig = Rig.balanced(Settings { ..quick, learning: Learning { packs_per_group: 2 } })
   noise = swinging_pack(3, 3)
   _ = rig.send(swinging_pack(20, 2000), 3)
   expect rig.send(noise).last() == :notice(:learned)
-  _ = rig.begin_test()
-  expect rig.send(swinging_pack(500, 2000), 3).last() == :notice(:test_succeeded)
+  rig.pass_test(swinging_pack(500, 2000))
   expect rig.send(noise) == [:verdict(8, :pass)]
 }
 
@@ -57,7 +57,7 @@ test "the lower limit comes from the weakest pack that set the limits, with or w
   is_tested: Bool,
 ) {
   learning = Learning { packs_per_group: 3, limit_percent }
-  var rig = Rig.balanced(Settings { min_samples: 4, learning })
+  var rig = Rig.balanced(Settings { ..quick, learning })
 
   // These only give the direction, so it doesn't matter that they're weaker than any other.
   _ = rig.send([(1, 0), (-1, 0), (0, 9), (0, -9)], 3)
@@ -65,10 +65,7 @@ test "the lower limit comes from the weakest pack that set the limits, with or w
     expect rig.send(swinging_pack(20, swing))[0] is :verdict(_, :reference)
   }
 
-  if is_tested {
-    _ = rig.begin_test()
-    expect rig.send(swinging_pack(81, 1), 3).last() == :notice(:test_succeeded)
-  }
+  if is_tested { rig.pass_test(swinging_pack(81, 1)) }
 
   sums = swings.map(swing => 20 + Int(swing)).sorted()
   near_limit = sums[0] * 100 / limit_percent

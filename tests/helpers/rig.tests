@@ -95,6 +95,14 @@ pub fn ScriptedHead.queue_sample(edit self, sample: Sample) {
 
 pub fn ScriptedHead.queue_silence(edit self) { @queue_burst(List.filled(32, (i16(0), i16(0)))) }
 
+// A pack enters and gives these samples, and then the eyes lose sight of it.
+pub fn ScriptedHead.queue_hidden_pack(edit self, samples: [Sample]) {
+  @is_occupied = true
+  @queue_burst(samples)
+  @is_occupied = false
+  @queue_silence()
+}
+
 // Counts out the pack that's inside.
 pub fn ScriptedHead.end_pack(edit self) {
   @is_occupied = false
@@ -127,29 +135,63 @@ pub fn leaning_pack(lean: i16) -> List<Sample> { [(10, 0), (-10, 0), (-lean, 100
 // It's one count over the limit.
 pub fn metal_pack(size: Size = 5) -> List<Sample> { clean_pack(size - 1) + [(31, 0)] }
 
+// It shows metal on any direction near either axis.
+pub const piece_pack: List<Sample> = swinging_pack(1000, 1000)
+
+// With these, learning takes two packs.
+pub const quick: Settings = Settings { min_samples: 4, learning: Learning { packs_per_group: 1 } }
+
+pub fn due_after(packs_between_tests: Size, grace_packs: Size) -> Settings {
+  Settings { ..quick, schedule: Schedule { packs_between_tests, grace_packs } }
+}
+
 pub data Rig { head: ScriptedHead, driver: Driver }
 
-pub fn Rig.balanced(settings: Settings, packs_out: Size = 0) -> Rig {
+pub fn Rig.balanced(settings: Settings = quick, packs_out: Size = 0) -> Rig {
   var scripted = ScriptedHead { packs_out }
   driver = with Head = edit scripted { Driver.start(settings) }
   var rig = Rig { head: scripted, driver }
-  while rig.poll() != [:notice(:balanced)] { rig.head.queue_silence() }
+  rig.finish_balance()
   rig
 }
 
-// Balances, learns from two packs and runs a test. So the next pack is number `packs_out + 6`.
-pub fn Rig.tested(
-  schedule: Schedule = Schedule {},
+// It has balanced, and then learned from packs that all have these samples.
+pub fn Rig.learned(
+  settings: Settings = quick,
+  samples: List<Sample> = clean_pack(),
   packs_out: Size = 0,
-  max_samples: Size? = none,
 ) -> Rig {
-  var settings = Settings { min_samples: 4, learning: Learning { packs_per_group: 1 }, schedule }
-  if max_samples is some(most) { settings.max_samples = most }
   var rig = Rig.balanced(settings, packs_out)
-  expect rig.send(clean_pack(), 2).last() == :notice(:learned)
-  expect rig.begin_test() == packs_out + 3
-  expect rig.send(metal_pack(), 3).last() == :notice(:test_succeeded)
+  expect rig.send(samples, 2 * settings.learning.packs_per_group).last() == :notice(:learned)
   rig
+}
+
+// It has learned from clean packs, at 90 degrees, and passed a test. With groups of one pack, the
+// next is number `packs_out + 6`.
+pub fn Rig.tested(settings: Settings = quick, packs_out: Size = 0) -> Rig {
+  var rig = Rig.learned(settings, packs_out: packs_out)
+  expect rig.driver.packs_judged() == packs_out + 2 * settings.learning.packs_per_group
+  rig.pass_test(metal_pack())
+  rig
+}
+
+pub fn Rig.start_new_driver(edit self) {
+  @driver = with Head = edit @head { Driver.start(quick) }
+}
+
+pub fn Rig.finish_balance(edit self) {
+  while @poll() != [:notice(:balanced)] { @head.queue_silence() }
+}
+
+// Runs a successful test on the next three packs, which all have these samples.
+pub fn Rig.pass_test(edit self, samples: List<Sample> = piece_pack) {
+  first_pack = @driver.packs_judged() + 1
+  expect @begin_test() == first_pack
+  expect @send(samples, 3).last() == :notice(:test_succeeded)
+}
+
+pub fn Rig.is_at(self, degrees: F64) -> Bool {
+  @driver.direction_degrees() is some(angle) and (angle - degrees).abs() < 0.005
 }
 
 pub fn Rig.begin_test(edit self) -> Int {

@@ -1,7 +1,7 @@
 // A driver on a simulated line, for the other tests. The line panics if a trim is written with a
 // pack inside.
 
-import metalcheck { Driver, Event, HeadRestarted, Learning, Schedule, Settings, Verdict }
+import metalcheck { Driver, Event, HeadRestarted, Learning, Schedule, Settings }
 import metalcheck/head { Head }
 import metalcheck/simulator { Echo, Line, Pack }
 
@@ -61,11 +61,6 @@ pub fn Plant.with_defaults(max_turn_degrees: Int = 0) -> Plant {
   expect plant.send(List.filled(50, clean)).last() == :notice(:learned)
   expect plant.run_test().last() == :notice(:test_succeeded)
   plant
-}
-
-// The same verdict for each pack from the first to the last.
-pub fn verdicts(first: Size, last: Size, verdict: Verdict) -> List<Event> {
-  List.filled_by(last - first + 1, at => Event.verdict(first + at, verdict))
 }
 
 pub fn Plant.begin_test(edit self) -> Int {
