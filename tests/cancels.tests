@@ -1,7 +1,7 @@
 // Canceling a test. What that does to following is in turns.tests.
 
 import metalcheck { Finding, HeadRestarted, Verdict }
-import ./helpers/events { all_found, found, hold, unread, verdicts }
+import ./helpers/events { all_found, failure_text, found, hold, unread, verdicts }
 import ./helpers/plant { Plant, clean, test_packs }
 import ./helpers/rig { Rig, ScriptedHead, clean_pack, due_after, piece_pack }
 
@@ -174,4 +174,32 @@ test "a piece that the eyes have lost sight of at the cancel doesn't pass, polle
     } else {
       [:verdict(6, :unreadable(:incomplete)), :verdict(7, :pass)]
     }
+}
+
+test "a test that skips a hidden pack can be canceled, and another run, all before a poll" {
+  var rig = Rig.tested()
+  rig.head.queue_hidden_pack(clean_pack())
+  expect rig.begin_test() == 6
+  rig.head.end_pack()
+  rig.head.queue_pack(piece_pack)
+  rig.cancel_test()
+  rig.head.queue_pack(clean_pack())
+  expect rig.begin_test() == 9
+  for _ in 0..3 { rig.head.queue_pack(piece_pack) }
+  expect rig.poll()
+    == [:verdict(6, :unreadable(:incomplete)), found(7, :ferrous), :verdict(8, :pass)]
+      + all_found(9)
+      + [:notice(:test_succeeded)]
+}
+
+test "each refusal has its text, and a test that's under way is refused as that after a restart" {
+  var rig = Rig.tested()
+  restarted = "the detector head restarted, and needs a new driver"
+  expect failure_text(() => rig.cancel_test()) == "there's no test to cancel"
+  expect rig.begin_test() == 6
+  expect failure_text(() => { _ = rig.begin_test() }) == "a test is under way"
+  rig.head.clock = 0
+  expect failure_text(() => { _ = rig.poll_once() }) == restarted
+  expect failure_text(() => rig.cancel_test()) == restarted
+  expect failure_text(() => { _ = rig.begin_test() }) == "a test is under way"
 }

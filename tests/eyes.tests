@@ -225,3 +225,36 @@ test "no pack is readable if any status showed it inside at a sample that was lo
       is :verdict(_, :unreadable(:incomplete) | :test_piece(_, :unreadable(:incomplete)))
   }
 }
+
+test "a pack that leaves between two drivers gets no verdict from either" {
+  var rig = Rig.tested()
+  rig.head.queue_pack(piece_pack)
+  rig.start_new_driver()
+  expect rig.driver.packs_judged() == 6 and rig.driver.last_good_test() == 6
+  expect not rig.driver.is_trusted()
+  expect rig.run_empty(400) == [:notice(:balanced)]
+  expect rig.send(clean_pack()) == [:verdict(7, :reference)]
+}
+
+test "a hand that no driver has read stalls a new driver's balance, but not the next driver's" {
+  var rig = Rig.tested()
+  trims_written = rig.head.trims_written
+  rig.head.queue_hidden_pack(clean_pack())
+  rig.start_new_driver()
+  expect rig.run_empty(400) == [:notice(:balance_slow)]
+  expect rig.head.trims_written == trims_written
+  rig.start_new_driver()
+  expect rig.run_empty(400) == [:notice(:balanced)]
+  expect rig.send(clean_pack()) == [:verdict(6, :reference)]
+}
+
+// Polls this many times, with 32 samples of the empty aperture before each.
+fn Rig.run_empty(edit self, polls: Size) -> List<Event> {
+  var events = List<Event>()
+  for _ in 0..polls {
+    @head.queue_silence()
+    events.append(@poll())
+  }
+
+  events
+}

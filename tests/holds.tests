@@ -1,8 +1,8 @@
 import metalcheck { HeadRestarted, Piece }
 import metalcheck/simulator { Echo, Line, Pack }
-import ./helpers/events { found, hold, verdicts, without_verdicts }
+import ./helpers/events { found, hold, unread, verdicts, without_verdicts }
 import ./helpers/plant { Plant, clean, test_packs }
-import ./helpers/rig { Rig, ScriptedHead, clean_pack, due_after, metal_pack }
+import ./helpers/rig { Rig, ScriptedHead, clean_pack, due_after, metal_pack, piece_pack }
 
 test "nothing passes until the first test has succeeded" {
   var plant = Plant.learned()
@@ -190,4 +190,15 @@ test "a restart gives its hold though a spoiled test has run past the deadline" 
   rig.head = ScriptedHead {}
   expect rig.poll_once() == hold(6, 9, :restarted)
   expect rig.poll_once() fails HeadRestarted {}
+}
+
+test "if a spoiled test runs up to the deadline, the next pack brings the hold and no test_due" {
+  var rig = Rig.tested(due_after(2, grace_packs: 2))
+  expect rig.send(clean_pack()) == [:verdict(6, :pass)]
+  expect rig.begin_test() == 7
+  expect rig.send([]) + rig.send(piece_pack, 2)
+    == [unread(7, :ferrous), found(8, :non_ferrous), found(9, :stainless), :notice(:test_spoiled)]
+  expect rig.driver.is_trusted()
+  expect rig.send(clean_pack(), 2)
+    == [:verdict(10, :held), hold(6, 10, :overdue), :verdict(11, :held)]
 }

@@ -1,7 +1,7 @@
 // The eyes count a pack that isn't there, so a test's pieces come late.
 
 import metalcheck { Verdict }
-import ./helpers/events { found, unread, verdicts }
+import ./helpers/events { all_found, found, unread, verdicts }
 import ./helpers/rig { Rig, Sample, clean_pack, piece_pack, swinging_pack }
 
 // A test has been begun for packs 8 to 10.
@@ -66,4 +66,14 @@ test "whichever of a test's packs are false counts, no pack with a piece in it p
     events = rig.poll() + rig.send(clean_pack(), trial.gap)
     for pack in carriers { expect not events.has(:verdict(pack, :pass)) }
   }
+}
+
+test "a repeated test's packs count as the three after an unreadable piece" {
+  var rig = Rig.tested()
+  expect rig.begin_test() == 6
+  expect rig.send(piece_pack, 2) + rig.send([])
+    == [found(6, :ferrous), found(7, :non_ferrous), unread(8, :stainless), :notice(:test_spoiled)]
+  expect rig.begin_test() == 9
+  expect rig.send(piece_pack, 3) == all_found(9) + [:notice(:test_succeeded)]
+  expect rig.send(clean_pack()) == [:verdict(12, :pass)]
 }

@@ -1,8 +1,10 @@
 // The belt stops with a pack inside.
 
-import metalcheck { Learning, Settings }
-import ./helpers/events { found, verdicts }
-import ./helpers/rig { Rig, Sample, clean_pack, metal_pack, piece_pack, quick }
+import metalcheck { Learning, Settings, Verdict }
+import ./helpers/events { failure_text, found, hold, verdicts }
+import ./helpers/rig {
+  Rig, Sample, clean_pack, due_after, metal_pack, piece_pack, quick, swinging_pack,
+}
 
 // While it stands still, both components drift by 24 counts.
 fn stopped_pack() -> List<Sample> {
@@ -52,4 +54,20 @@ test "a long pack that's also incomplete or unbalanced is reported as that" {
   rig.driver.rebalance()
   expect rig.poll() == []
   expect rig.send(stopped_pack()) == [:verdict(7, :unreadable(:unbalanced)), :notice(:balance_slow)]
+}
+
+test "a long pack is too_long even if it's weak or has metal, and counts toward the schedule" {
+  var rig = Rig.tested(Settings { ..due_after(1, grace_packs: 1), max_samples: 10 })
+  padding: List<Sample> = List.filled(7, (0, 0))
+  too_long: Verdict = :unreadable(:too_long)
+  expect rig.send(piece_pack + padding) == [:verdict(6, too_long), :notice(:test_due)]
+  expect rig.send(swinging_pack(20, 500) + padding) == [:verdict(7, too_long)]
+  expect rig.send(clean_pack() + padding) == [:verdict(8, too_long), hold(6, 8, :overdue)]
+}
+
+test "with max_samples under min_samples, no pack is readable, so nothing is learned" {
+  var rig = Rig.balanced(Settings { ..quick, min_samples: 6, max_samples: 4 })
+  expect rig.send(clean_pack(4)) + rig.send(clean_pack(5)) + rig.send(clean_pack(6))
+    == verdicts(1, 2, :unreadable(:incomplete)) + [:verdict(3, :unreadable(:too_long))]
+  expect failure_text(() => { _ = rig.begin_test() }) == "the product hasn't been learned yet"
 }

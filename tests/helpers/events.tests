@@ -1,4 +1,4 @@
-// Short ways to write the events that a test expects.
+// Short ways to write the events and the failures that a test expects.
 
 import metalcheck { Event, Hold, HoldReason, Piece, Verdict }
 
@@ -24,4 +24,10 @@ pub fn hold(first_pack: Int, last_pack: Int, reason: HoldReason) -> Event {
 
 pub fn without_verdicts(events: [Event]) -> List<Event> {
   events.filter(event => event is not :verdict(_, _))
+}
+
+// The text of the call's failure, or none if it succeeds.
+pub fn failure_text<E: Shown>(call: fn() fails E) -> Text? {
+  call() catch e { return "{e}" }
+  none
 }
