@@ -678,7 +678,7 @@ pub fn Driver.poll(edit self) -> Event? fails HeadRestarted uses Head {
   prove @counters.have_reached(status)
   prove every Head.status() returned seen { @counters.have_heeded(seen) }
   if @counters.show_restart { return @wind_down() }
-  if @coils.has_become_slow(status.clock) { :notice(:balance_slow) } else { none }
+  if @coils.mark_if_slow(status.clock) { :notice(:balance_slow) } else { none }
 }
 
 fn Driver.next_burst(edit self) -> Burst? { @unread.take() else Head.read_burst(edit @buffer) }
@@ -800,7 +800,7 @@ fn Driver.finish_pack(edit self, left_by: Size) -> Event {
   spec gathered = old @tracker.reading
 
   claim if result is :verdict(_, :pass) {
-    not gathered.has_lost_samples
+    not gathered.has_gap
       and left_by == old @tracker.next_sample
       and gathered.samples >= @settings.min_samples
       and not gathered.is_amplifier_overloaded
@@ -819,12 +819,11 @@ fn Driver.finish_pack(edit self, left_by: Size) -> Event {
   @note_entry()
   var reading = @tracker.finish(left_by)
   prove reading.samples == 0
-    or reading.has_lost_samples
-      == (evidence.history.has_gap(evidence.pack) or evidence.status_shows_loss)
+    or reading.has_gap == (evidence.history.has_gap(evidence.pack) or evidence.status_shows_loss)
 
   // The bursts don't show that a pack's start was lost, if the eyes then lost sight of it too.
   if @counters.sightings.show_inside(@packs_judged(), before: reading.start) {
-    reading.has_lost_samples = true
+    reading.has_gap = true
   }
 
   @judge(reading)
@@ -849,7 +848,7 @@ fn Driver.judge(edit self, reading: Reading) -> Event {
     none => @judge_pack(pack, reading)
   }
 
-  if @follow_up is some(:hold(_)) { @product.drop_group() }
+  if @follow_up is some(:hold(_)) { @product.clear_group() }
   @coils.record_pack(verdict is :unreadable(:overloaded) | :test_piece(_, :unreadable(:overloaded)))
   :verdict(pack, verdict)
 }

@@ -121,8 +121,9 @@ pub fn Coils.record_pack(edit self, is_overloaded: Bool) {
   if @overloads_in_a_row == overload_limit { @request_balance() }
 }
 
-// Returns true once for a balance that drags on. It has the belt stopped, so somebody should know.
-pub fn Coils.has_become_slow(edit self, clock: Size) -> Bool {
+// Times the balance that's under way, and marks it as slow if it drags on. Returns true just for
+// the call that marks it. A balance has the belt stopped, so somebody should know.
+pub fn Coils.mark_if_slow(edit self, clock: Size) -> Bool {
   if @is_slow or @stage is :balanced | :failed { return false }
   began_at = @began_at else clock
   @began_at = began_at
@@ -166,7 +167,8 @@ pub fn Coils.adjust(edit self, edit counters: Counters, packs_judged: Size, drai
   @stage = :measuring
 }
 
-// Measures the empty aperture. Returns how a balance ended, if this burst ended one.
+// Measures the empty aperture, and asks for a balance if it has drifted. If this burst ends a
+// balance, it returns how, and opens the gate if the balance succeeded.
 pub fn Coils.listen(edit self, burst: Burst, buffer: Buffer) -> Outcome? uses Head {
   // The gate never opens on an overloaded measurement.
   claim @heard == old @heard + [Delivery { burst, buffer }]

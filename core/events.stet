@@ -6,12 +6,15 @@ pub type Verdict =
   | metal
   | unreadable(Flaw)
   | reference  // It was taken to be clean and learned from, so it hasn't been checked.
-  | held       // No metal was seen, but no test vouches for the detector, or it may have a piece.
+
+  // It would have passed, but no test vouches for the detector. Or it's one of the three packs
+  // after an unreadable test pack, so it may carry a test piece that came late.
+  | held
   | test_piece(Piece, Finding)
 
 pub type Flaw =
   | overloaded  // A sample was clipped, or the amplifier saturated.
-  | incomplete  // Samples were lost or too few, or one component never moved.
+  | incomplete  // Samples were lost or too few, the eyes lost the pack, or a component never moved.
   | unbalanced  // The pack got in while the coils weren't balanced.
   | weak        // No metal was seen, but the whole signal is so small that the head may be deaf.
   | too_long    // It gave more samples than a whole pack does, so the belt may have stopped.

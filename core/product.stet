@@ -85,13 +85,10 @@ pub fn Product.learn(edit self, clean: Reading) {
 
   @packs_in_group += 1
   ends_stage = @packs_in_group == @learning.packs_per_group
-  if ends_stage { @packs_in_group = 0 }
-
   if @stage is :finding_direction {
     @scatter.include_centered(clean.scatter)
     if ends_stage {
       @direction = @scatter.direction()
-      @scatter = Scatter.new()
       @stage = :finding_limits
     }
   } else {
@@ -100,6 +97,8 @@ pub fn Product.learn(edit self, clean: Reading) {
     @least_strength = min(@least_strength, clean.extent.strength())
     if ends_stage { @stage = :learned }
   }
+
+  if ends_stage { @clear_group() }
 }
 
 // Counts a pack that has passed toward a group, and turns the direction if that fills it. Returns
@@ -113,14 +112,14 @@ pub fn Product.follow(edit self, passed: Reading) -> Bool {
   tested = @tested_direction else panic("no pack passes before a test has succeeded")
   found = @scatter.direction()
   @direction = tested.turned_toward(found, @learning.max_turn_degrees)
-  @drop_group()
+  @clear_group()
 
   if @has_reported_turn { return false }
   @has_reported_turn = tested.degrees_to(found).abs() > F64(@learning.max_turn_degrees) / 2.0
   @has_reported_turn
 }
 
-pub fn Product.drop_group(edit self) {
+pub fn Product.clear_group(edit self) {
   @packs_in_group = 0
   @scatter = Scatter.new()
 }

@@ -6,8 +6,8 @@ import ./signal { Direction, Extent, Scatter }
 
 pub data Reading {
   samples: Size = 0,
-  start: Size = 0,  // Where its first burst starts.
-  has_lost_samples: Bool = false,
+  start: Size = 0,        // Where its first burst starts.
+  has_gap: Bool = false,  // Samples were lost, or the eyes lost sight of the pack.
   is_amplifier_overloaded: Bool = false,
   extent: Extent = Extent.new(),
   scatter: Scatter = Scatter.new(),  // Only gathered to find the direction, or to follow it.
@@ -16,7 +16,7 @@ pub data Reading {
 pub fn Reading.is_overloaded(self) -> Bool { @is_amplifier_overloaded or @extent.is_clipped() }
 
 pub fn Reading.is_incomplete(self, min_samples: Size) -> Bool {
-  @has_lost_samples or @samples < min_samples or @extent.has_dead_component()
+  @has_gap or @samples < min_samples or @extent.has_dead_component()
 }
 
 // Stands in until the product's direction is known, when nothing looks at the residual.
@@ -33,11 +33,10 @@ pub type Tracker {
   // The reading sums up just this pack's bursts.
   claim @reading.samples == @history.samples_of(@packs_finished + 1)
   claim @reading.start == @history.start_of(@packs_finished + 1)
-  claim @reading.has_lost_samples == @history.has_gap(@packs_finished + 1)
+  claim @reading.has_gap == @history.has_gap(@packs_finished + 1)
   claim @reading.is_amplifier_overloaded == @history.has_flagged_overload(@packs_finished + 1)
   claim @reading.extent.is_clipped() == @history.has_clipping(@packs_finished + 1)
-  claim @reading.has_lost_samples
-    or (@reading.samples > 0) == @history.ends_inside(@packs_finished + 1)
+  claim @reading.has_gap or (@reading.samples > 0) == @history.ends_inside(@packs_finished + 1)
 
 // Whether the whole reading was measured against this direction.
 pub spec fn Tracker.is_measured_along(self, direction: Direction?) -> Bool {
@@ -47,12 +46,12 @@ pub spec fn Tracker.is_measured_along(self, direction: Direction?) -> Bool {
 
 // A pack that's already inside has lost its first samples.
 pub fn Tracker.new(status: Status) -> Tracker {
-  claim if status.aperture.is_occupied { result.reading.has_lost_samples }
+  claim if status.aperture.is_occupied { result.reading.has_gap }
 
   Tracker {
     packs_finished: status.aperture.packs_out,
     next_sample: status.clock,
-    reading: Reading { has_lost_samples: status.aperture.is_occupied },
+    reading: Reading { has_gap: status.aperture.is_occupied },
     history: proof_only(History { start: status }),
   }
 }
@@ -71,8 +70,8 @@ pub fn Tracker.include(
   spec is_inside = burst.aperture.is_occupied
 
   claim @next_sample == burst.start + burst.size
-  claim if old @reading.has_lost_samples or (is_inside and burst.start != old @next_sample) {
-    @reading.has_lost_samples
+  claim if old @reading.has_gap or (is_inside and burst.start != old @next_sample) {
+    @reading.has_gap
   }
 
   claim @reading.is_amplifier_overloaded
@@ -86,11 +85,11 @@ pub fn Tracker.include(
   @next_sample = burst.start + burst.size
   if not burst.aperture.is_occupied {
     // If the eyes lost sight of a pack without counting it out, these may be its samples.
-    if @reading.samples > 0 { @reading.has_lost_samples = true }
+    if @reading.samples > 0 { @reading.has_gap = true }
     return
   }
 
-  if follows_loss { @reading.has_lost_samples = true }
+  if follows_loss { @reading.has_gap = true }
   if burst.is_overloaded { @reading.is_amplifier_overloaded = true }
   if @reading.samples == 0 { @reading.start = burst.start }
   @reading.samples += burst.size
@@ -105,10 +104,10 @@ pub fn Tracker.include(
 // that one are missing, they may have been the pack's last.
 pub fn Tracker.finish(edit self, left_by: Size) -> Reading {
   claim @packs_finished == old @packs_finished + 1
-  claim result.has_lost_samples == (old @reading.has_lost_samples or left_by != @next_sample)
+  claim result.has_gap == (old @reading.has_gap or left_by != @next_sample)
   claim result.is_amplifier_overloaded == old @reading.is_amplifier_overloaded
 
-  if left_by != @next_sample { @reading.has_lost_samples = true }
+  if left_by != @next_sample { @reading.has_gap = true }
   @packs_finished += 1
   replace(edit @reading, Reading {})
 }
