@@ -5,11 +5,12 @@
 
 pub module
 
-import ./head { Aperture, Buffer, Burst, Head, Status }
+import ./head { Buffer, Burst, Head }
 import ./core/audit { Audit, Entry, Start }
 import ./core/coils { Coils }
-import ./core/counters { Counters, read_newest_pack }
+import ./core/counters { Counters }
 import ./core/events
+import ./core/eyes { packs_entered, read_newest_pack }
 import ./core/history { History }
 import ./core/product { Product }
 import ./core/rules { Evidence }
@@ -164,18 +165,18 @@ pub fn Driver.start(settings: Settings) -> Driver uses Head {
   claim Head.close_gate called and not result.coils.are_usable()
 
   Head.close_gate()
+
+  // The old samples are discarded, but they may be all that shows a pack that's still inside. The
+  // first balance has to wait for it, even if the eyes don't see it now.
   newest_pack = read_newest_pack()
   status = Head.clear_queue()
-
-  // A pack that has entered is inside until it's counted out, even if the eyes don't see it now.
-  is_occupied = status.aperture.is_occupied or newest_pack == status.aperture.packs_out + 1
-  aperture = Aperture { ..status.aperture, is_occupied }
+  has_hidden_pack = newest_pack == status.aperture.packs_out + 1
   Driver {
     settings,
     tracker: Tracker.new(status),
     product: Product.new(settings.learning),
     audit: Audit.new(settings.schedule, status.aperture.packs_out),
-    counters: Counters.new(Status { ..status, aperture }),
+    counters: Counters.new(status, has_hidden_pack),
   }
 }
 
@@ -245,10 +246,6 @@ spec fn Driver.evidence(self, history: History, sightings: Sightings, clock: Int
   }
 }
 
-spec fn shows_none_after(aperture: Aperture, pack: Int) -> Bool {
-  aperture.packs_out + Int(aperture.is_occupied) <= pack
-}
-
 spec fn has_passed_check(burst: Burst) -> Bool {
   last Counters.check_burst(checked, burst, _, _) returned _ and not checked.show_restart
 }
@@ -275,8 +272,7 @@ pub fn Driver.begin_test(edit self) -> Int fails Refusal uses Head {
       and result > @packs_judged()
       and last Head.status() returned seen
       and @audit.start_under_way() == Start { named_pack: result, clock: seen.clock }
-      and result - 1
-        == max(old @counters.packs_in, seen.aperture.packs_out + Int(seen.aperture.is_occupied))
+      and result - 1 == max(old @counters.packs_in, packs_entered(seen.aperture))
   } else {
     identical(@audit, old @audit)
   }
@@ -318,8 +314,7 @@ pub fn Driver.cancel_test(edit self) fails CancelRefusal uses Head {
   // No piece that has entered is taken for shrimp, and no later pack is taken for a piece.
   claim if succeeds {
     last Head.status() returned seen
-      and @counters.packs_in
-        == max(old @counters.packs_in, seen.aperture.packs_out + Int(seen.aperture.is_occupied))
+      and @counters.packs_in == max(old @counters.packs_in, packs_entered(seen.aperture))
   }
 
   claim if succeeds {
@@ -481,9 +476,9 @@ pub fn Driver.poll(edit self) -> Event? fails HeadRestarted uses Head {
   claim before Head.write_trim(_, _) {
     judged = (old self).packs_judged()
     old @counters.packs_in == judged
-      and (every Head.status() returned seen { shows_none_after(seen.aperture, judged) })
+      and (every Head.status() returned seen { packs_entered(seen.aperture) <= judged })
       and every Head.read_burst(_) returned answer {
-        if answer is some(burst) { shows_none_after(burst.aperture, judged) }
+        if answer is some(burst) { packs_entered(burst.aperture) <= judged }
       }
   }
 

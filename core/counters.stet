@@ -4,7 +4,8 @@
 // Comparing them with the driver's own progress isn't enough, since that's far behind when samples
 // are lost or polling is late. A pack could then take the number of one that had left unread.
 
-import ../head { Aperture, Buffer, Burst, Head, Status }
+import ../head { Aperture, Burst, Head, Status }
+import ./eyes { packs_entered, packs_in }
 import ./sightings { Sightings, are_in_order }
 
 pub type Counters {
@@ -23,36 +24,24 @@ pub type Counters {
   claim every pub method { @packs_out - old @packs_out <= max(@clock - old @clock, 1) }
   claim every pub method except [read_status] { identical(@sightings, old @sightings) }
 
-pub fn Counters.new(status: Status) -> Counters {
+// A hidden pack is one that has entered and hasn't been counted out, though the status may show an
+// empty aperture.
+pub fn Counters.new(status: Status, has_hidden_pack: Bool = false) -> Counters {
   Counters {
     clock: status.clock,
     packs_out: status.aperture.packs_out,
-    packs_in: packs_in(status.aperture),
+    packs_in: if has_hidden_pack {
+      status.aperture.packs_out + 1
+    } else {
+      packs_in(status.aperture)
+    },
     drained_to: status.clock,
     sightings: Sightings.new(status),
   }
 }
 
-fn packs_in(aperture: Aperture) -> Int { aperture.packs_out + Int(aperture.is_occupied) }
-
-// Takes the samples that are queued so far, and returns the number of the last pack to enter. It's
-// for a driver that's starting, and has no counters yet.
-pub fn read_newest_pack() -> Int uses Head {
-  status = Head.status()
-  var newest = packs_in(status.aperture), next_sample = 0, buffer = Buffer {}
-  while next_sample < status.clock and Head.read_burst(edit buffer) is some(burst) {
-    decreases status.clock - next_sample
-
-    newest = max(newest, packs_in(burst.aperture))
-    if burst.start < next_sample { break }
-    next_sample = burst.start + burst.size
-  }
-
-  newest
-}
-
 pub spec fn Counters.have_counted(self, aperture: Aperture) -> Bool {
-  @packs_out >= aperture.packs_out and (not aperture.is_occupied or @packs_in > aperture.packs_out)
+  @packs_out >= aperture.packs_out and @packs_in >= packs_entered(aperture)
 }
 
 pub spec fn Counters.have_reached(self, status: Status) -> Bool {
@@ -87,7 +76,7 @@ pub fn Counters.read_status(edit self, packs_judged: Size) -> Status uses Head {
   claim if (old self).rule_out(result.clock, result.aperture) {
     @show_restart and @packs_in == old @packs_in
   } else {
-    @packs_in == max(old @packs_in, result.aperture.packs_out + Int(result.aperture.is_occupied))
+    @packs_in == max(old @packs_in, packs_entered(result.aperture))
   }
 
   status = Head.status()
@@ -101,7 +90,7 @@ pub fn Counters.check_burst(edit self, burst: Burst, next_sample: Int, packs_jud
   claim if (old self).rule_out(burst.start + burst.size, burst.aperture) {
     @show_restart and @packs_in == old @packs_in
   } else {
-    @packs_in == max(old @packs_in, burst.aperture.packs_out + Int(burst.aperture.is_occupied))
+    @packs_in == max(old @packs_in, packs_entered(burst.aperture))
   }
 
   claim if not @show_restart {
