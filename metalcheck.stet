@@ -80,13 +80,14 @@ pub unique type Driver {
   audit: Audit,
   counters: Counters,
   buffer: Buffer = Buffer {},
-  unread: Burst? = none,           // It's in the buffer, waiting for the verdicts on earlier packs.
-  follow_up: Event? = none,        // What the latest verdict led to.
-  owes_turn_notice: Bool = false,  // It led to `product_turned`, which comes after `follow_up`.
+  unread: Burst? = none,   // It's in the buffer, waiting for the verdicts on earlier packs.
+  owed: List<Event> = [],  // What the latest verdict led to. `poll` gives these first, in order.
 }
-  claim @follow_up
-    is not some(:verdict(_, _) | :notice(:balanced | :balance_failed | :product_turned))
-  claim not @owes_turn_notice or @follow_up is none | some(:notice(:test_due))
+  claim @owed is []
+    | [:hold(_)]
+    | [:notice(:learned | :test_due | :test_succeeded | :test_spoiled | :product_turned)]
+    | [:notice(:test_due), :notice(:product_turned)]
+
   claim @tracker.next_sample <= @counters.clock and @tracker.packs_finished <= @counters.packs_in
   claim @counters.show_restart or @tracker.packs_finished <= @counters.packs_out
 
@@ -107,7 +108,7 @@ pub unique type Driver {
   claim not @audit.is_trusted or @product.tested_direction is not none
 
   // Whatever its reason, a hold leaves out no pack that's been judged since the last good test.
-  claim if @follow_up is some(:hold(hold)) {
+  claim if @owed is [:hold(hold)] {
     hold.first_pack == @audit.last_good_test + 1
       and hold.last_pack == @tracker.packs_finished
       and not @audit.is_trusted
@@ -135,8 +136,7 @@ pub unique type Driver {
 
   // No other call can undo what `poll` promises, such as by dropping a hold.
   claim every pub method except [poll] {
-    @follow_up == old @follow_up
-      and @owes_turn_notice == old @owes_turn_notice
+    @owed == old @owed
       and identical(@tracker, old @tracker)
       and identical(@product, old @product)
       and @history() == (old self).history()
@@ -198,7 +198,7 @@ pub fn Driver.direction_degrees(self) -> F64? {
 
 spec fn Driver.is_running(self) -> Bool { not @counters.show_restart }
 
-spec fn Driver.owes_event(self) -> Bool { @follow_up is not none or @owes_turn_notice }
+spec fn Driver.owes_event(self) -> Bool { not @owed.is_empty() }
 
 spec fn Driver.is_overdue(self, pack: Int) -> Bool {
   pack - @last_good_test() > @settings.schedule.packs_between_tests + @settings.schedule.grace_packs
@@ -206,7 +206,7 @@ spec fn Driver.is_overdue(self, pack: Int) -> Bool {
 
 // Whether the pack has been judged, but no later test has succeeded, and its hold is yet to come.
 spec fn Driver.is_in_doubt(self, pack: Int) -> Bool {
-  @last_good_test() < pack <= @packs_judged() and (@is_trusted() or @follow_up is some(:hold(_)))
+  @last_good_test() < pack <= @packs_judged() and (@is_trusted() or @owed is [:hold(_)])
 }
 
 // All that the head has delivered since the driver started.
@@ -425,7 +425,7 @@ pub fn Driver.poll(edit self) -> Event? fails HeadRestarted uses Head {
 
   // Only a verdict changes what's known of the product, and only as core/rules.stet allows.
   claim if succeeds and result is some(:verdict(_, verdict)) {
-    rules.allow_change(old @product, @product, verdict, @follow_up, @owes_turn_notice)
+    rules.allow_change(old @product, @product, verdict, @owed)
   } else {
     identical(@product, old @product)
   }
@@ -437,7 +437,7 @@ pub fn Driver.poll(edit self) -> Event? fails HeadRestarted uses Head {
     verdict is :unreadable(_) | :test_piece(_, :unreadable(_))
       and @product.has_limits_of(old @product)
       and @product.direction == old @product.direction
-      and (@product.has_group_of(old @product) or @follow_up is some(:hold(_)))
+      and (@product.has_group_of(old @product) or @owed is [:hold(_)])
   }
 
   // No pack passes on a direction that's past the bound from the tested one.
@@ -445,14 +445,16 @@ pub fn Driver.poll(edit self) -> Event? fails HeadRestarted uses Head {
     (old @product).is_near_tested(@settings.learning.max_turn_degrees)
   }
 
-  // `product_turned` is given just when it's owed, and nothing gets ahead of it but `test_due`.
-  claim (succeeds and result == :notice(:product_turned))
-    == (old @owes_turn_notice and old @follow_up is none)
-  claim if not (succeeds and result is some(:verdict(_, _))) {
-    @owes_turn_notice == (old @owes_turn_notice and old @follow_up == :notice(:test_due))
+  // The events that a verdict led to come straight after it, in order, and no other call owes any.
+  claim if (old @owed).first() is some(event) {
+    succeeds and result == event and @owed == (old @owed)[1..]
+  } else {
+    @owed.is_empty() or (succeeds and result is some(:verdict(_, _)))
   }
 
-  claim if succeeds and result is some(:verdict(_, _)) { not old @owes_turn_notice }
+  claim if succeeds and result is some(:notice(:test_succeeded | :product_turned)) {
+    result == (old @owed).first()
+  }
 
   // Unless an event is owed, each call looks for a restart.
   claim if @is_running() and not (old self).owes_event() { Head.status returned _ }
@@ -518,10 +520,9 @@ pub fn Driver.poll(edit self) -> Event? fails HeadRestarted uses Head {
   }
 
   // The event after a missed piece is a hold on every pack since the last successful test.
-  claim if old @follow_up is some(event) { succeeds and result == event }
   claim if succeeds and result is some(:verdict(pack, :test_piece(_, :missed))) {
     not @is_trusted()
-      and @follow_up is some(:hold(hold))
+      and @owed is [:hold(hold)]
       and hold.first_pack == (old self).last_good_test() + 1
       and hold.last_pack == pack
   }
@@ -535,12 +536,8 @@ pub fn Driver.poll(edit self) -> Event? fails HeadRestarted uses Head {
     and (old self).is_trusted()
     and (old self).is_overdue(pack)
 
-  claim (@follow_up is some(:hold(_))) == (misses_piece or misses_deadline)
-  claim if @is_trusted() < (old self).is_trusted() {
-    @follow_up is some(:hold(_)) or holds_for_restart
-  }
-
-  claim if succeeds and result is some(:notice(:test_succeeded)) { result == old @follow_up }
+  claim (@owed is [:hold(_)]) == (misses_piece or misses_deadline)
+  claim if @is_trusted() < (old self).is_trusted() { @owed is [:hold(_)] or holds_for_restart }
 
   // Just the three packs to enter after `begin_test` are judged as pieces, unless a cancel came
   // before they entered. The third of the test that's under way ends it.
@@ -580,7 +577,7 @@ pub fn Driver.poll(edit self) -> Event? fails HeadRestarted uses Head {
     finds_piece and (old @audit).pieces_found() == 2 and @last_good_test() == @packs_judged()
   }
 
-  claim if @follow_up == :notice(:test_succeeded) {
+  claim if @owed is [:notice(:test_succeeded)] {
     finds_piece
       and (old @audit).pieces_found() == 2
       and @is_trusted()
@@ -619,8 +616,7 @@ pub fn Driver.poll(edit self) -> Event? fails HeadRestarted uses Head {
     every pack: Int { not @is_in_doubt(pack) }
   }
 
-  if @follow_up.take() is some(event) { return event }
-  if replace(edit @owes_turn_notice, false) { return :notice(:product_turned) }
+  if not @owed.is_empty() { return @owed.remove(0) }
   if @counters.show_restart { return @wind_down() }
 
   // This is read before the queue, so that an empty queue means no older sample is still to come.
@@ -699,7 +695,7 @@ spec fn Driver.has_given(self, event: Event, earlier: Driver) -> Bool {
         earlier.audit.last_unreadable_piece
       })
     and not (verdict is :pass and earlier.audit.may_have_late_piece_in(pack))
-    and rules.allow_change(earlier.product, @product, verdict, @follow_up, @owes_turn_notice)
+    and rules.allow_change(earlier.product, @product, verdict, @owed)
 }
 
 spec fn Driver.has_kept_promises(self, pack: Int, verdict: Verdict, earlier: Driver) -> Bool {
@@ -722,10 +718,10 @@ spec fn Driver.has_kept_trust(self, pack: Int, verdict: Verdict, earlier: Driver
     verdict is :test_piece(_, :found) and earlier.audit.piece_under_way(pack, none) is not none
   is_late = verdict is not :test_piece(_, _) and earlier.is_trusted() and earlier.is_overdue(pack)
   holds = is_late or verdict is :test_piece(_, :missed)
-  (@follow_up is some(:hold(_))) == holds
+  (@owed is [:hold(_)]) == holds
     and @audit.pieces_found() <= earlier.audit.pieces_found() + Int(finds_piece)
     and (verdict is not :pass or @is_trusted())
-    and if @follow_up == :notice(:test_succeeded) {
+    and if @owed is [:notice(:test_succeeded)] {
       finds_piece
         and earlier.audit.pieces_found() == 2
         and @is_trusted()
@@ -832,9 +828,9 @@ fn Driver.note_entry(edit self) {
 
 // Judges the pack that the tracker has just ended.
 fn Driver.judge(edit self, reading: Reading) -> Event {
-  proved require @tracker.reading.samples == 0, not @owes_turn_notice
+  proved require @tracker.reading.samples == 0, not @owes_event()
   claim if result is :verdict(_, verdict) {
-    rules.allow_change(old @product, @product, verdict, @follow_up, @owes_turn_notice)
+    rules.allow_change(old @product, @product, verdict, @owed)
   }
 
   pack = @packs_judged()
@@ -843,42 +839,43 @@ fn Driver.judge(edit self, reading: Reading) -> Event {
     none => @judge_pack(pack, reading)
   }
 
-  if @follow_up is some(:hold(_)) { @product.clear_group() }
+  if @owed is [:hold(_)] { @product.clear_group() }
   @coils.record_pack(verdict is :unreadable(:overloaded) | :test_piece(_, :unreadable(:overloaded)))
   :verdict(pack, verdict)
 }
 
 // A flawed reading would get the pack rejected, but it says nothing about the sensitivity.
 fn Driver.judge_test_pack(edit self, pack: Size, piece: Piece, reading: Reading) -> Verdict {
-  proved require pack == @tracker.packs_finished, not @owes_turn_notice
+  proved require pack == @tracker.packs_finished, not @owes_event()
 
   finding: Finding = match @flaw_in(reading) {
     some(flaw) => :unreadable(flaw)
     none => if @product.sees_metal(reading.extent) { :found } else { :missed }
   }
 
-  @follow_up = @audit.record_piece(pack, piece, finding)
-  if @follow_up == :notice(:test_succeeded) { @product.mark_tested() }
+  if @audit.record_piece(pack, piece, finding) is some(event) {
+    if event is :notice(:test_succeeded) { @product.mark_tested() }
+    @owed.push(event)
+  }
+
   :test_piece(piece, finding)
 }
 
 fn Driver.judge_pack(edit self, pack: Size, reading: Reading) -> Verdict {
-  proved require pack == @tracker.packs_finished,
-    @tracker.reading.samples == 0,
-    not @owes_turn_notice
+  proved require pack == @tracker.packs_finished, @tracker.reading.samples == 0, not @owes_event()
 
-  @follow_up = @audit.record_pack(pack)
+  if @audit.record_pack(pack) is some(event) { @owed.push(event) }
   if @flaw_in(reading) is some(flaw) { return :unreadable(flaw) }
   if not @product.is_learned() {
     @product.learn(reading)
-    if @product.is_learned() { @follow_up = :notice(:learned) }
+    if @product.is_learned() { @owed.push(:notice(:learned)) }
     return :reference
   }
 
   if @product.sees_metal(reading.extent) { return :metal }
   if @product.finds_weak(reading.extent) { return :unreadable(:weak) }
   if not @is_trusted() or @audit.may_have_late_piece_in(pack) { return :held }
-  @owes_turn_notice = @product.follow(reading)
+  if @product.follow(reading) { @owed.push(:notice(:product_turned)) }
   :pass
 }
 

@@ -56,15 +56,16 @@ pub spec fn Evidence.verdict(self) -> Verdict {
   if @is_test_in_force { :pass } else { :held }
 }
 
-// Whether a pack's verdict may change the product like this. The last two say what it led to.
+// Whether a pack's verdict, and the events that it led to, may change the product like this.
 pub spec fn allow_change(
   before: Product,
   after: Product,
   verdict: Verdict,
-  follow_up: Event?,
-  brings_turn_notice: Bool,
+  events: [Event],
 ) -> Bool {
   opaque
+
+  brings_turn_notice = events.has(:notice(:product_turned))
 
   // Only a reference pack is learned from, so the limits never move once they're set.
   if verdict is :reference {
@@ -74,7 +75,7 @@ pub spec fn allow_change(
   if not after.has_limits_of(before) { return false }
 
   // Only a successful test changes the tested direction, to the one on which it was judged.
-  is_tested = follow_up == :notice(:test_succeeded)
+  is_tested = events.has(:notice(:test_succeeded))
   tested = if is_tested { before.direction } else { before.tested_direction }
   if after.tested_direction != tested { return false }
 
@@ -87,9 +88,5 @@ pub spec fn allow_change(
   if verdict is :pass and before.learning.max_turn_degrees > 0 { return true }
   after.direction == before.direction
     and not brings_turn_notice
-    and if follow_up is some(:hold(_)) {
-      after.has_empty_group()
-    } else {
-      after.has_group_of(before)
-    }
+    and if events is [:hold(_)] { after.has_empty_group() } else { after.has_group_of(before) }
 }
