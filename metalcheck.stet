@@ -6,12 +6,13 @@
 pub module
 
 import ./head { Buffer, Burst, Head }
-import ./core/audit { Audit, Entry, Start }
+import ./core/audit { Audit }
 import ./core/coils { Coils }
 import ./core/counters { Counters }
 import ./core/events
 import ./core/eyes { packs_entered, read_newest_pack }
 import ./core/history { History }
+import ./core/pieces { FirstSample, TestPacks }
 import ./core/product { Product }
 import ./core/rules { Evidence }
 import ./core/sightings { Sightings }
@@ -101,7 +102,7 @@ pub unique type Driver {
   claim @audit.last_good_test <= @tracker.packs_finished
 
   // A pack that's yet to enter carries no piece of a canceled test.
-  claim @audit.has_no_canceled_piece_after(@counters.packs_in)
+  claim @audit.canceled.cover_none_after(@counters.packs_in)
 
   // The bound on a turn is the caller's, and a test that's in force has set the tested direction.
   claim @product.learning == @settings.learning
@@ -218,14 +219,18 @@ spec fn Driver.history(self) -> History {
   }
 }
 
-spec fn entry_of(pack: Int, history: History) -> Entry? {
-  if history.samples_of(pack) > 0 { Entry { pack, clock: history.start_of(pack) } } else { none }
+spec fn first_sample_of(pack: Int, history: History) -> FirstSample? {
+  if history.samples_of(pack) > 0 {
+    FirstSample { pack, clock: history.start_of(pack) }
+  } else {
+    none
+  }
 }
 
-// The entry of the pack that's been judged since then, if there is one.
-spec fn Driver.entry_since(self, earlier: Driver) -> Entry? {
+// The first sample of the pack that's been judged since then, if there is one.
+spec fn Driver.first_sample_since(self, earlier: Driver) -> FirstSample? {
   if @packs_judged() == earlier.packs_judged() { return none }
-  entry_of(@packs_judged(), @tracker.history)
+  first_sample_of(@packs_judged(), @tracker.history)
 }
 
 // What's known of the next pack, if this is all that the head had delivered by the time `clock`.
@@ -240,7 +245,7 @@ spec fn Driver.evidence(self, history: History, sightings: Sightings, clock: Int
     max_samples: @settings.max_samples,
     are_coils_usable: @coils.are_usable(),
     product: @product,
-    piece: @audit.promised_piece(pack, entry_of(pack, history)),
+    piece: @audit.promised_piece(pack, first_sample_of(pack, history)),
     is_test_in_force: @is_trusted() and not @is_overdue(pack),
     last_unreadable_piece: @audit.last_unreadable_piece,
   }
@@ -267,11 +272,11 @@ spec fn bursts_read() -> [Burst] {
 // that only queued samples show, but the test still begins after that pack.
 pub fn Driver.begin_test(edit self) -> Int fails Refusal uses Head {
   claim if succeeds {
-    (old @audit).start_under_way() is none
+    (old @audit).packs_under_way() is none
       and @audit.pieces_found() == 0
       and result > @packs_judged()
       and last Head.status() returned seen
-      and @audit.start_under_way() == Start { named_pack: result, clock: seen.clock }
+      and @audit.packs_under_way() == TestPacks { first: result, begun_at: seen.clock }
       and result - 1 == max(old @counters.packs_in, packs_entered(seen.aperture))
   } else {
     identical(@audit, old @audit)
@@ -279,12 +284,12 @@ pub fn Driver.begin_test(edit self) -> Int fails Refusal uses Head {
 
   // The packs ahead of the test keep any pieces that a canceled one left in them.
   claim if succeeds {
-    every pack: Int, entry: Entry? {
-      @audit.promised_piece(pack, entry)
+    every pack: Int, sample: FirstSample? {
+      @audit.promised_piece(pack, sample)
         == if pack < result {
-          (old @audit).promised_piece(pack, entry)
+          (old @audit).promised_piece(pack, sample)
         } else {
-          @audit.piece_under_way(pack, entry)
+          @audit.piece_under_way(pack, sample)
         }
     }
   }
@@ -308,8 +313,8 @@ pub fn Driver.begin_test(edit self) -> Int fails Refusal uses Head {
 // succeed.
 pub fn Driver.cancel_test(edit self) fails CancelRefusal uses Head {
   claim (fails :head_restarted) == not @is_running()
-  claim (fails :no_test) == (@is_running() and (old @audit).start_under_way() is none)
-  claim if succeeds { @audit.start_under_way() is none } else { identical(@audit, old @audit) }
+  claim (fails :no_test) == (@is_running() and (old @audit).packs_under_way() is none)
+  claim if succeeds { @audit.packs_under_way() is none } else { identical(@audit, old @audit) }
 
   // No piece that has entered is taken for shrimp, and no later pack is taken for a piece.
   claim if succeeds {
@@ -318,11 +323,11 @@ pub fn Driver.cancel_test(edit self) fails CancelRefusal uses Head {
   }
 
   claim if succeeds {
-    every pack: Int, entry: Entry? {
+    every pack: Int, sample: FirstSample? {
       if pack > @packs_judged() {
-        @audit.promised_piece(pack, entry)
+        @audit.promised_piece(pack, sample)
           == if pack <= @counters.packs_in {
-            (old @audit).promised_piece(pack, entry)
+            (old @audit).promised_piece(pack, sample)
           } else {
             none
           }
@@ -542,15 +547,16 @@ pub fn Driver.poll(edit self) -> Event? fails HeadRestarted uses Head {
   // Just the three packs to enter after `begin_test` are judged as pieces, unless a cancel came
   // before they entered. The third of the test that's under way ends it.
   claim if succeeds and result is some(:verdict(pack, verdict)) {
-    (old @audit).promised_piece(pack, @entry_since(old self))
+    (old @audit).promised_piece(pack, @first_sample_since(old self))
       == if verdict is :test_piece(piece, _) { piece } else { none }
   }
 
   claim every pack: Int {
     if pack > @packs_judged() {
-      @audit.promised_piece(pack, none) == (old @audit).promised_piece(pack, @entry_since(old self))
-        and @audit.canceled_start(pack)
-          == (old @audit).canceled_start(pack)?.after(@entry_since(old self))
+      @audit.promised_piece(pack, none)
+          == (old @audit).promised_piece(pack, @first_sample_since(old self))
+        and @audit.canceled.covering(pack)
+          == (old @audit).canceled.covering(pack)?.after(@first_sample_since(old self))
     }
   }
 
@@ -558,11 +564,11 @@ pub fn Driver.poll(edit self) -> Event? fails HeadRestarted uses Head {
     and result is some(:verdict(pack, _))
     and (old @audit).piece_under_way(pack, none) == :stainless
 
-  claim @audit.start_under_way()
+  claim @audit.packs_under_way()
     == if ends_test {
       none
     } else {
-      (old @audit).start_under_way()?.after(@entry_since(old self))
+      (old @audit).packs_under_way()?.after(@first_sample_since(old self))
     }
 
   // A test only succeeds as its third piece is found, and no other verdict counts as a piece found.
@@ -587,7 +593,7 @@ pub fn Driver.poll(edit self) -> Event? fails HeadRestarted uses Head {
   // A pack passes only under a test that's still in force, and never if it carries a piece.
   claim if succeeds and result is some(:verdict(pack, :pass)) {
     (old self).is_trusted()
-      and (old @audit).promised_piece(pack, @entry_since(old self)) is none
+      and (old @audit).promised_piece(pack, @first_sample_since(old self)) is none
       and not @is_overdue(pack)
   }
 
@@ -699,16 +705,17 @@ spec fn Driver.has_given(self, event: Event, earlier: Driver) -> Bool {
 }
 
 spec fn Driver.has_kept_promises(self, pack: Int, verdict: Verdict, earlier: Driver) -> Bool {
-  entry = entry_of(pack, @tracker.history)
+  sample = first_sample_of(pack, @tracker.history)
   ends_test = earlier.audit.piece_under_way(pack, none) == :stainless
-  earlier.audit.promised_piece(pack, entry)
+  earlier.audit.promised_piece(pack, sample)
       == (if verdict is :test_piece(piece, _) { piece } else { none })
-    and @audit.start_under_way()
-      == (if ends_test { none } else { earlier.audit.start_under_way()?.after(entry) })
+    and @audit.packs_under_way()
+      == (if ends_test { none } else { earlier.audit.packs_under_way()?.after(sample) })
     and every later: Int {
       if later > pack {
-        @audit.promised_piece(later, none) == earlier.audit.promised_piece(later, entry)
-          and @audit.canceled_start(later) == earlier.audit.canceled_start(later)?.after(entry)
+        @audit.promised_piece(later, none) == earlier.audit.promised_piece(later, sample)
+          and @audit.canceled.covering(later)
+            == earlier.audit.canceled.covering(later)?.after(sample)
       }
     }
 }
@@ -766,7 +773,7 @@ fn Driver.wind_down(edit self) -> Event {
     return @audit.record_restart(@packs_judged()) else fail HeadRestarted {}
   }
 
-  @note_entry()
+  @note_first_sample()
   @tracker.abandon()
   @judge(Reading {})
 }
@@ -806,8 +813,9 @@ fn Driver.finish_pack(edit self, left_by: Size) -> Event {
   prove gathered.is_amplifier_overloaded == evidence.history.has_flagged_overload(evidence.pack)
   prove gathered.extent.is_clipped() == evidence.history.has_clipping(evidence.pack)
   prove gathered.extent == evidence.extent()
-  prove entry_of(evidence.pack, evidence.history) == entry_of(evidence.pack, @tracker.history)
-  @note_entry()
+  prove first_sample_of(evidence.pack, evidence.history)
+    == first_sample_of(evidence.pack, @tracker.history)
+  @note_first_sample()
   var reading = @tracker.finish(left_by)
   prove reading.samples == 0
     or reading.has_gap == (evidence.history.has_gap(evidence.pack) or evidence.status_shows_loss)
@@ -821,9 +829,9 @@ fn Driver.finish_pack(edit self, left_by: Size) -> Event {
 }
 
 // Tells the audit when the next pack entered, which may have been before a test was begun.
-fn Driver.note_entry(edit self) {
+fn Driver.note_first_sample(edit self) {
   if @tracker.reading.samples == 0 { return }
-  @audit.note_entry(Entry { pack: @packs_judged() + 1, clock: @tracker.reading.start })
+  @audit.note_first_sample(FirstSample { pack: @packs_judged() + 1, clock: @tracker.reading.start })
 }
 
 // Judges the pack that the tracker has just ended.

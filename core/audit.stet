@@ -1,6 +1,7 @@
 // Schedules the sensitivity tests, and decides which packs go on hold when one is missed.
 
 import ./events { Event, Finding, Hold, HoldReason, Piece }
+import ./pieces { CanceledTests, FirstSample, TestPacks }
 
 pub data Schedule {
   packs_between_tests: Size = 6000,
@@ -9,38 +10,7 @@ pub data Schedule {
   grace_packs: Size = 600,
 } where packs_between_tests >= 1
 
-// The first of a pack's samples to come.
-pub data Entry { pack: Int, clock: Int }
-
-// Where a test's packs begin. It has one for each piece, in the order of `Piece.all`.
-pub data Start {
-  named_pack: Int,  // The one after the last that had been seen when the test was begun.
-  clock: Int,       // The head's, at that time.
-
-  // Samples that were still queued then have shown that the named pack had already entered.
-  skips_named_pack: Bool = false,
-}
-
-// What's known of a start once this entry is.
-pub spec fn Start.after(self, entry: Entry?) -> Start {
-  had_entered = entry is some(first) and first.pack == @named_pack and first.clock < @clock
-  Start { ..self, skips_named_pack: @skips_named_pack or had_entered }
-}
-
-spec fn Start.promised_piece(self, pack: Int) -> Piece? {
-  match pack - @named_pack - Int(@skips_named_pack) {
-    0 => :ferrous
-    1 => :non_ferrous
-    2 => :stainless
-    else => none
-  }
-}
-
-fn Start.note_entry(edit self, entry: Entry) {
-  if entry.pack == @named_pack and entry.clock < @clock { @skips_named_pack = true }
-}
-
-type Test { start: Start, pieces_found: Size = 0, has_missed: Bool = false }
+type Test { packs: TestPacks, pieces_found: Size = 0, has_missed: Bool = false }
 
 pub type Audit {
   pub readonly schedule: Schedule,
@@ -54,14 +24,13 @@ pub type Audit {
   // The latest test pack that couldn't be read, whether or not its test was canceled.
   pub readonly last_unreadable_piece: Size? = none,
   running: Test? = none,
-
-  // The packs that may have brought in a canceled test's pieces, until each has had its verdict.
-  canceled: Map<Int, Start> = Map(),
+  pub readonly canceled: CanceledTests = CanceledTests.new(),
 
   // Whether `test_due` has been given since the last successful test.
   has_reminded: Bool = false,
 }
-  claim if @running is some(running) { @has_no_canceled_piece_after(running.start.named_pack - 1) }
+  // No pack belongs to both a canceled test and the one that's under way.
+  claim if @running is some(running) { @canceled.cover_none_after(running.packs.first - 1) }
 
 pub fn Audit.new(schedule: Schedule, packs_out: Size) -> Audit {
   Audit { schedule, last_good_test: packs_out }
@@ -70,27 +39,19 @@ pub fn Audit.new(schedule: Schedule, packs_out: Size) -> Audit {
 pub fn Audit.is_testing(self) -> Bool { @running is not none }
 
 pub spec fn Audit.pieces_found(self) -> Int { @running?.pieces_found else 0 }
-pub spec fn Audit.start_under_way(self) -> Start? { @running?.start }
+pub spec fn Audit.packs_under_way(self) -> TestPacks? { @running?.packs }
 
-pub spec fn Audit.canceled_start(self, pack: Int) -> Start? { @canceled.get(pack) }
-
-pub spec fn Audit.has_no_canceled_piece_after(self, last_pack: Int) -> Bool {
-  every pack: Int {
-    if @canceled.has(pack) { pack <= last_pack }
-  }
-}
-
-// What the callers of `begin_test` and `cancel_test` were told, once this entry is known. Claims
+// What the callers of `begin_test` and `cancel_test` were told, once this sample is known. Claims
 // use this to check `piece_in`.
-pub spec fn Audit.promised_piece(self, pack: Int, entry: Entry?) -> Piece? {
-  start = @canceled.get(pack) else return @piece_under_way(pack, entry)
-  start.after(entry).promised_piece(pack)
+pub spec fn Audit.promised_piece(self, pack: Int, sample: FirstSample?) -> Piece? {
+  packs = @canceled.covering(pack) else return @piece_under_way(pack, sample)
+  packs.after(sample).promised_piece(pack)
 }
 
 // The pack's piece, if it belongs to the test that's under way.
-pub spec fn Audit.piece_under_way(self, pack: Int, entry: Entry?) -> Piece? {
-  start = try @start_under_way()
-  start.after(entry).promised_piece(pack)
+pub spec fn Audit.piece_under_way(self, pack: Int, sample: FirstSample?) -> Piece? {
+  packs = try @packs_under_way()
+  packs.after(sample).promised_piece(pack)
 }
 
 pub spec fn Audit.has_tests_of(self, earlier: Audit) -> Bool {
@@ -99,42 +60,38 @@ pub spec fn Audit.has_tests_of(self, earlier: Audit) -> Bool {
     and @last_unreadable_piece == earlier.last_unreadable_piece
 }
 
-pub fn Audit.begin_test(edit self, named_pack: Int, clock: Int) {
+pub fn Audit.begin_test(edit self, first_pack: Int, clock: Int) {
   require not @is_testing()
-  proved require @has_no_canceled_piece_after(named_pack - 1)
+  proved require @canceled.cover_none_after(first_pack - 1)
 
-  @running = Test { start: Start { named_pack, clock } }
+  @running = Test { packs: TestPacks { first: first_pack, begun_at: clock } }
 }
 
 // Ends the test under way. Those of its packs that have entered still carry their pieces.
 pub fn Audit.cancel_test(edit self, packs_judged: Size, packs_in: Int) {
   running = @running.take() else panic("only a test that's under way is canceled")
-
-  // There's one pack more than there are pieces, since the named one may yet be skipped.
-  for at in 0..Piece.all.size + 1 {
-    pack = running.start.named_pack + at
-    if packs_judged < pack <= packs_in { @canceled[pack] = running.start }
-  }
+  has_pack_to_judge = packs_in >= running.packs.first and packs_in > packs_judged
+  if has_pack_to_judge { @canceled.add(running.packs, last_pack: packs_in) }
 }
 
-// A test's pieces come after any pack that had entered when it was begun. Each pack's entry has to
-// be noted before its verdict.
-pub fn Audit.note_entry(edit self, entry: Entry) {
+// A pack's first sample can show that it had entered before a test was begun. So it has to be noted
+// before `piece_in` is asked about that pack.
+pub fn Audit.note_first_sample(edit self, sample: FirstSample) {
   claim every pack: Int {
-    @canceled.get(pack) == (old @canceled).get(pack)?.after(entry)
+    @canceled.covering(pack) == (old @canceled).covering(pack)?.after(sample)
   }
 
-  claim @start_under_way() == (old self).start_under_way()?.after(entry)
+  claim @packs_under_way() == (old self).packs_under_way()?.after(sample)
   claim @pieces_found() == (old self).pieces_found()
 
-  if edit @running is some(running) { running.start.note_entry(entry) }
-  for _, edit start in @canceled { start.note_entry(entry) }
+  if edit @running is some(running) { running.packs.note(sample) }
+  @canceled.note(sample)
 }
 
 // The test piece that a pack carries, if any.
 pub fn Audit.piece_in(self, pack: Size) -> Piece? {
-  start = try (@canceled.get(pack) else @running?.start)
-  try Piece.all.get(pack - start.named_pack - Int(start.skips_named_pack))
+  packs = try (@canceled.find(pack) else @running?.packs)
+  packs.piece_in(pack)
 }
 
 // An unreadable test pack may have been a false count, which makes each piece after it come late.
@@ -142,33 +99,35 @@ pub fn Audit.may_have_late_piece_in(self, pack: Size) -> Bool {
   @last_unreadable_piece is some(unreadable) and pack <= unreadable + Piece.all.size
 }
 
+// Takes note of a test pack's verdict, and returns any event that it leads to.
 pub fn Audit.record_piece(edit self, pack: Size, piece: Piece, finding: Finding) -> Event? {
   if finding is :unreadable(_) { @last_unreadable_piece = pack }
+  is_canceled = @canceled.find(pack) is not none
+  @canceled.forget_judged(pack)
 
   // A canceled test vouches for nothing, but a piece that it misses still casts doubt.
-  if @canceled.swap_remove(pack) is not none {
-    return if finding is :missed { @hold_up_to(pack, :missed(piece)) } else { none }
-  }
+  notice = if is_canceled { none } else { @advance_test(pack, piece, finding) }
+  if finding is :missed { @hold_up_to(pack, :missed(piece)) } else { notice }
+}
 
+// Counts a piece toward the test that's under way, and ends the test at its last.
+fn Audit.advance_test(edit self, pack: Size, piece: Piece, finding: Finding) -> Event? {
   var running = @running else panic("a piece is only expected during a test")
   if finding is :found { running.pieces_found += 1 }
   if finding is :missed { running.has_missed = true }
   is_last = Int(piece) == Piece.all.size - 1
   @running = if is_last { none } else { running }
 
-  if finding is :missed { return @hold_up_to(pack, :missed(piece)) }
+  // A test that missed a piece ends with no notice, since its hold has said so.
   if not is_last or running.has_missed { return none }
   has_found_all = finding is :found and running.pieces_found == Piece.all.size
-  if not has_found_all { return :notice(:test_spoiled) }
-  @last_good_test = pack
-  @is_trusted = true
-  @has_reminded = false
-  :notice(:test_succeeded)
+  if has_found_all { @trust_from(pack) } else { :notice(:test_spoiled) }
 }
 
 // Counts a pack that carries no test piece against the schedule.
 pub fn Audit.record_pack(edit self, pack: Size) -> Event? {
-  _ = @canceled.swap_remove(pack)
+  // A canceled test's last pack has no piece if the test skipped it, or had all three before it.
+  @canceled.forget_judged(pack)
   if not @is_trusted { return none }
   due_at = @last_good_test + @schedule.packs_between_tests
   if pack > due_at + @schedule.grace_packs { return @hold_up_to(pack, :overdue) }
@@ -184,6 +143,13 @@ pub fn Audit.record_restart(edit self, last_pack: Size) -> Event? {
   } else {
     none
   }
+}
+
+fn Audit.trust_from(edit self, pack: Size) -> Event {
+  @last_good_test = pack
+  @is_trusted = true
+  @has_reminded = false
+  :notice(:test_succeeded)
 }
 
 fn Audit.hold_up_to(edit self, pack: Size, reason: HoldReason) -> Event {
