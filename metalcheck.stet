@@ -5,6 +5,8 @@
 
 pub module
 
+part driver/judging, driver/terms, driver/proof_steps
+
 import ./head { Buffer, Burst, Head }
 import ./core/audit { Audit }
 import ./core/coils { Coils }
@@ -195,76 +197,6 @@ pub fn Driver.is_trusted(self) -> Bool { @audit.is_trusted }
 // measured from the in-phase axis toward the quadrature one, from 0 up to but not including 180.
 pub fn Driver.direction_degrees(self) -> F64? {
   if @product.is_learned() { @product.direction?.degrees() } else { none }
-}
-
-spec fn Driver.is_running(self) -> Bool { not @counters.show_restart }
-
-spec fn Driver.owes_event(self) -> Bool { not @owed.is_empty() }
-
-spec fn Driver.is_overdue(self, pack: Int) -> Bool {
-  pack - @last_good_test() > @settings.schedule.packs_between_tests + @settings.schedule.grace_packs
-}
-
-// Whether the pack has been judged, but no later test has succeeded, and its hold is yet to come.
-spec fn Driver.is_in_doubt(self, pack: Int) -> Bool {
-  @last_good_test() < pack <= @packs_judged() and (@is_trusted() or @owed is [:hold(_)])
-}
-
-// All that the head has delivered since the driver started.
-spec fn Driver.history(self) -> History {
-  if @unread is some(burst) {
-    @tracker.history.with_burst(burst, @buffer)
-  } else {
-    @tracker.history
-  }
-}
-
-spec fn first_sample_of(pack: Int, history: History) -> FirstSample? {
-  if history.samples_of(pack) > 0 {
-    FirstSample { pack, clock: history.start_of(pack) }
-  } else {
-    none
-  }
-}
-
-// The first sample of the pack that's been judged since then, if there is one.
-spec fn Driver.first_sample_since(self, earlier: Driver) -> FirstSample? {
-  if @packs_judged() == earlier.packs_judged() { return none }
-  first_sample_of(@packs_judged(), @tracker.history)
-}
-
-// What's known of the next pack, if this is all that the head had delivered by the time `clock`.
-spec fn Driver.evidence(self, history: History, sightings: Sightings, clock: Int) -> Evidence {
-  pack = @packs_judged() + 1
-  Evidence {
-    pack,
-    history,
-    sightings,
-    status_shows_loss: history.ends_inside(pack) and history.end() != clock,
-    min_samples: @settings.min_samples,
-    max_samples: @settings.max_samples,
-    are_coils_usable: @coils.are_usable(),
-    product: @product,
-    piece: @audit.promised_piece(pack, first_sample_of(pack, history)),
-    is_test_in_force: @is_trusted() and not @is_overdue(pack),
-    last_unreadable_piece: @audit.last_unreadable_piece,
-  }
-}
-
-spec fn has_passed_check(burst: Burst) -> Bool {
-  last Counters.check_burst(checked, burst, _, _) returned _ and not checked.show_restart
-}
-
-// Whether the bursts of the earlier calls or of this one reach this far.
-spec fn has_read_up_to(clock: Int, earlier: History) -> Bool {
-  earlier.end() >= clock
-    or any Head.read_burst(_) returned answer {
-      answer is some(burst) and burst.start + burst.size >= clock
-    }
-}
-
-spec fn bursts_read() -> [Burst] {
-  Head.read_burst.calls.filter_map(call => call.result else none)
 }
 
 // Says that the next three packs to enter the aperture carry the ferrous, non-ferrous and stainless
@@ -684,213 +616,4 @@ fn Driver.next_burst(edit self) -> Burst? { @unread.take() else Head.read_burst(
 fn Driver.has_pack_inside(self) -> Bool {
   @tracker.reading.samples > 0
     or @counters.sightings.show_inside(@packs_judged() + 1, before: @tracker.next_sample)
-}
-
-// What the two ways of giving a verdict have in common. `poll`'s proof uses this, and so needn't
-// look inside them.
-spec fn Driver.has_given(self, event: Event, earlier: Driver) -> Bool {
-  :verdict(pack, verdict) = event else return false
-  pack == earlier.packs_judged() + 1
-    and @packs_judged() == pack
-    and @has_kept_promises(pack, verdict, earlier)
-    and @has_kept_trust(pack, verdict, earlier)
-    and @audit.last_unreadable_piece
-      == (if verdict is :test_piece(_, :unreadable(_)) {
-        pack
-      } else {
-        earlier.audit.last_unreadable_piece
-      })
-    and not (verdict is :pass and earlier.audit.may_have_late_piece_in(pack))
-    and rules.allow_change(earlier.product, @product, verdict, @owed)
-}
-
-spec fn Driver.has_kept_promises(self, pack: Int, verdict: Verdict, earlier: Driver) -> Bool {
-  sample = first_sample_of(pack, @tracker.history)
-  ends_test = earlier.audit.piece_under_way(pack, none) == :stainless
-  earlier.audit.promised_piece(pack, sample)
-      == (if verdict is :test_piece(piece, _) { piece } else { none })
-    and @audit.packs_under_way()
-      == (if ends_test { none } else { earlier.audit.packs_under_way()?.after(sample) })
-    and every later: Int {
-      if later > pack {
-        @audit.promised_piece(later, none) == earlier.audit.promised_piece(later, sample)
-          and @audit.canceled.covering(later)
-            == earlier.audit.canceled.covering(later)?.after(sample)
-      }
-    }
-}
-
-spec fn Driver.has_kept_trust(self, pack: Int, verdict: Verdict, earlier: Driver) -> Bool {
-  finds_piece =
-    verdict is :test_piece(_, :found) and earlier.audit.piece_under_way(pack, none) is not none
-  is_late = verdict is not :test_piece(_, _) and earlier.is_trusted() and earlier.is_overdue(pack)
-  holds = is_late or verdict is :test_piece(_, :missed)
-  (@owed is [:hold(_)]) == holds
-    and @audit.pieces_found() <= earlier.audit.pieces_found() + Int(finds_piece)
-    and (verdict is not :pass or @is_trusted())
-    and if @owed is [:notice(:test_succeeded)] {
-      finds_piece
-        and earlier.audit.pieces_found() == 2
-        and @is_trusted()
-        and @last_good_test() == pack
-    } else {
-      @is_trusted() == (earlier.is_trusted() and not holds)
-        and @last_good_test() == earlier.last_good_test()
-    }
-}
-
-// The head has restarted, so the packs that still need verdicts are taken to have no readings.
-// The hold comes last, so that it covers them too.
-fn Driver.wind_down(edit self) -> Event {
-  proved require @counters.show_restart, not @owes_event()
-  claim identical(@counters, old @counters) and @coils.are_usable() == (old @coils).are_usable()
-  claim (succeeds and result is :verdict(_, _))
-    == ((old self).packs_judged() != old @counters.packs_in)
-  claim if succeeds and result is :verdict(pack, verdict) {
-    pack == (old self).packs_judged() + 1
-      and @packs_judged() == pack
-      and @has_given(result, old self)
-      and verdict is :unreadable(_) | :test_piece(_, :unreadable(_))
-  } else {
-    identical(@tracker, old @tracker)
-      and identical(@product, old @product)
-      and not @owes_event()
-      and @last_good_test() == (old self).last_good_test()
-      and @audit.has_tests_of(old @audit)
-      and succeeds == ((old self).is_trusted() and @packs_judged() > @last_good_test())
-      and @is_trusted() == ((old self).is_trusted() and fails)
-  }
-
-  claim if succeeds and result is not :verdict(_, _) {
-    result is :hold(hold)
-      and hold.first_pack == @last_good_test() + 1
-      and hold.last_pack == @packs_judged()
-      and hold.reason is :restarted
-  }
-
-  Head.close_gate()
-  if @packs_judged() == @counters.packs_in {
-    return @audit.record_restart(@packs_judged()) else fail HeadRestarted {}
-  }
-
-  @note_first_sample()
-  @tracker.abandon()
-  @judge(Reading {})
-}
-
-fn Driver.finish_pack(edit self, left_by: Size) -> Event {
-  proved require @tracker.packs_finished < @counters.packs_out, not @owes_event()
-  proved require if @unread is some(next) {
-    next.start == left_by and next.aperture.packs_out > @tracker.packs_finished
-  }
-
-  spec evidence = (old self).evidence((old self).history(), old @counters.sightings, left_by)
-
-  claim result is :verdict(_, verdict) and verdict == evidence.verdict()
-  claim @history() == (old self).history()
-  claim identical(@counters, old @counters) and @coils.are_usable() == (old @coils).are_usable()
-  claim @has_given(result, old self)
-  claim result is :verdict(pack, _)
-    and pack == (old self).packs_judged() + 1
-    and @packs_judged() == pack
-
-  // A pack passes only if its reading is whole, isn't overloaded, and shows no metal.
-  spec gathered = old @tracker.reading
-
-  claim if result is :verdict(_, :pass) {
-    not gathered.has_gap
-      and left_by == old @tracker.next_sample
-      and gathered.samples >= @settings.min_samples
-      and not gathered.is_amplifier_overloaded
-      and not gathered.extent.is_clipped()
-      and @coils.are_usable()
-      and (old @product).is_learned()
-      and not @product.sees_metal(gathered.extent)
-  }
-
-  // A waiting burst is of a later pack, so it can only add a gap to what the tracker has gathered.
-  prove gathered.samples == evidence.history.samples_of(evidence.pack)
-  prove gathered.is_amplifier_overloaded == evidence.history.has_flagged_overload(evidence.pack)
-  prove gathered.extent.is_clipped() == evidence.history.has_clipping(evidence.pack)
-  prove gathered.extent == evidence.extent()
-  prove first_sample_of(evidence.pack, evidence.history)
-    == first_sample_of(evidence.pack, @tracker.history)
-  @note_first_sample()
-  var reading = @tracker.finish(left_by)
-  prove reading.samples == 0
-    or reading.has_gap == (evidence.history.has_gap(evidence.pack) or evidence.status_shows_loss)
-
-  // The bursts don't show that a pack's start was lost, if the eyes then lost sight of it too.
-  if @counters.sightings.show_inside(@packs_judged(), before: reading.start) {
-    reading.has_gap = true
-  }
-
-  @judge(reading)
-}
-
-// Tells the audit when the next pack entered, which may have been before a test was begun.
-fn Driver.note_first_sample(edit self) {
-  if @tracker.reading.samples == 0 { return }
-  @audit.note_first_sample(FirstSample { pack: @packs_judged() + 1, clock: @tracker.reading.start })
-}
-
-// Judges the pack that the tracker has just ended.
-fn Driver.judge(edit self, reading: Reading) -> Event {
-  proved require @tracker.reading.samples == 0, not @owes_event()
-  claim if result is :verdict(_, verdict) {
-    rules.allow_change(old @product, @product, verdict, @owed)
-  }
-
-  pack = @packs_judged()
-  verdict = match @audit.piece_in(pack) {
-    some(piece) => @judge_test_pack(pack, piece, reading)
-    none => @judge_pack(pack, reading)
-  }
-
-  if @owed is [:hold(_)] { @product.clear_group() }
-  @coils.record_pack(verdict is :unreadable(:overloaded) | :test_piece(_, :unreadable(:overloaded)))
-  :verdict(pack, verdict)
-}
-
-// A flawed reading would get the pack rejected, but it says nothing about the sensitivity.
-fn Driver.judge_test_pack(edit self, pack: Size, piece: Piece, reading: Reading) -> Verdict {
-  proved require pack == @tracker.packs_finished, not @owes_event()
-
-  finding: Finding = match @flaw_in(reading) {
-    some(flaw) => :unreadable(flaw)
-    none => if @product.sees_metal(reading.extent) { :found } else { :missed }
-  }
-
-  if @audit.record_piece(pack, piece, finding) is some(event) {
-    if event is :notice(:test_succeeded) { @product.mark_tested() }
-    @owed.push(event)
-  }
-
-  :test_piece(piece, finding)
-}
-
-fn Driver.judge_pack(edit self, pack: Size, reading: Reading) -> Verdict {
-  proved require pack == @tracker.packs_finished, @tracker.reading.samples == 0, not @owes_event()
-
-  if @audit.record_pack(pack) is some(event) { @owed.push(event) }
-  if @flaw_in(reading) is some(flaw) { return :unreadable(flaw) }
-  if not @product.is_learned() {
-    @product.learn(reading)
-    if @product.is_learned() { @owed.push(:notice(:learned)) }
-    return :reference
-  }
-
-  if @product.sees_metal(reading.extent) { return :metal }
-  if @product.finds_weak(reading.extent) { return :unreadable(:weak) }
-  if not @is_trusted() or @audit.may_have_late_piece_in(pack) { return :held }
-  if @product.follow(reading) { @owed.push(:notice(:product_turned)) }
-  :pass
-}
-
-fn Driver.flaw_in(self, reading: Reading) -> Flaw? {
-  if not @coils.are_usable() { return :unbalanced }
-  if reading.is_overloaded() { return :overloaded }
-  if reading.is_incomplete(@settings.min_samples) { return :incomplete }
-  if reading.samples > @settings.max_samples { return :too_long }
-  none
 }
