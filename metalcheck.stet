@@ -5,7 +5,7 @@
 
 pub module
 
-part driver/judging, driver/terms, driver/proof_steps
+part driver/judging, driver/promises, driver/terms, driver/proof_steps
 
 import ./head { Buffer, Burst, Head }
 import ./core/audit { Audit }
@@ -295,263 +295,58 @@ pub fn Driver.rebalance(edit self) { @coils.request_balance() }
 // restarts, this closes the gate and gives the verdicts and the hold that are owed, and then every
 // call fails.
 pub fn Driver.poll(edit self) -> Event? fails HeadRestarted uses Head {
+  // These are the promises to the caller. driver/promises.stet says what each one means.
+  spec call = Poll {
+    earlier: old self,
+    event: if succeeds { result } else { none },
+    has_failed: fails,
+  }
+
   claim terminates
 
-  // Verdicts come in order, with none skipped or repeated, and none is owed when polling stops.
-  claim if succeeds and result is some(:verdict(pack, _)) {
-    pack == (old self).packs_judged() + 1 and @packs_judged() == pack
-  } else {
-    @packs_judged() == (old self).packs_judged()
-  }
+  // Verdicts.
+  claim @keeps_pack_order(call)
+  claim @leaves_no_pack_unjudged(call)
+  claim @waits_for_pack_to_leave(call)
+  claim @records_each_burst(call)
+  claim @gives_right_verdict(call)
+  claim @rejects_long_pack(call)
+  claim @gives_owed_events_first(call)
 
-  claim if succeeds and result is none {
-    any Head.status() returned seen { seen.aperture.packs_out <= @packs_judged() }
-  }
+  // Tests.
+  claim @judges_just_test_packs_as_pieces(call)
+  claim @trusts_only_whole_test(call)
+  claim @passes_only_under_test(call)
+  claim @passes_no_late_piece(call)
 
-  claim if fails { @packs_judged() == @counters.packs_in }
+  // Holds.
+  claim @holds_for_missed_piece_or_deadline(call)
+  claim @holds_for_restart_before_failing(call)
+  claim @leaves_no_pass_in_doubt(call)
 
-  // Once a restart's verdicts and their events have been given, there's one hold if a test is still
-  // in force and a pack has followed it. Otherwise the call fails.
-  spec holds_for_restart = succeeds and result is some(:hold(_)) and not (old self).owes_event()
+  // Following.
+  claim @changes_product_only_by_rules(call)
+  claim @passes_only_near_tested_direction(call)
 
-  claim (fails or holds_for_restart)
-    == (not @is_running()
-      and not (old self).owes_event()
-      and (old self).packs_judged() == @counters.packs_in)
-  claim if fails or holds_for_restart {
-    holds_for_restart == ((old self).is_trusted() and @packs_judged() > (old self).last_good_test())
-  }
+  // Balancing. Only `listen` opens the gate, and it claims not to on an overloaded measurement.
+  claim before Head.write_trim(_, _) { is_empty_behind_closed_gate() }
+  claim before Head.write_trim(_, _) { has_judged_each_pack_seen(old self) }
+  claim before Head.write_trim(_, _) { has_read_up_to_gate_closing(old self) }
+  claim before Head.write_trim(_, _) { has_seen_no_restart(old self) }
+  claim before Head.read_burst(_) { Head.status called }
+  claim @ends_no_balance_on_a_pack(call)
+  claim @uses_only_balanced_coils(call)
+  claim never uses Head.open_gate except [Coils.listen]
 
-  claim if holds_for_restart {
-    succeeds
-      and result is some(:hold(hold))
-      and hold.first_pack == (old self).last_good_test() + 1
-      and hold.last_pack == @packs_judged()
-      and hold.reason is :restarted
-      and not @is_trusted()
-  }
-
-  // After a restart, a pack's samples can't be told from another's, so none is judged on them.
-  claim if succeeds
-      and not @is_running()
-      and not (old self).owes_event()
-      and not holds_for_restart {
-    result is some(:verdict(_, :unreadable(_) | :test_piece(_, :unreadable(_))))
-  }
-
-  // Until then, no pack is judged before the head has counted it out.
-  claim if succeeds and @is_running() and result is some(:verdict(pack, _)) {
-    (last Head.status() returned seen and seen.aperture.packs_out >= pack)
-      or (@unread is some(next) and next.aperture.packs_out >= pack)
-  }
-
-  // The history gains just what the head returns, and each verdict is the right one for that.
-  claim if @is_running() { @history().extends((old self).history(), bursts_read()) }
-  claim if @is_running() {
-    every Head.read_burst(buffer) returned answer {
-      if answer is some(burst) {
-        @history().has(burst, buffer) and @counters.have_counted(burst.aperture)
-      }
-    }
-  }
-
-  claim if succeeds and @is_running() and result is some(:verdict(_, verdict)) {
-    last Head.status() returned seen
-      and verdict == (old self).evidence(@history(), @counters.sightings, seen.clock).verdict()
-  }
-
-  // Only a verdict changes what's known of the product, and only as core/rules.stet allows.
-  claim if succeeds and result is some(:verdict(_, verdict)) {
-    rules.allow_change(old @product, @product, verdict, @owed)
-  } else {
-    identical(@product, old @product)
-  }
-
-  // A pack that was inside too long is unreadable, so it neither passes nor teaches anything.
-  claim if succeeds
-      and result is some(:verdict(pack, verdict))
-      and @history().samples_of(pack) > @settings.max_samples {
-    verdict is :unreadable(_) | :test_piece(_, :unreadable(_))
-      and @product.has_limits_of(old @product)
-      and @product.direction == old @product.direction
-      and (@product.has_group_of(old @product) or @owed is [:hold(_)])
-  }
-
-  // No pack passes on a direction that's past the bound from the tested one.
-  claim if succeeds and result is some(:verdict(_, :pass)) {
-    (old @product).is_near_tested(@settings.learning.max_turn_degrees)
-  }
-
-  // The events that a verdict led to come straight after it, in order, and no other call owes any.
-  claim if (old @owed).first() is some(event) {
-    succeeds and result == event and @owed == (old @owed)[1..]
-  } else {
-    @owed.is_empty() or (succeeds and result is some(:verdict(_, _)))
-  }
-
-  claim if succeeds and result is some(:notice(:test_succeeded | :product_turned)) {
-    result == (old @owed).first()
-  }
-
-  // Unless an event is owed, each call looks for a restart.
-  claim if @is_running() and not (old self).owes_event() { Head.status returned _ }
-
-  // Counters sees each status, and has passed each burst that adds to a reading or ends one.
+  // Restarts. Counters sees each status, and has passed each burst that adds to a reading or ends
+  // one.
+  claim @looks_for_restart(call)
+  claim @rejects_packs_after_restart(call)
   claim never uses Head.status except [Counters.read_status]
   claim before Counters.read_status(_, judged) { judged == (old self).packs_judged() }
   claim before Tracker.include(_, burst, _, _, _) { has_passed_check(burst) }
   claim before Driver.finish_pack(driver, _) {
     if driver.unread is some(next) { has_passed_check(next) }
-  }
-
-  // The coils are never rebalanced with a pack inside.
-  claim before Head.write_trim(_, _) {
-    last Head.status() returned seen and seen.is_gate_closed and not seen.aperture.is_occupied
-  }
-
-  claim before Head.write_trim(_, _) { Head.open_gate never called }
-
-  // Nor are they before each pack that was ever seen inside has been counted out, and judged.
-  claim before Head.write_trim(_, _) {
-    judged = (old self).packs_judged()
-    old @counters.packs_in == judged
-      and (every Head.status() returned seen { packs_entered(seen.aperture) <= judged })
-      and every Head.read_burst(_) returned answer {
-        if answer is some(burst) { packs_entered(burst.aperture) <= judged }
-      }
-  }
-
-  // Nor until each sample that could show a pack entering has been read. Those are the ones up to
-  // the call's first status, if that had the gate closed, and otherwise up to the latest.
-  claim before Head.read_burst(_) { Head.status called }
-  claim before Head.write_trim(_, _) {
-    Head.status.calls.first()?.result is some(first)
-      and (has_read_up_to(first.clock, (old self).history()) or Head.read_burst returned none)
-      and last Head.status() returned latest
-      and (first.is_gate_closed or latest.clock <= first.clock)
-  }
-
-  // Nor once the head has restarted.
-  claim before Head.write_trim(_, _) {
-    not old @counters.show_restart
-      and every Counters.read_status(checked, _) returned _ { not checked.show_restart }
-  }
-
-  // A balance doesn't end on samples from after a pack got in, even one that's out of sight.
-  claim if succeeds and result is some(:notice(:balanced | :balance_failed)) {
-    pack = @packs_judged() + 1
-    @history().samples_of(pack) == 0
-      and not @counters.sightings.have_inside(pack, before: @history().end())
-  }
-
-  // Only `listen` opens the gate, and it claims not to on an overloaded measurement.
-  claim never uses Head.open_gate except [Coils.listen]
-
-  // From a trim's write until the balance succeeds, the coils aren't used and the gate isn't
-  // opened.
-  claim if succeeds and Head.write_trim called { not @coils.are_usable() }
-  claim if succeeds and result is some(:notice(:balanced)) {
-    @coils.are_usable()
-  } else {
-    @coils.are_usable() <= (old @coils).are_usable() and Head.open_gate never called
-  }
-
-  // The event after a missed piece is a hold on every pack since the last successful test.
-  claim if succeeds and result is some(:verdict(pack, :test_piece(_, :missed))) {
-    not @is_trusted()
-      and @owed is [:hold(hold)]
-      and hold.first_pack == (old self).last_good_test() + 1
-      and hold.last_pack == pack
-  }
-
-  // So is the event after the first ordinary pack that's past the deadline. Only those and a
-  // restart give a hold, and nothing but a hold ends the trust in a test.
-  spec misses_piece = succeeds and result is some(:verdict(_, :test_piece(_, :missed)))
-  spec misses_deadline = succeeds
-    and result is some(:verdict(pack, verdict))
-    and verdict is not :test_piece(_, _)
-    and (old self).is_trusted()
-    and (old self).is_overdue(pack)
-
-  claim (@owed is [:hold(_)]) == (misses_piece or misses_deadline)
-  claim if @is_trusted() < (old self).is_trusted() { @owed is [:hold(_)] or holds_for_restart }
-
-  // Just the three packs to enter after `begin_test` are judged as pieces, unless a cancel came
-  // before they entered. The third of the test that's under way ends it.
-  claim if succeeds and result is some(:verdict(pack, verdict)) {
-    (old @audit).promised_piece(pack, @first_sample_since(old self))
-      == if verdict is :test_piece(piece, _) { piece } else { none }
-  }
-
-  claim every pack: Int {
-    if pack > @packs_judged() {
-      @audit.promised_piece(pack, none)
-          == (old @audit).promised_piece(pack, @first_sample_since(old self))
-        and @audit.canceled.covering(pack)
-          == (old @audit).canceled.covering(pack)?.after(@first_sample_since(old self))
-    }
-  }
-
-  spec ends_test = succeeds
-    and result is some(:verdict(pack, _))
-    and (old @audit).piece_under_way(pack, none) == :stainless
-
-  claim @audit.packs_under_way()
-    == if ends_test {
-      none
-    } else {
-      (old @audit).packs_under_way()?.after(@first_sample_since(old self))
-    }
-
-  // A test only succeeds as its third piece is found, and no other verdict counts as a piece found.
-  // Nor does a canceled test's piece, since that test is no longer under way.
-  spec finds_piece = succeeds
-    and result is some(:verdict(pack, :test_piece(_, :found)))
-    and (old @audit).piece_under_way(pack, none) is not none
-
-  claim @audit.pieces_found() <= (old @audit).pieces_found() + Int(finds_piece)
-  claim if @last_good_test() != (old self).last_good_test()
-      or @is_trusted() > (old self).is_trusted() {
-    finds_piece and (old @audit).pieces_found() == 2 and @last_good_test() == @packs_judged()
-  }
-
-  claim if @owed is [:notice(:test_succeeded)] {
-    finds_piece
-      and (old @audit).pieces_found() == 2
-      and @is_trusted()
-      and @last_good_test() == @packs_judged()
-  }
-
-  // A pack passes only under a test that's still in force, and never if it carries a piece.
-  claim if succeeds and result is some(:verdict(pack, :pass)) {
-    (old self).is_trusted()
-      and (old @audit).promised_piece(pack, @first_sample_since(old self)) is none
-      and not @is_overdue(pack)
-  }
-
-  // Nor does one pass within three packs after an unreadable test pack.
-  claim if succeeds and result is some(:verdict(pack, :test_piece(_, :unreadable(_)))) {
-    @audit.last_unreadable_piece == pack
-  } else {
-    @audit.last_unreadable_piece == old @audit.last_unreadable_piece
-  }
-
-  claim if succeeds and result is some(:verdict(pack, :pass)) {
-    if old @audit.last_unreadable_piece is some(unreadable) { pack > unreadable + 3 }
-  }
-
-  // A pack that passes is in doubt until a later test succeeds or it's put on hold, and none is in
-  // doubt when polling fails.
-  claim if succeeds and result is some(:verdict(pack, :pass)) { @is_in_doubt(pack) }
-  claim every pack: Int {
-    if (old self).is_in_doubt(pack) and not @is_in_doubt(pack) {
-      pack < @last_good_test()
-        or (succeeds and result is some(:hold(hold)) and hold.first_pack <= pack <= hold.last_pack)
-    }
-  }
-
-  claim if fails {
-    every pack: Int { not @is_in_doubt(pack) }
   }
 
   if not @owed.is_empty() { return @owed.remove(0) }

@@ -32,12 +32,6 @@ spec fn first_sample_of(pack: Int, history: History) -> FirstSample? {
   }
 }
 
-// The first sample of the pack that's been judged since then, if there is one.
-spec fn Driver.first_sample_since(self, earlier: Driver) -> FirstSample? {
-  if @packs_judged() == earlier.packs_judged() { return none }
-  first_sample_of(@packs_judged(), @tracker.history)
-}
-
 // What's known of the next pack, if this is all that the head had delivered by the time `clock`.
 spec fn Driver.evidence(self, history: History, sightings: Sightings, clock: Int) -> Evidence {
   pack = @packs_judged() + 1
@@ -54,10 +48,6 @@ spec fn Driver.evidence(self, history: History, sightings: Sightings, clock: Int
     is_test_in_force: @is_trusted() and not @is_overdue(pack),
     last_unreadable_piece: @audit.last_unreadable_piece,
   }
-}
-
-spec fn has_passed_check(burst: Burst) -> Bool {
-  last Counters.check_burst(checked, burst, _, _) returned _ and not checked.show_restart
 }
 
 // Whether the bursts of the earlier calls or of this one reach this far.
