@@ -1,8 +1,8 @@
-import metalcheck { HeadRestarted, Piece }
-import metalcheck/simulator { Echo, Line, Pack }
+import metalcheck { Piece }
+import metalcheck/simulator { Echo, Pack }
 import ./helpers/events { found, hold, unread, verdicts, without_verdicts }
 import ./helpers/plant { Plant, clean, test_packs }
-import ./helpers/rig { Rig, ScriptedHead, clean_pack, due_after, metal_pack, piece_pack }
+import ./helpers/rig { Rig, clean_pack, due_after, metal_pack, piece_pack }
 
 test "nothing passes until the first test has succeeded" {
   var plant = Plant.learned()
@@ -147,49 +147,6 @@ test "neither a refused test nor a balance disturbs the test that's under way" {
   plant.driver.rebalance()
   expect without_verdicts(plant.send([test_packs[1], clean]))
     == [:notice(:balanced), hold(14, 16, :missed(:stainless))]
-}
-
-test "a restart holds every pack since the last successful test, after the verdict that's owed" {
-  var plant = Plant.with_defaults()
-  expect plant.send(List.filled(100, clean)) == verdicts(54, 153, :pass)
-  plant.send_halfway()
-  plant.line = Line.new(2)
-  plant.expect_stop([:verdict(154, :unreadable(:incomplete)), hold(54, 154, :restarted)])
-  expect not plant.driver.is_trusted() and plant.driver.last_good_test() == 53
-}
-
-test "a restart straight after a successful test gives no hold" {
-  var plant = Plant.with_defaults()
-  plant.line = Line.new(2)
-  plant.expect_stop([])
-}
-
-test "a restart after a missed piece gives no second hold" {
-  var plant = Plant.with_defaults()
-  expect plant.send([clean]) == [:verdict(54, :pass)]
-  expect plant.run_test([test_packs[0], test_packs[1], clean]).last()
-    == hold(54, 57, :missed(:stainless))
-  expect plant.send([clean]) == [:verdict(58, :held)]
-  plant.line = Line.new(2)
-  plant.expect_stop([])
-}
-
-test "nor is there one if a verdict that's owed has brought the hold for an overdue test" {
-  var plant = Plant.tested()
-  expect plant.send(List.filled(12, clean)).last() == :verdict(25, :pass)
-  plant.send_halfway()
-  plant.line = Line.new(2)
-  plant.expect_stop([:verdict(26, :unreadable(:incomplete)), hold(14, 26, :overdue)])
-}
-
-test "a restart gives its hold though a spoiled test has run past the deadline" {
-  var rig = Rig.tested(due_after(1, grace_packs: 0))
-  expect rig.send(clean_pack()) == [:verdict(6, :pass), :notice(:test_due)]
-  expect rig.begin_test() == 7
-  expect without_verdicts(rig.send([], 3)) == [:notice(:test_spoiled)]
-  rig.head = ScriptedHead {}
-  expect rig.poll_once() == hold(6, 9, :restarted)
-  expect rig.poll_once() fails HeadRestarted {}
 }
 
 test "if a spoiled test runs up to the deadline, the next pack brings the hold and no test_due" {

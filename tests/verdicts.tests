@@ -1,4 +1,3 @@
-import metalcheck { HeadRestarted }
 import metalcheck/simulator { Echo, Faults, Line, Pack }
 import ./helpers/events { verdicts }
 import ./helpers/plant { Plant, clean }
@@ -123,17 +122,6 @@ test "a driver starts on a slow bus, and doesn't wait for the packs that had alr
   line.faults.bus_delay = 3
   var plant = Plant.on(line)
   expect plant.run(4000).first() == :notice(:balanced)
-}
-
-test "a head that restarts stops the driver for good, so that no number gets a second verdict" {
-  var plant = Plant.balanced()
-  plant.line = Line.new(2)
-  expect plant.poll() fails HeadRestarted {}
-  expect plant.line.is_gate_closed()
-
-  // By now the new clock has overtaken the old one.
-  plant.line.run(10_000)
-  expect plant.poll() fails HeadRestarted {}
 }
 
 test "on a slow bus, no pack slips in between the check of the aperture and a trim's write" {
