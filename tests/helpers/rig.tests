@@ -1,7 +1,7 @@
 // A driver on a scripted head, for the other tests. Unlike the simulator, it lets a test choose
 // each sample, burst and counter, and it's quick enough for thousands of packs.
 
-import metalcheck { Driver, Event, Learning, Schedule, Settings }
+import metalcheck { Driver, Event, Flaw, Learning, Schedule, Settings }
 import metalcheck/head { Aperture, Buffer, Burst, Component, Head, Status, Trim }
 
 // The in-phase component, and then the quadrature one.
@@ -221,4 +221,41 @@ pub fn Rig.send(edit self, samples: [Sample], packs: Size = 1) -> List<Event> {
   }
 
   events
+}
+
+// A pack enters, and the eyes lose sight of it without counting it out, so it's still inside. The
+// driver learns of it from a burst, or from a status while samples are being lost.
+pub fn Rig.hide_pack(edit self, is_seen_in_burst: Bool) {
+  if is_seen_in_burst {
+    @head.queue_hidden_pack(clean_pack())
+  } else {
+    @head.is_occupied = true
+    @head.clock += 10
+    expect @poll() == []
+    @head.is_occupied = false
+    @head.queue_silence()
+  }
+
+  expect @poll() == []
+}
+
+// It has passed a test, and pack 6 is inside but out of sight.
+pub fn Rig.with_hidden_pack(is_seen_in_burst: Bool) -> Rig {
+  var rig = Rig.tested()
+  rig.hide_pack(is_seen_in_burst)
+  rig
+}
+
+// Nothing is written until pack 6 has been counted out, and then the balance goes on.
+pub fn Rig.expect_balance_to_wait(edit self, flaw: Flaw) {
+  trims_written = @head.trims_written
+  for _ in 0..3 {
+    expect @poll() == []
+    expect @head.trims_written == trims_written
+    @head.queue_silence()
+  }
+
+  @head.end_pack()
+  expect @poll() == [:verdict(6, :unreadable(flaw))]
+  @finish_balance()
 }
