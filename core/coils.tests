@@ -35,7 +35,7 @@ test "any imbalance within the trims' reach is removed" (counts: u16, degrees: u
   expect coils.are_usable() and is_quiet(edit line) and not line.is_gate_closed()
 }
 
-test "an imbalance beyond their reach keeps the gate closed, until a balance succeeds" {
+test "an imbalance beyond the trims' reach keeps the gate closed, until a balance succeeds" {
   var coils = Coils.new(), line = Line.new(1)
   line.faults.imbalance.counts = 150_000.0
   expect coils.run(edit line) == :failed

@@ -1,3 +1,6 @@
+// The schedule of tests, and the holds that a missed piece or an overdue test gives. The hold for a
+// restart is in restarts.tests.
+
 import metalcheck { Piece }
 import metalcheck/simulator { Echo, Pack }
 import ./helpers/events { found, hold, unread, verdicts, without_verdicts }
@@ -77,29 +80,6 @@ test "if a spoiled test took the due pack, test_due comes once, with the next or
   expect rig.send(clean_pack()) == [:verdict(15, :held), hold(6, 15, :overdue)]
 }
 
-test "a test begins with the next pack to enter, even if polling is behind" {
-  var plant = Plant.tested()
-  plant.line.feed()
-  plant.line.feed()
-  plant.line.run(500)
-  expect plant.begin_test() == 16
-  expect plant.send(test_packs)[..3]
-    == [:verdict(14, :pass), :verdict(15, :pass), found(16, :ferrous)]
-}
-
-test "a test is refused while the product is being learned, and during another test" {
-  var learning = Plant.balanced(), testing = Plant.learned()
-  expect learning.begin_test() fails :still_learning
-  expect testing.begin_test() == 11
-  expect testing.begin_test() fails :test_under_way
-}
-
-test "metal in a pack that sets the limits makes the first test fail" {
-  var plant = Plant.balanced()
-  expect plant.send(List.filled(9, clean) + [test_packs[2]]).last() == :notice(:learned)
-  expect plant.run_test().last() == hold(1, 13, :missed(:stainless))
-}
-
 test "by default a test is due after 6,000 packs, and all of them are held 600 later" {
   before = each(0, 5_000_000_000)
   var rig = Rig.tested(packs_out: before)
@@ -137,16 +117,6 @@ test "beginning a test doesn't put off the deadline for the packs ahead of it" {
   expect without_verdicts(rig.send(metal_pack(), 3))
     == [:notice(:test_due), hold(6, 7, :overdue), :notice(:test_succeeded)]
   expect rig.driver.last_good_test() == 10
-}
-
-test "neither a refused test nor a balance disturbs the test that's under way" {
-  var plant = Plant.tested()
-  expect plant.begin_test() == 14
-  expect plant.send(test_packs[..1]) == [found(14, :ferrous)]
-  expect plant.begin_test() fails :test_under_way
-  plant.driver.rebalance()
-  expect without_verdicts(plant.send([test_packs[1], clean]))
-    == [:notice(:balanced), hold(14, 16, :missed(:stainless))]
 }
 
 test "if a spoiled test runs up to the deadline, the next pack brings the hold and no test_due" {

@@ -364,7 +364,7 @@ test "a restart after a missed piece gives no second hold" {
   plant.expect_stop([])
 }
 
-test "a restart gives no second hold if a verdict that's owed has brought the one for overdue" {
+test "a restart gives no second hold if a verdict that's owed finds the test overdue" {
   var plant = Plant.tested()
   expect plant.send(List.filled(12, clean)).last() == :verdict(25, :pass)
   plant.send_halfway()

@@ -41,7 +41,7 @@ test "by default a pack may have 10,000 samples, and a test piece with more spoi
   ]
 }
 
-test "the caller can allow more samples" {
+test "the caller can raise max_samples" {
   var rig = Rig.tested(Settings { ..quick, max_samples: 20_000 })
   expect rig.send(clean_pack(10_001)) + rig.send(clean_pack(20_000)) == verdicts(6, 7, :pass)
   expect rig.send(clean_pack(20_001)) == [:verdict(8, :unreadable(:too_long))]

@@ -1,4 +1,4 @@
-// Canceling a test. What that does to following is in turns.tests.
+// Canceling a test. What that does to following is in following.tests.
 
 import metalcheck { Finding, HeadRestarted, Verdict }
 import ./helpers/events { all_found, failure_text, found, hold, unread, verdicts }
@@ -16,7 +16,7 @@ test "after a test is canceled at once, its packs are ordinary ones" {
   expect rig.driver.last_good_test() == 5
 }
 
-test "the next test needs all three pieces again" {
+test "the test after a canceled one needs all three pieces again" {
   var rig = Rig.tested()
   expect rig.begin_test() == 6
   expect rig.send(piece_pack) == [found(6, :ferrous)]
@@ -80,7 +80,7 @@ test "if a canceled test took the due pack, test_due comes once, with the next o
   ]
 }
 
-test "that late test_due isn't carried past a successful test" {
+test "a test_due that a canceled test put off isn't carried past a successful test" {
   var rig = Rig.tested(due_after(1, grace_packs: 2))
   expect rig.begin_test() == 6
   expect rig.send(piece_pack) == [found(6, :ferrous)]
@@ -104,7 +104,7 @@ test "a cancel is refused once the head has restarted, even if it's the first ca
   expect rig.cancel_test() fails :head_restarted
 }
 
-test "a slip 500 packs after a good test puts none of them on hold" {
+test "a test that's begun by mistake 500 packs after a good one puts none of them on hold" {
   var plant = Plant.with_defaults()
   expect plant.send(List.filled(500, clean)) == verdicts(54, 553, :pass)
   expect plant.begin_test() == 554
@@ -192,7 +192,7 @@ test "a test that skips a hidden pack can be canceled, and another run, all befo
       + [:notice(:test_succeeded)]
 }
 
-test "each refusal has its text, and a test that's under way is refused as that after a restart" {
+test "each refusal has its text, and after a restart a second test is still test_under_way" {
   var rig = Rig.tested()
   restarted = "the detector head restarted, and needs a new driver"
   expect failure_text(() => rig.cancel_test()) == "there's no test to cancel"
