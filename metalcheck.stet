@@ -2,6 +2,9 @@
 //
 // Provide the port in head.stet, start a Driver, and call `poll` until it returns none, often
 // enough that the head's queue doesn't fill. No call waits.
+//
+// The claims on the public calls are promises to the caller. A `prove` or an `invariant` only helps
+// the prover.
 
 pub module
 
@@ -86,6 +89,7 @@ pub unique type Driver {
   unread: Burst? = none,   // It's in the buffer, waiting for the verdicts on earlier packs.
   owed: List<Event> = [],  // What the latest verdict led to. `poll` gives these first, in order.
 }
+  // The first claims say how the fields fit together, which the proofs rely on.
   claim @owed is []
     | [:hold(_)]
     | [:notice(:learned | :test_due | :test_succeeded | :test_spoiled | :product_turned)]
@@ -93,22 +97,20 @@ pub unique type Driver {
 
   claim @tracker.next_sample <= @counters.clock and @tracker.packs_finished <= @counters.packs_in
   claim @counters.show_restart or @tracker.packs_finished <= @counters.packs_out
-
   claim @unread is none or @tracker.next_sample < @counters.clock
   claim @tracker.is_measured_along(@product.direction)
-
-  // The schedule is the caller's, and tests only begin once there are limits to test.
-  claim @audit.schedule == @settings.schedule
-  claim every pub method { @settings == old @settings }
-  claim @product.is_learned() or not (@audit.is_trusted or @audit.is_testing())
   claim @audit.last_good_test <= @tracker.packs_finished
 
-  // A pack that's yet to enter carries no piece of a canceled test.
+  // Tests only begin once there are limits to test, and one that's in force has set the tested
+  // direction. A pack that's yet to enter carries no piece of a canceled test.
+  claim @product.is_learned() or not (@audit.is_trusted or @audit.is_testing())
+  claim not @audit.is_trusted or @product.tested_direction is not none
   claim @audit.canceled.cover_none_after(@counters.packs_in)
 
-  // The bound on a turn is the caller's, and a test that's in force has set the tested direction.
+  // The rest are promises to the caller. The schedule and the bound on a turn are the caller's.
+  claim @audit.schedule == @settings.schedule
   claim @product.learning == @settings.learning
-  claim not @audit.is_trusted or @product.tested_direction is not none
+  claim every pub method { @settings == old @settings }
 
   // Whatever its reason, a hold leaves out no pack that's been judged since the last good test.
   claim if @owed is [:hold(hold)] {
@@ -363,6 +365,7 @@ pub fn Driver.poll(edit self) -> Event? fails HeadRestarted uses Head {
     invariant @coils.are_usable() == (old @coils).are_usable()
     invariant @unread is none or @tracker.next_sample < status.clock
     invariant @is_running() and @counters.have_reached(status)
+    invariant @packs_judged() <= @counters.packs_out
     invariant @history().extends((old self).history(), bursts_read())
     invariant has_read_up_to(@history().end(), (old self).history())
     invariant every Head.read_burst(buffer) returned answer {
@@ -401,6 +404,7 @@ pub fn Driver.poll(edit self) -> Event? fails HeadRestarted uses Head {
   prove if Head.write_trim called { not @coils.are_usable() }  // Only `adjust` writes trims.
   prove @counters.have_reached(status)
   prove every Head.status() returned seen { @counters.have_heeded(seen) }
+  prove @packs_judged() <= @counters.packs_out
   if @counters.show_restart { return @wind_down() }
   if @coils.mark_if_slow(status.clock) { :notice(:balance_slow) } else { none }
 }

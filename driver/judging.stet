@@ -1,4 +1,6 @@
 // Gives the next pack its verdict, and queues the events that the verdict leads to.
+//
+// The claims here are steps in `poll`'s proof. What the caller can rely on is in promises.stet.
 
 part of metalcheck
 
@@ -9,11 +11,8 @@ fn Driver.wind_down(edit self) -> Event {
   claim identical(@counters, old @counters) and @coils.are_usable() == (old @coils).are_usable()
   claim (succeeds and result is :verdict(_, _))
     == ((old self).packs_judged() != old @counters.packs_in)
-  claim if succeeds and result is :verdict(pack, verdict) {
-    pack == (old self).packs_judged() + 1
-      and @packs_judged() == pack
-      and @has_given(result, old self)
-      and verdict is :unreadable(_) | :test_piece(_, :unreadable(_))
+  claim if succeeds and result is :verdict(_, verdict) {
+    @has_given(result, old self) and verdict is :unreadable(_) | :test_piece(_, :unreadable(_))
   } else {
     identical(@tracker, old @tracker)
       and identical(@product, old @product)
@@ -41,6 +40,7 @@ fn Driver.wind_down(edit self) -> Event {
   @judge(Reading {})
 }
 
+// Judges the next pack, which had been counted out by the sample `left_by`.
 fn Driver.finish_pack(edit self, left_by: Size) -> Event {
   proved require @tracker.packs_finished < @counters.packs_out, not @owes_event()
   proved require if @unread is some(next) {
@@ -53,11 +53,9 @@ fn Driver.finish_pack(edit self, left_by: Size) -> Event {
   claim @history() == (old self).history()
   claim identical(@counters, old @counters) and @coils.are_usable() == (old @coils).are_usable()
   claim @has_given(result, old self)
-  claim result is :verdict(pack, _)
-    and pack == (old self).packs_judged() + 1
-    and @packs_judged() == pack
 
-  // A pack passes only if its reading is whole, isn't overloaded, and shows no metal.
+  // A pack passes only if its reading is whole, isn't overloaded, and shows no metal. This isn't a
+  // step, but a second check that doesn't go through core/rules.stet.
   spec gathered = old @tracker.reading
 
   claim if result is :verdict(_, :pass) {

@@ -1,16 +1,18 @@
 // What `poll`'s proof needs to know of the functions in judging.stet. Nothing here is a promise to
-// the caller, so it can be reshaped freely while `poll`'s claims stay proved.
+// the caller.
+//
+// It repeats parts of promises.stet for a single verdict. Without that, the prover has to look
+// inside those functions at each place where `poll` calls them, and doesn't finish.
 
 part of metalcheck
 
-// What the two ways of giving a verdict have in common. `poll`'s proof uses this, and so needn't
-// look inside them.
+// What `wind_down` and `finish_pack` both claim of a verdict that they give.
 spec fn Driver.has_given(self, event: Event, earlier: Driver) -> Bool {
   :verdict(pack, verdict) = event else return false
   pack == earlier.packs_judged() + 1
     and @packs_judged() == pack
-    and @has_kept_promises(pack, verdict, earlier)
-    and @has_kept_trust(pack, verdict, earlier)
+    and @has_tracked_pieces(pack, verdict, earlier)
+    and @has_tracked_trust(pack, verdict, earlier)
     and @audit.last_unreadable_piece
       == (if verdict is :test_piece(_, :unreadable(_)) {
         pack
@@ -21,7 +23,7 @@ spec fn Driver.has_given(self, event: Event, earlier: Driver) -> Bool {
     and rules.allow_change(earlier.product, @product, verdict, @owed)
 }
 
-spec fn Driver.has_kept_promises(self, pack: Int, verdict: Verdict, earlier: Driver) -> Bool {
+spec fn Driver.has_tracked_pieces(self, pack: Int, verdict: Verdict, earlier: Driver) -> Bool {
   sample = first_sample_of(pack, @tracker.history)
   ends_test = earlier.audit.piece_under_way(pack, none) == :stainless
   earlier.audit.promised_piece(pack, sample)
@@ -37,7 +39,7 @@ spec fn Driver.has_kept_promises(self, pack: Int, verdict: Verdict, earlier: Dri
     }
 }
 
-spec fn Driver.has_kept_trust(self, pack: Int, verdict: Verdict, earlier: Driver) -> Bool {
+spec fn Driver.has_tracked_trust(self, pack: Int, verdict: Verdict, earlier: Driver) -> Bool {
   finds_piece =
     verdict is :test_piece(_, :found) and earlier.audit.piece_under_way(pack, none) is not none
   is_late = verdict is not :test_piece(_, _) and earlier.is_trusted() and earlier.is_overdue(pack)
