@@ -390,11 +390,15 @@ pub fn Driver.poll(edit self) -> Event? fails HeadRestarted uses Head {
     }
   }
 
+  // The loop may have ended on a read of an empty queue, which adds nothing to the history.
   prove @history().extends((old self).history(), bursts_read())
   @counters.mark_drained(status)
 
   // A pack that left while samples were being lost needs its verdict too.
   if status.aperture.packs_out > @packs_judged() { return @finish_pack(left_by: status.clock) }
+
+  // `adjust` goes by the counters alone. The promises on trims need them to have counted each pack
+  // that an earlier call or one of this call's bursts showed.
   prove @counters.packs_in >= old @counters.packs_in >= @packs_judged()
   prove every Head.read_burst(_) returned answer {
     if answer is some(burst) { @counters.have_counted(burst.aperture) }
@@ -402,6 +406,9 @@ pub fn Driver.poll(edit self) -> Event? fails HeadRestarted uses Head {
 
   @coils.adjust(edit @counters, @packs_judged(), drained: status)
   prove if Head.write_trim called { not @coils.are_usable() }  // Only `adjust` writes trims.
+
+  // It may also have read more statuses. Driver's claims need the counters to have heeded those,
+  // and to have kept what the first one and the verdicts showed.
   prove @counters.have_reached(status)
   prove every Head.status() returned seen { @counters.have_heeded(seen) }
   prove @packs_judged() <= @counters.packs_out

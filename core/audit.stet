@@ -120,13 +120,15 @@ fn Audit.advance_test(edit self, pack: Size, piece: Piece, finding: Finding) -> 
 
   // A test that missed a piece ends with no notice, since its hold has said so.
   if not is_last or running.has_missed { return none }
+
+  // The count alone would do, but the proof doesn't know that it was under three before this piece.
   has_found_all = finding is :found and running.pieces_found == Piece.all.size
   if has_found_all { @trust_from(pack) } else { :notice(:test_spoiled) }
 }
 
 // Counts a pack that carries no test piece against the schedule.
 pub fn Audit.record_pack(edit self, pack: Size) -> Event? {
-  // A canceled test's last pack has no piece if the test skipped it, or had all three before it.
+  // The last pack to enter before a cancel may be an ordinary one, which also ends that test.
   @canceled.forget_judged(pack)
   if not @is_trusted { return none }
   due_at = @last_good_test + @schedule.packs_between_tests

@@ -81,7 +81,6 @@ pub fn CanceledTests.note(edit self, sample: FirstSample) {
   claim every pack: Int { @covering(pack) == (old self).covering(pack)?.after(sample) }
 
   for at, edit test in @all {
-    invariant @all.size == (old @all).size
     invariant every other in 0..@all.size {
       was = (old @all)[other]
       @all[other].last_pack == was.last_pack
@@ -98,6 +97,7 @@ pub fn CanceledTests.note(edit self, sample: FirstSample) {
   }
 }
 
+// This repeats `covering`, which is kept apart so that claims don't check this code against itself.
 pub fn CanceledTests.find(self, pack: Size) -> TestPacks? {
   claim result == @covering(pack)
 

@@ -78,6 +78,8 @@ fn Driver.finish_pack(edit self, left_by: Size) -> Event {
     == first_sample_of(evidence.pack, @tracker.history)
   @note_first_sample()
   var reading = @tracker.finish(left_by)
+
+  // `finish` has noted that gap, whether a waiting burst or the status showed it.
   prove reading.samples == 0
     or reading.has_gap == (evidence.history.has_gap(evidence.pack) or evidence.status_shows_loss)
 
